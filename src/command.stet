@@ -1,0 +1,38 @@
+// Parses the lines that clients send. Upper and lower case are the same, except in chat.
+
+pub const max_name_size = 16
+const default_table = "main"
+
+// The name of a player or a table. Others see it, so it mustn't be able to pass for a message.
+pub type Name = Text
+  where 1 <= it.size <= max_name_size and it.bytes.all(byte => byte is 'a'..='z' | '0'..='9')
+
+// What a client can ask for before it has a seat.
+pub type DoorCommand = join(name: Name, table_name: Name) | quit
+
+// What a seated player can ask for.
+pub type Command = say(Text) | quit
+
+pub fn parse_at_door(line: Str) -> DoorCommand? {
+  lowered = line.lower_ascii()
+  match lowered.words().list() {
+    ["join", name] => :join(try Name.of(name), default_table)
+    ["join", name, table_name] => :join(try Name.of(name), try Name.of(table_name))
+    ["quit"] => :quit
+    else => none
+  }
+}
+
+pub fn parse(line: Str) -> Command? {
+  lowered = line.lower_ascii()
+  match lowered.words().list() {
+    ["say", _, ..] => :say(try printable(line.trim()["say".size..].trim()))
+    ["quit"] => :quit
+    else => none
+  }
+}
+
+// With a control character, chat could redraw a terminal, and pass for the server's own words.
+fn printable(text: Str) -> Text? {
+  if text.char_list().any(char => char.is_unsafe_to_print()) { none } else { text }
+}

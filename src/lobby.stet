@@ -1,0 +1,66 @@
+// The tables, which are all the state that connections share. A change runs on a draft, so if it
+// fails or panics, the tables stay as they were.
+import shared_state { SharedState, Table, Tx, Visitor }
+import tasks
+import ./command { Command, Name }
+import ./game_table { ClientId, GameTable }
+import ./outbox { Outbox }
+
+const any_table_changed = tasks.Notify.new()
+
+pub shared port Shared = SharedState<Lobby>
+
+// A table only lasts while someone is connected to it, so the listener's limit on connections
+// limits the tables too.
+pub type Lobby { tables: Table<Text, GameTable> = Table(), tickets_issued: Int = 0 }
+
+// What a connection holds to find its seat.
+pub type Ticket { pub readonly table_name: Name, client: ClientId }
+
+fn Lobby.visit_tables(edit self, edit visitor: Visitor) { @tables.visit(edit visitor) }
+
+pub fn new() -> SharedState<Lobby> { shared_state.new(Lobby {}, Lobby.visit_tables) }
+
+pub fn table_changed(table_name: Str) -> tasks.Notify {
+  any_table_changed.derive_from_text(table_name)
+}
+
+fn Lobby.issue_ticket(edit self, table_name: Name) -> Ticket {
+  @tickets_issued += 1
+  Ticket { table_name, client: ClientId(@tickets_issued) }
+}
+
+fn Lobby.seat_of(self, ticket: Ticket) -> Int? {
+  (try @tables.get(ticket.table_name)).seat_of(ticket.client)
+}
+
+pub fn Lobby.join(edit self, edit tx: Tx, name: Name, table_name: Name) -> Ticket {
+  ticket = @issue_ticket(table_name)
+  @tables.get_or_insert(table_name, GameTable(table_name)).join(name, ticket.client)
+  tx.wake_all(table_changed(table_name))
+  ticket
+}
+
+pub fn Lobby.leave(edit self, edit tx: Tx, ticket: Ticket) {
+  seat = @seat_of(ticket) else return
+  edit table = @tables.at_to_edit(ticket.table_name)
+  table.leave(seat)
+  if table.is_deserted() { @tables.remove(ticket.table_name) }
+  tx.wake_all(table_changed(ticket.table_name))
+}
+
+pub fn Lobby.run(edit self, edit tx: Tx, ticket: Ticket, command: Command) {
+  seat = @seat_of(ticket) else return
+  @tables.at_to_edit(ticket.table_name).run(seat, command)
+  tx.wake_all(table_changed(ticket.table_name))
+}
+
+pub fn Lobby.has_output(self, ticket: Ticket) -> Bool {
+  seat = @seat_of(ticket) else return true
+  @tables.at(ticket.table_name).has_output(seat)
+}
+
+pub fn Lobby.take_output(edit self, ticket: Ticket) -> Outbox {
+  seat = @seat_of(ticket) else return Outbox { is_last: true }
+  @tables.at_to_edit(ticket.table_name).take_output(seat)
+}

@@ -1,0 +1,73 @@
+// These tests run the real main on a simulated network and clock. Each connection is named after
+// its player.
+import tasks
+import server/scenarios { checkpoint, close, send_sigterm, write_bytes }
+
+fn with_server(scenario: fn()) {
+  scenarios.run(main, settings: ["--listen", "127.0.0.1:8090"], scenario)
+}
+
+// Sends a line, and returns all that the connection hadn't read, up to the next pause.
+fn send(connection: Str, line: Str) -> Text {
+  write_bytes(connection, "{line}\n", 1s).bytes().utf8_lossy()
+}
+
+fn receive(connection: Str) -> Text { write_bytes(connection, "", 1s).bytes().utf8_lossy() }
+
+// Seats these players at the main table, and reads all that they're told.
+fn seat(names: [Str]) {
+  for name in names { _ = send(name, "join {name}") }
+  for name in names { _ = receive(name) }
+}
+
+test "players at a table hear each other, and other tables don't" with scenarios {
+  with_server(() => {
+    expect receive("ann") == "Welcome to One More Paperclip. To sit down, type: join NAME\n"
+    seat(["ann"])
+    _ = send("bob", "join Bob\r")
+    expect receive("ann") == "bob sits down at table main. Here now: ann, bob.\n"
+    expect send("cy", "join cy den").contains("cy sits down at table den. Here now: cy.\n")
+
+    expect send("ann", "say Hello") == "<ann> Hello\n"
+    expect receive("bob") == "<ann> Hello\n"
+    expect receive("cy") == ""
+  })
+}
+
+test "a name is free again once its player quits or hangs up" with scenarios {
+  with_server(() => {
+    seat(["ann", "bob"])
+    expect send("other", "join bob").ends_with("! Someone at that table has that name.\n")
+    if each(true, false) { expect send("bob", "quit") == "Goodbye.\n" } else { close("bob") }
+    expect receive("ann") == "bob has left.\n"
+    expect send("other", "join bob").contains("Here now: ann, bob.\n")
+  })
+}
+
+test "a bad line ends a connection at the door, but not at a table" with scenarios {
+  with_server(() => {
+    expect write_bytes("stranger", "EHLO there\njoin ann\n", 1s).is_closed()
+    seat(["ann"])
+    expect send("ann", "dance").starts_with("! That isn't a command.")
+    expect send("ann", "\nsay still here") == "<ann> still here\n"
+  })
+}
+
+test "of six who join at once, five get a seat" with scenarios {
+  with_server(() => {
+    replies = simulate(only: [], () => tasks.map_index(6, i => send("p{i}", "join p{i}")))
+    expect replies.count(reply => reply.contains("sits down")) == 5
+    expect replies.count(reply => reply.contains("! That table is full.")) == 1
+  })
+}
+
+test "a shutdown tells the players, and doesn't wait for them" with scenarios {
+  with_server(() => {
+    seat(["ann"])
+    since = checkpoint()
+    send_sigterm()
+    expect since.exit_codes() == [0]
+    expect checkpoint().at - since.at < 1000
+    expect receive("ann") == "The server is shutting down.\n"
+  })
+}

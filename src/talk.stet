@@ -1,0 +1,106 @@
+// Handles one connection: first at the door, until it has a seat, and then at its table.
+import net
+import shared_state
+import tasks
+import server/listener { Connection }
+import ./command
+import ./game_table
+import ./lobby { Shared, Ticket }
+import ./outbox
+
+const max_line_size = 512
+
+const welcome = "Welcome to One More Paperclip. To sit down, type: join NAME"
+
+const how_to_join =
+  "Connect again, and type: join NAME (up to {command.max_name_size} letters and digits)"
+
+pub const options: listener.Options = listener.Options {
+  idle_timeout: 10m,
+  shutdown_timeout: 4s,
+  files_per_connection: 0,
+  memory_per_connection: 2 * outbox.max_size,
+  limits: tasks.Limits { cpu: :per_slice(10s), memory: 4 << 20 },
+}
+
+// However the connection ends, even in a panic, this is dropped, and the player leaves the table.
+unique type Seated { ticket: Ticket } cleanup leave(ticket)
+
+fn leave(ticket: Ticket) {
+  shared_state.change(Shared, (state, tx) => state.leave(edit tx, ticket))
+}
+
+pub fn handle_connection(edit connection: Connection) {
+  connection.send("{welcome}\n")
+  seated = serve_at_door(edit connection) else return
+  serve_at_table(edit connection, seated.ticket)
+}
+
+// Returns none if the connection should end.
+fn serve_at_door(edit connection: Connection) -> Seated? {
+  loop {
+    connection.mark_idle()
+    line = connection.read_line(max_line_size).utf8_lossy()
+    if line.is_blank() { continue }
+
+    // Here a bad line ends the connection, since the client may be speaking some other protocol.
+    request = command.parse_at_door(line) else {
+      refuse(edit connection, how_to_join)
+      return none
+    }
+
+    {
+      match request {
+        :join(name, table_name) => return join(name, table_name)
+        :quit => {
+          connection.send("Goodbye.\n")
+          return none
+        }
+      }
+    } catch game_table.Refusal(refusal) {
+      refuse(edit connection, refusal.message)
+    }
+  }
+}
+
+fn join(name: command.Name, table_name: command.Name) -> Seated {
+  ticket = shared_state.change(Shared, (state, tx) => state.join(edit tx, name, table_name))
+  Seated { ticket }
+}
+
+fn serve_at_table(edit connection: Connection, ticket: Ticket) {
+  connection.read_timeout = options.idle_timeout
+  connection.idle_timeout = forever  // A player may only listen. TCP keepalive drops a dead one.
+  loop {
+    output = shared_state.change(Shared, (state, _) => state.take_output(ticket))
+    connection.send(output.text)
+    if output.is_last { return }
+
+    connection.mark_idle()
+    line = connection.read_line_or(
+      max_line_size,
+      lobby.table_changed(ticket.table_name),
+      () => shared_state.read(Shared, state => state.has_output(ticket)),
+    ) else continue
+    run_line(edit connection, ticket, line.utf8_lossy())
+  }
+}
+
+fn run_line(edit connection: Connection, ticket: Ticket, line: Str) {
+  if line.is_blank() { return }
+  request = command.parse(line) else return refuse(edit connection, "That isn't a command.")
+  shared_state.change(Shared, (state, tx) => state.run(edit tx, ticket, request))
+}
+
+fn refuse(edit connection: Connection, reason: Str) { connection.send("! {reason}\n") }
+
+// The listener calls this whenever a connection ends, unless handle_connection returned normally.
+pub fn send_goodbye(socket: net.Conn, reason: listener.EndReason) {
+  match reason {
+    :full => _ = Net.write(socket, "The server is full. Try again later.\n")
+    :draining => _ = Net.write(socket, "The server is shutting down.\n")
+    :idle => _ = Net.write(socket, "You were silent for too long.\n")
+    :too_long => _ = Net.write(socket, "! That line is too long.\n")
+    :stopped(_) | :closed | :aborted => {}
+  }
+}
