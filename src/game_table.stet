@@ -1,8 +1,7 @@
 // One table: who sits at it, and what each of them is told.
 import ./command { Command, Name }
 import ./outbox { Outbox }
-
-const max_players = 5
+import ./piece { max_players }
 
 pub type ClientId = distinct Int
 

@@ -1,0 +1,21 @@
+// Pieces and chains for the tests.
+import ./chain { Chain, Holder }
+import ./piece { Clip, Piece }
+
+pub const a1: Clip = Clip { owner: 0, number: 1 }
+pub const a2: Clip = Clip { owner: 0, number: 2 }
+pub const b1: Clip = Clip { owner: 1, number: 1 }
+pub const b2: Clip = Clip { owner: 1, number: 2 }
+
+pub fn chain_of(hooks: [(Piece, Holder)]) -> Chain {
+  var built = Chain()
+  for (added, holder) in hooks { built.add(added, holder) }
+  built
+}
+
+// Turns a generated number into one of the choices.
+pub fn pick<T: Copy>(choices: [T], roll: u8) -> T { choices[Int(roll) % choices.size] }
+
+pub fn holders_on(hanging: Chain) -> List<Holder> {
+  hanging.clips().reversed().map(clip => Holder.clip(clip)) + [Holder.magnet]
+}
