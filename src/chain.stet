@@ -53,13 +53,24 @@ pub proof fn beneath_follows_the_hooks(chain: Chain, piece: Piece, clip: Clip) {
       and (holder == clip or chain.is_beneath(:clip(holder), clip)))
 }
 
+pub proof fn beneath_is_deeper(chain: Chain, piece: Piece, clip: Clip) {
+  require chain.is_beneath(piece, clip)
+  decreases chain.depth(piece)
+
+  claim chain.has(:clip(clip)) and chain.depth(piece) > chain.depth(:clip(clip))
+
+  if chain.holder_of(piece) is :clip(holder) and holder != clip {
+    beneath_is_deeper(chain, :clip(holder), clip)
+  }
+}
+
 // A branch is its top piece and everything beneath that.
 pub fn Chain.is_in_branch(self, piece: Piece, top: Piece) -> Bool {
   piece == top or (top is :clip(clip) and @is_beneath(piece, clip))
 }
 
-pub fn Chain.branch(self, top: Piece) -> List<Piece> {
-  @pieces().filter(piece => @is_in_branch(piece, top))
+pub fn Chain.beneath(self, clip: Clip) -> List<Piece> {
+  @pieces().filter(piece => @is_beneath(piece, clip))
 }
 
 pub fn Chain.load(self, clip: Clip) -> Int {

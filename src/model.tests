@@ -1,7 +1,8 @@
 // A plain chain to test against, written from the spec. It only records what each piece is hooked
 // onto, and works out the rest by recursion.
 import ./chain { Holder }
-import ./piece { Piece }
+import ./piece { Clip, Piece }
+import ./strengths { Deal }
 
 pub data Model { hooks: Map<Piece, Holder> = Map() }
 
@@ -23,4 +24,23 @@ pub fn Model.load(self, top: Piece) -> Int { @held_by(top).sum(held => grams(hel
 pub fn Model.drop_branch(edit self, top: Piece) {
   for held in @held_by(top) { @drop_branch(held) }
   @hooks.swap_remove(top)
+}
+
+// Returns the clips that opened.
+pub fn Model.settle(edit self, deal: Deal) -> Set<Clip> {
+  var opened = Set<Clip>()
+  for top in @hooks.filter((_, holder) => holder == :magnet).keys() {
+    @settle_branch(top, deal, edit opened)
+  }
+
+  opened
+}
+
+// A clip is only judged once everything beneath it has settled.
+fn Model.settle_branch(edit self, top: Piece, deal: Deal, edit opened: Set<Clip>) {
+  for held in @held_by(top) { @settle_branch(held, deal, edit opened) }
+  if top is :clip(clip) and @load(top) > deal[clip.owner][clip.number - 1] {
+    opened.add(clip)
+    @drop_branch(top)
+  }
 }

@@ -1,6 +1,7 @@
 // Pieces and chains for the tests.
 import ./chain { Chain, Holder }
 import ./piece { Clip, Piece }
+import ./strengths { Deal, Strength }
 
 pub const a1: Clip = Clip { owner: 0, number: 1 }
 pub const a2: Clip = Clip { owner: 0, number: 2 }
@@ -18,4 +19,11 @@ pub fn pick<T: Copy>(choices: [T], roll: u8) -> T { choices[Int(roll) % choices.
 
 pub fn holders_on(hanging: Chain) -> List<Holder> {
   hanging.clips().reversed().map(clip => Holder.clip(clip)) + [Holder.magnet]
+}
+
+// The clips that aren't listed are as strong as can be.
+pub fn deal_of(listed: [(Clip, Strength)]) -> Deal {
+  var deal: Deal = [[16; 6]; 5]
+  for (clip, strength) in listed { deal[clip.owner][clip.number - 1] = strength }
+  deal
 }

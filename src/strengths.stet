@@ -1,0 +1,158 @@
+// The clips' secret strengths, and what weight does to them. Other modules can only learn of a
+// strength through `known_to`, `known_to_all` or a Fall, so keep this one small.
+import ./chain { Chain }
+import ./piece { Clip, Piece, Seat, clips_per_player, max_players }
+
+pub const weakest = 2
+pub const strongest = 16
+
+// The most grams that a clip can bear.
+pub type Strength = Int where weakest <= it <= strongest
+pub type Deal = [[Strength; clips_per_player]; max_players]
+
+pub type Knowledge = exactly(Strength) | at_least(Int)
+
+// A clip that opened, and the pieces that were beneath it.
+pub data Fall { clip: Clip, strength: Strength, load: Int, pieces: List<Piece> }
+
+pub type Strengths {
+  deal: Deal,
+  most_held: Map<Clip, Int> = Map(),
+  pub readonly opened: Set<Clip> = Set(),
+  pub readonly is_revealed: Bool = false,
+}
+  claim every clip, grams in @most_held { grams <= strength_in(@deal, clip) }
+
+fn strength_in(deal: Deal, clip: Clip) -> Strength { deal[clip.owner][clip.number - 1] }
+
+pub fn Strengths.new(deal: Deal) -> Strengths { Strengths { deal } }
+
+// Each strength is drawn by itself, so seeing some of them says nothing about the rest.
+pub fn Strengths.random() -> Strengths {
+  var deal: Deal = [[weakest; clips_per_player]; max_players]
+  for edit hand in deal {
+    for edit strength in hand { strength = weakest + Random.below(strongest - weakest + 1) }
+  }
+
+  Strengths(deal)
+}
+
+pub fn Strengths.reveal_all(edit self) { @is_revealed = true }
+
+pub fn Knowledge.allows(self, strength: Strength) -> Bool {
+  match self {
+    :exactly(known) => strength == known
+    :at_least(grams) => strength >= grams
+  }
+}
+
+pub fn Strengths.known_to_all(self, clip: Clip) -> Knowledge {
+  // A strength is public once its clip has opened or all are revealed, and not before.
+  claim (result is :exactly(_)) == (@opened.has(clip) or @is_revealed)
+
+  // What's given as known is true.
+  claim if result is :exactly(grams) { strength_in(@deal, clip) == grams }
+  claim if result is :at_least(grams) { strength_in(@deal, clip) >= grams }
+
+  if @opened.has(clip) or @is_revealed { return :exactly(strength_in(@deal, clip)) }
+  :at_least(@proven_minimum(clip))
+}
+
+pub fn Strengths.known_to(self, viewer: Seat, clip: Clip) -> Knowledge {
+  if clip.owner == viewer { :exactly(strength_in(@deal, clip)) } else { @known_to_all(clip) }
+}
+
+// If the table has seen the same things happen, a rival's closed clip looks the same in any deal.
+pub proof fn closed_clips_keep_their_secret(a: Strengths, b: Strengths, viewer: Seat, clip: Clip) {
+  require clip.owner != viewer and identical(a.most_held, b.most_held)
+  require not (a.opened.has(clip) or a.is_revealed or b.opened.has(clip) or b.is_revealed)
+
+  claim a.known_to(viewer, clip) == b.known_to(viewer, clip)
+}
+
+fn Strengths.proven_minimum(self, clip: Clip) -> Int { @most_held.get(clip) else weakest }
+
+spec fn is_overloaded(deal: Deal, hanging: Chain, clip: Clip) -> Bool {
+  hanging.has(:clip(clip)) and hanging.load(clip) > strength_in(deal, clip)
+}
+
+spec fn is_lowest_overloaded(deal: Deal, hanging: Chain, clip: Clip) -> Bool {
+  is_overloaded(deal, hanging, clip) and every other: Clip {
+    if is_overloaded(deal, hanging, other) {
+      hanging.depth(:clip(other)) <= hanging.depth(:clip(clip))
+    }
+  }
+}
+
+fn lowest_overloaded(deal: Deal, hanging: Chain) -> Clip? {
+  claim if result is some(clip) { is_lowest_overloaded(deal, hanging, clip) }
+  claim if result is none {
+    every clip: Clip { not is_overloaded(deal, hanging, clip) }
+  }
+
+  overloaded = hanging.clips().filter(clip => hanging.load(clip) > strength_in(deal, clip))
+  overloaded.max_by(clip => hanging.depth(:clip(clip)))
+}
+
+// Opens clips until the chain holds, and returns the falls in the order that they happened.
+pub fn Strengths.settle(edit self, edit hanging: Chain) -> List<Fall> {
+  claim every clip: Clip { not is_overloaded(@deal, hanging, clip) }
+  claim every fall in result {
+    fall.strength == strength_in(@deal, fall.clip) and fall.load > fall.strength
+  }
+
+  claim every clip: Clip {
+    @opened.has(clip) == ((old @opened).has(clip) or result.any(fall => fall.clip == clip))
+  }
+
+  claim @deal == old @deal and @is_revealed == old @is_revealed
+
+  var falls = List<Fall>()
+  while lowest_overloaded(@deal, hanging) is some(clip) { falls.push(@open(edit hanging, clip)) }
+  @note_loads(hanging, hanging.clips())
+  falls
+}
+
+fn Strengths.open(edit self, edit hanging: Chain, clip: Clip) -> Fall {
+  // A clip only opens under the load that it has now, and while no lower one is overloaded.
+  proved require is_lowest_overloaded(@deal, hanging, clip)
+
+  // What's reported to have fallen is what was beneath it, and nothing else leaves the chain.
+  claim result.load == (old hanging).load(clip)
+  claim every other: Piece {
+    result.pieces.has(other) == (old hanging).is_beneath(other, clip)
+  }
+
+  claim every other: Piece {
+    hanging.has(other)
+      == ((old hanging).has(other) and not (old hanging).is_in_branch(other, :clip(clip)))
+  }
+
+  // The clips beneath it would have opened first, so they've proved that they bear their loads.
+  lower_clips = hanging.clips().filter(lower => hanging.is_beneath(:clip(lower), clip))
+  prove every lower in lower_clips {
+    hanging.has(:clip(lower)) and hanging.depth(:clip(lower)) > hanging.depth(:clip(clip))
+  } by {
+    chain.beneath_is_deeper(hanging, :clip(lower), clip)
+  }
+
+  @note_loads(hanging, lower_clips)
+  fall = Fall {
+    clip,
+    strength: strength_in(@deal, clip),
+    load: hanging.load(clip),
+    pieces: hanging.beneath(clip),
+  }
+
+  @opened.add(clip)
+  hanging.drop_branch(:clip(clip))
+  fall
+}
+
+fn Strengths.note_loads(edit self, hanging: Chain, clips: [Clip]) {
+  proved require every clip in clips { hanging.load(clip) <= strength_in(@deal, clip) }
+
+  for clip in clips {
+    @most_held[clip] = max(@proven_minimum(clip), hanging.load(clip))
+  }
+}
