@@ -26,9 +26,9 @@ pub fn Model.drop_branch(edit self, top: Piece) {
   @hooks.swap_remove(top)
 }
 
-// Returns the clips that opened.
-pub fn Model.settle(edit self, deal: Deal) -> Set<Clip> {
-  var opened = Set<Clip>()
+// Returns the clips that opened, and their loads.
+pub fn Model.settle(edit self, deal: Deal) -> Map<Clip, Int> {
+  var opened = Map<Clip, Int>()
   for top in @hooks.filter((_, holder) => holder == :magnet).keys() {
     @settle_branch(top, deal, edit opened)
   }
@@ -37,10 +37,19 @@ pub fn Model.settle(edit self, deal: Deal) -> Set<Clip> {
 }
 
 // A clip is only judged once everything beneath it has settled.
-fn Model.settle_branch(edit self, top: Piece, deal: Deal, edit opened: Set<Clip>) {
+fn Model.settle_branch(edit self, top: Piece, deal: Deal, edit opened: Map<Clip, Int>) {
   for held in @held_by(top) { @settle_branch(held, deal, edit opened) }
   if top is :clip(clip) and @load(top) > deal[clip.owner][clip.number - 1] {
-    opened.add(clip)
+    opened[clip] = @load(top)
     @drop_branch(top)
   }
+}
+
+fn Model.clips_above(self, low: Piece) -> Int {
+  if @hooks[low] is :clip(holder) { 1 + @clips_above(:clip(holder)) } else { 0 }
+}
+
+pub fn Model.earnings(self, seat: Int) -> Int {
+  charms = @hooks.keys().filter(held => held is :charm(owner, _) and owner == seat)
+  charms.sum(charm => grams(charm) * @clips_above(charm))
 }

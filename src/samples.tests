@@ -1,5 +1,7 @@
 // Pieces and chains for the tests.
+import random
 import ./chain { Chain, Holder }
+import ./game { Game, Play }
 import ./piece { Clip, Piece }
 import ./strengths { Deal, Strength }
 
@@ -26,4 +28,19 @@ pub fn deal_of(listed: [(Clip, Strength)]) -> Deal {
   var deal: Deal = [[16; 6]; 5]
   for (clip, strength) in listed { deal[clip.owner][clip.number - 1] = strength }
   deal
+}
+
+// A random legal play, which favors the deep places where things go wrong.
+pub fn random_play(current: Game, edit rng: random.Rng) -> Play {
+  seat = current.seat_to_play()
+  deepest = current.chain.clips().sorted_by(clip => current.chain.depth(:clip(clip))).last_items(4)
+  holders = deepest.map(clip => Holder.clip(clip)) + [Holder.magnet]
+  var plays: List<Play> = [:pass]
+  for holder in holders {
+    plays += current.hand(seat).map(held => Play.add(held, holder))
+    plays += current.chain.pieces().map(top => Play.move(top, holder))
+  }
+
+  legal = plays.filter(play => current.refusal(seat, play) is none)
+  rng.choice(legal) else panic("passing is always legal")
 }

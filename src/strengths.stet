@@ -76,6 +76,10 @@ spec fn is_overloaded(deal: Deal, hanging: Chain, clip: Clip) -> Bool {
   hanging.has(:clip(clip)) and hanging.load(clip) > strength_in(deal, clip)
 }
 
+pub spec fn Strengths.can_bear(self, hanging: Chain) -> Bool {
+  every clip: Clip { not is_overloaded(@deal, hanging, clip) }
+}
+
 spec fn is_lowest_overloaded(deal: Deal, hanging: Chain, clip: Clip) -> Bool {
   is_overloaded(deal, hanging, clip) and every other: Clip {
     if is_overloaded(deal, hanging, other) {
@@ -96,7 +100,7 @@ fn lowest_overloaded(deal: Deal, hanging: Chain) -> Clip? {
 
 // Opens clips until the chain holds, and returns the falls in the order that they happened.
 pub fn Strengths.settle(edit self, edit hanging: Chain) -> List<Fall> {
-  claim every clip: Clip { not is_overloaded(@deal, hanging, clip) }
+  claim @can_bear(hanging)
   claim every fall in result {
     fall.strength == strength_in(@deal, fall.clip) and fall.load > fall.strength
   }

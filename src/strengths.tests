@@ -61,7 +61,7 @@ test "every piece in a heap settles as it does in the plain model" (deal: Deal, 
     }
   }
 
-  expect Set.of(clips.settle(edit hanging).map(fall => fall.clip)) == plain.settle(deal)
+  expect Map.of(clips.settle(edit hanging), fall => (fall.clip, fall.load)) == plain.settle(deal)
   expect Set.of(hanging.pieces()) == Set.of(plain.hooks.keys())
 }
 

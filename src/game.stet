@@ -1,0 +1,163 @@
+// The rules of one game: whose turn it is, what they may do, and what it scores.
+import ./chain { Chain, Holder }
+import ./piece { Charm, Clip, Piece, Seat, max_players }
+import ./strengths { Fall, Strengths }
+
+pub const min_players = 2
+const min_rounds = 8
+
+pub type PlayerCount = Int where min_players <= it <= max_players
+
+pub type Play = add(Piece, Holder) | move(Piece, Holder) | pass
+
+pub table Refusal | message: Str {
+  game_over       | "The game is over. For another, type: start"
+  not_your_turn   | "It isn't your turn."
+  not_yours       | "That isn't yours."
+  has_opened      | "That clip has opened, and is out of the game."
+  already_hanging | "That's already on the chain, though you can move it."
+  second_clip     | "Only one more paperclip a turn. Now hang a charm, move a branch or pass."
+  not_hanging     | "That isn't on the chain."
+  no_such_holder  | "Nothing can hang from a clip that isn't on the chain."
+  charm_on_magnet | "Charms aren't magnetic, so they have to hang from a clip."
+  loops           | "A branch can't hang from itself."
+  same_place      | "It already hangs there."
+}
+
+// What the table sees come of a play. If it ended a round, `earnings` has each seat's.
+pub data Outcome { falls: List<Fall>, earnings: List<Int>? }
+
+pub type Game {
+  pub readonly players: PlayerCount,
+  pub readonly strengths: Strengths,
+  pub readonly scores: List<Int>,
+  pub readonly chain: Chain = Chain(),
+  pub readonly turns_taken: Size = 0,
+  pub readonly has_added_clip: Bool = false,  // in this turn
+}
+  claim @scores.size == @players
+
+  // The strengths are revealed when the last turn has been taken, and no sooner.
+  claim @strengths.is_revealed == (@turns_taken >= rounds_for(@players) * @players)
+
+// Going last in a round is an advantage, so the lead rotates, and everyone leads equally often.
+pub fn rounds_for(players: PlayerCount) -> Int { min_rounds.round_up(players) }
+
+pub fn Game.new(players: PlayerCount, take dealt: Strengths) -> Game {
+  require not dealt.is_revealed
+
+  Game { players, strengths: dealt, scores: List.filled(players, 0) }
+}
+
+pub fn Game.is_over(self) -> Bool { @strengths.is_revealed }
+
+pub fn Game.rounds_played(self) -> Int { @turns_taken / @players }
+
+pub fn Game.seat_to_play(self) -> Seat { (@rounds_played() + @turns_taken) % @players }
+
+// Whatever falls goes back to its owner, so a hand is all that's neither hanging nor opened.
+pub fn Game.hand(self, seat: Seat) -> List<Piece> {
+  clips = piece.clips_of(seat).filter(clip => not @strengths.opened.has(clip))
+  owned = clips.map(clip => Piece.clip(clip)) + Charm.all.map(kind => Piece.charm(seat, kind))
+  owned.filter(held => not @chain.has(held))
+}
+
+pub fn Game.leaders(self) -> List<Seat> {
+  seats = List.filled_by(@players, seat => Seat(seat))
+  seats.filter(seat => @scores.all(score => score <= @scores[seat]))
+}
+
+// What a charm earns in a round: its grams, for each clip above it.
+pub fn charm_earnings(hanging: Chain, owner: Seat, kind: Charm) -> Int {
+  charm = Piece.charm(owner, kind)
+  if hanging.has(charm) { kind.grams * hanging.depth(charm) } else { 0 }
+}
+
+pub proof fn deeper_charms_earn_more(low: Chain, high: Chain, owner: Seat, kind: Charm) {
+  require low.has(:charm(owner, kind)) and high.has(:charm(owner, kind))
+  require low.depth(:charm(owner, kind)) > high.depth(:charm(owner, kind))
+
+  claim charm_earnings(low, owner, kind) > charm_earnings(high, owner, kind)
+}
+
+fn round_earnings(hanging: Chain, seat: Seat) -> Int {
+  Charm.all.sum(kind => charm_earnings(hanging, seat, kind))
+}
+
+// Whoever opens a clip loses its load in points. They go to its owner, if that's someone else.
+fn pay_for_fall(edit scores: [Int], culprit: Seat, fall: Fall) {
+  scores[culprit] -= fall.load
+  if fall.clip.owner != culprit { scores[fall.clip.owner] += fall.load }
+}
+
+pub fn Game.refusal(self, seat: Seat, play: Play) -> Refusal? {
+  if @is_over() { return :game_over }
+  if seat != @seat_to_play() { return :not_your_turn }
+  match play {
+    :add(played, _) | :move(played, _) if played.owner() != seat => :not_yours
+    :add(added, holder) => @refusal_to_add(added) else @refusal_to_hook(added, holder)
+    :move(top, holder) => @refusal_to_move(top, holder) else @refusal_to_hook(top, holder)
+    :pass => none
+  }
+}
+
+fn Game.refusal_to_add(self, added: Piece) -> Refusal? {
+  if @chain.has(added) { return :already_hanging }
+  :clip(clip) = added else return none
+  if @strengths.opened.has(clip) { return :has_opened }
+  if @has_added_clip { :second_clip } else { none }
+}
+
+fn Game.refusal_to_move(self, top: Piece, holder: Holder) -> Refusal? {
+  if not @chain.has(top) { return :not_hanging }
+  if @chain.would_loop(top, holder) { return :loops }
+  if @chain.holder_of(top) == holder { :same_place } else { none }
+}
+
+fn Game.refusal_to_hook(self, hooked: Piece, holder: Holder) -> Refusal? {
+  if not @chain.has_holder(holder) { return :no_such_holder }
+  if hooked is :charm(_, _) and holder is :magnet { :charm_on_magnet } else { none }
+}
+
+pub fn Game.play(edit self, seat: Seat, play: Play) -> Outcome fails Refusal {
+  // Nobody plays out of turn, or with someone else's piece, and a refused play changes nothing.
+  claim if succeeds {
+    seat == (old self).seat_to_play() and not (old self).is_over()
+  }
+
+  claim if succeeds and play is :add(played, _) | :move(played, _) { played.owner() == seat }
+  claim if fails { identical(self, old self) }
+
+  // The game can't get stuck, since whoever's turn it is can always end it.
+  claim if play is :pass and seat == (old self).seat_to_play() and not (old self).is_over() {
+    succeeds and @turns_taken == old @turns_taken + 1
+  }
+
+  // No play leaves a clip overloaded.
+  claim if succeeds { @strengths.can_bear(@chain) }
+
+  if @refusal(seat, play) is some(reason) { fail reason }
+  match play {
+    :add(added, holder) => @chain.add(added, holder)
+    :move(top, holder) => @chain.move_branch(top, holder)
+    :pass => {}
+  }
+
+  falls = @strengths.settle(edit @chain)
+  for fall in falls { pay_for_fall(edit @scores, seat, fall) }
+
+  // A turn only goes on after a new clip that brings nothing down.
+  @has_added_clip = play is :add(:clip(_), _) and falls.is_empty()
+  Outcome { falls, earnings: if @has_added_clip { none } else { @end_turn() } }
+}
+
+// Returns each seat's earnings, if that was the last turn of a round.
+fn Game.end_turn(edit self) -> List<Int>? {
+  @turns_taken += 1
+  if @turns_taken >= rounds_for(@players) * @players { @strengths.reveal_all() }
+  if @turns_taken % @players != 0 { return none }
+
+  earnings = List.filled_by(@players, seat => round_earnings(@chain, seat))
+  for seat, points in earnings { @scores[seat] += points }
+  earnings
+}
