@@ -1,0 +1,81 @@
+// Draws a game as one player sees it. `names` has the players' names, by seat.
+import unicode
+import ./chain { Holder }
+import ./game { Game }
+import ./piece { Clip, Piece, Seat }
+import ./strengths
+
+pub fn draw(current: Game, names: [Text], viewer: Seat) -> Text {
+  rows = rows_under(current, names, viewer, :magnet, "  ")
+  hanging = if rows.is_empty() {
+    "  (nothing hangs here)\n"
+  } else {
+    unicode.format_table(rows, [])
+  }
+
+  "[MAGNET]\n{hanging}{hand(current, viewer)}\nScores: {by_player(names, current.scores)}"
+}
+
+pub fn by_player(names: [Text], points: [Int]) -> Text {
+  List.filled_by(names.size, seat => "{names[seat]} {points[seat]}").join(", ")
+}
+
+pub fn piece_name(names: [Text], named: Piece) -> Text {
+  match named {
+    :clip(clip) => "{names[clip.owner]}'s {clip.label()}"
+    :charm(owner, kind) => "{names[owner]}'s {kind.name}"
+  }
+}
+
+fn rows_under(
+  current: Game,
+  names: [Text],
+  viewer: Seat,
+  holder: Holder,
+  indent: Str,
+) -> List<List<Text>> {
+  hooked = current.chain.pieces().filter(held => current.chain.holder_of(held) == holder)
+  var rows = List<List<Text>>()
+
+  // Charms come first, so that each is drawn close to its clip.
+  for at, held in hooked.sorted_by(other => other is :clip(_)) {
+    (stem, stem_below) = if at == hooked.size - 1 { ("`- ", "   ") } else { ("|- ", "|  ") }
+    title = "{indent}{stem}{piece_name(names, held)}"
+    match held {
+      :charm(owner, kind) => {
+        earnings = game.charm_earnings(current.chain, owner, kind)
+        rows.push([title, "weighs {kind.grams}g", "earns {earnings}"])
+      }
+      :clip(clip) => {
+        rows.push([title, "load {current.chain.load(clip)}g", strength_note(current, viewer, clip)])
+        rows += rows_under(current, names, viewer, :clip(clip), "{indent}{stem_below}")
+      }
+    }
+  }
+
+  rows
+}
+
+fn strength_note(current: Game, viewer: Seat, clip: Clip) -> Text {
+  match current.strengths.known_to(viewer, clip) {
+    :exactly(grams) => "strength {grams}"
+    :at_least(grams) if grams > strengths.weakest => "strength {grams}+"
+    :at_least(_) => "strength ?"
+  }
+}
+
+fn hand(current: Game, viewer: Seat) -> Text {
+  var clips = List<Text>(), charms = List<Text>()
+  for held in current.hand(viewer) {
+    match held {
+      :clip(clip) => clips.push("{clip.label()} {strength_note(current, viewer, clip)}")
+      :charm(_, kind) => charms.push("{kind.name} {kind.grams}g")
+    }
+  }
+
+  "Your clips: {listed(clips)}\nYour charms: {listed(charms)}"
+}
+
+fn listed(items: [Text]) -> Text {
+  if items.is_empty() { "none" } else { items.join(", ") }
+}
