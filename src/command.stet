@@ -1,4 +1,7 @@
 // Parses the lines that clients send. Upper and lower case are the same, except in chat.
+import ./chain { Holder }
+import ./game { Play }
+import ./piece { Charm, Clip, Piece, Seat }
 
 pub const max_name_size = 16
 const default_table = "main"
@@ -11,7 +14,7 @@ pub type Name = Text
 pub type DoorCommand = join(name: Name, table_name: Name) | quit
 
 // What a seated player can ask for.
-pub type Command = say(Text) | quit
+pub type Command = start | play(Play) | look | say(Text) | quit
 
 pub fn parse_at_door(line: Str) -> DoorCommand? {
   lowered = line.lower_ascii()
@@ -23,13 +26,36 @@ pub fn parse_at_door(line: Str) -> DoorCommand? {
   }
 }
 
-pub fn parse(line: Str) -> Command? {
+pub fn parse(line: Str, seat: Seat) -> Command? {
   lowered = line.lower_ascii()
   match lowered.words().list() {
+    ["start"] => :start
+    ["pass"] => :play(:pass)
+    ["look"] => :look
     ["say", _, ..] => :say(try printable(line.trim()["say".size..].trim()))
     ["quit"] => :quit
+    [verb, what, where_to] | [verb, what, "on" | "onto" | "to", where_to] =>
+      :play(try parse_play(verb, try parse_piece(what, seat), try parse_holder(where_to)))
     else => none
   }
+}
+
+fn parse_play(verb: Str, played: Piece, holder: Holder) -> Play? {
+  match verb {
+    "hook" | "hang" => :add(played, holder)
+    "move" => :move(played, holder)
+    else => none
+  }
+}
+
+// A charm's name means the speaker's own.
+fn parse_piece(word: Str, seat: Seat) -> Piece? {
+  if Charm.from_name(word) is some(kind) { return :charm(seat, kind) }
+  :clip(try Clip.from_label(word))
+}
+
+fn parse_holder(word: Str) -> Holder? {
+  if word == "magnet" { :magnet } else { :clip(try Clip.from_label(word)) }
 }
 
 // With a control character, chat could redraw a terminal, and pass for the server's own words.

@@ -11,7 +11,7 @@ pub type PlayerCount = Int where min_players <= it <= max_players
 pub type Play = add(Piece, Holder) | move(Piece, Holder) | pass
 
 pub table Refusal | message: Str {
-  game_over       | "The game is over. For another, type: start"
+  game_over       | "The game is over."
   not_your_turn   | "It isn't your turn."
   not_yours       | "That isn't yours."
   has_opened      | "That clip has opened, and is out of the game."

@@ -1,53 +1,127 @@
-// One table: who sits at it, and what each of them is told.
+// One table: who sits at it, the game that they're playing, and what each of them is told.
 import ./command { Command, Name }
+import ./game { Game, Play, PlayerCount }
+import ./narration
 import ./outbox { Outbox }
-import ./piece { max_players }
+import ./picture
+import ./piece { Seat, max_players }
+import ./strengths { Strengths }
 
 pub type ClientId = distinct Int
 
-data Player { name: Name, client: ClientId, outbox: Outbox = Outbox {} }
+data Client { id: ClientId, outbox: Outbox = Outbox {} }
 
-pub type GameTable { name: Name, players: List<Player> = [] }
+// A player who leaves during a game keeps their seat until it ends, with no client.
+data Player { name: Name, client: Client? }
+
+// `game` is none between games.
+pub type GameTable { name: Name, players: List<Player> = [], game: Game? = none }
 
 pub table Refusal | message: Str {
   name_taken      | "Someone at that table has that name."
   table_full      | "That table is full. Try another: join NAME TABLE"
+  table_busy      | "That table is in the middle of a game. Try another: join NAME TABLE"
+  bad_command     | "That isn't a command."
+  already_started | "The game has already started."
+  too_few_players | "A game needs at least two players."
+  no_game         | "No game is being played. To begin one, type: start"
 }
 
 pub fn GameTable.new(name: Name) -> GameTable { GameTable { name } }
 
-pub fn GameTable.is_deserted(self) -> Bool { @players.is_empty() }
+pub fn GameTable.is_deserted(self) -> Bool { @players.all(player => player.client is none) }
 
-pub fn GameTable.seat_of(self, client: ClientId) -> Int? {
-  @players.find_where(player => player.client == client)
+pub fn GameTable.seat_of(self, id: ClientId) -> Seat? {
+  Seat(try @players.find_where(player => player.client?.id == id))
 }
 
-pub fn GameTable.join(edit self, name: Name, client: ClientId) {
+pub fn GameTable.join(edit self, name: Name, id: ClientId) {
+  if @game is not none { fail Refusal.table_busy }
   if @players.any(player => player.name == name) { fail Refusal.name_taken }
   if @players.size >= max_players { fail Refusal.table_full }
-  @players.push(Player { name, client })
+  @players.push(Player { name, client: Client { id } })
   @announce("{name} sits down at table {@name}. Here now: {@names().join(", ")}.")
+  @tell(@players.size - 1, "Once everyone is here, type: start")
 }
 
-pub fn GameTable.leave(edit self, seat: Int) {
-  player = @players.remove(seat)
-  @announce("{player.name} has left.")
+pub fn GameTable.leave(edit self, seat: Seat) {
+  @players[seat].client = none
+  @announce("{@players[seat].name} has left.")
+  if @game is none { @free_empty_seats() }
 }
 
-pub fn GameTable.run(edit self, seat: Int, command: Command) {
-  match command {
-    :say(text) => @announce("<{@players[seat].name}> {text}")
-    :quit => @players[seat].outbox.close("Goodbye.")
+fn GameTable.free_empty_seats(edit self) { @players.retain(player => player.client is not none) }
+
+pub fn GameTable.run(edit self, seat: Seat, line: Str) {
+  if line.is_blank() { return }
+  request = command.parse(line, seat) else return @refuse(seat, Refusal.bad_command.message)
+  @obey(seat, request) catch failure {
+    match failure {
+      Refusal(reason) => @refuse(seat, reason.message)
+      game.Refusal(reason) => @refuse(seat, reason.message)
+    }
   }
 }
 
-pub fn GameTable.has_output(self, seat: Int) -> Bool { @players[seat].outbox.text != "" }
-
-pub fn GameTable.take_output(edit self, seat: Int) -> Outbox {
-  replace(edit @players[seat].outbox, Outbox {})
+fn GameTable.obey(edit self, seat: Seat, request: Command) {
+  match request {
+    :start => @start(seat)
+    :play(play) => @play(seat, play)
+    :look => @tell(seat, picture.draw(@game else fail Refusal.no_game, @names(), seat))
+    :say(text) => @announce("<{@players[seat].name}> {text}")
+    :quit => if edit @players[seat].client is some(client) { client.outbox.close("Goodbye.") }
+  }
 }
 
-pub fn GameTable.tell(edit self, seat: Int, lines: Str) { @players[seat].outbox.add(lines) }
+fn GameTable.start(edit self, seat: Seat) {
+  if @game is not none { fail Refusal.already_started }
+  players = PlayerCount.of(@players.size) else fail Refusal.too_few_players
+  dealt = Game(players, Strengths.random())
+  @announce("{@players[seat].name} starts the game.\n{narration.round_heading(dealt)}")
+  @game = dealt
+  @begin_turn()
+}
+
+fn GameTable.play(edit self, seat: Seat, play: Play) {
+  before = copy (@game else fail Refusal.no_game)
+  var after = before
+  outcome = after.play(seat, play)
+  @announce(narration.play_line(@names(), seat, play))
+  for line in narration.outcome_lines(@names(), before, after, outcome) { @announce(line) }
+
+  @game = after
+  if after.is_over() {
+    @game = none
+    @free_empty_seats()
+  } else if after.has_added_clip {
+    @tell(seat, "Still your turn: hang a charm, move a branch or pass.")
+  } else {
+    @begin_turn()
+  }
+}
+
+fn GameTable.begin_turn(edit self) {
+  current = @game else panic("turns only begin during a game")
+  seat = current.seat_to_play()
+  view = picture.draw(current, @names(), seat)
+  @announce("It's {@players[seat].name}'s turn.")
+  @tell(seat, "\n{view}\nYour turn: you may hook a clip, and then hang, move or pass.")
+}
+
+pub fn GameTable.has_output(self, seat: Seat) -> Bool {
+  @players[seat].client is some(client) and client.outbox.text != ""
+}
+
+pub fn GameTable.take_output(edit self, seat: Seat) -> Outbox {
+  edit client = @players[seat].client else panic("only a client asks for output")
+  replace(edit client.outbox, Outbox {})
+}
+
+fn GameTable.tell(edit self, seat: Seat, lines: Str) {
+  if edit @players[seat].client is some(client) { client.outbox.add(lines) }
+}
+
+fn GameTable.refuse(edit self, seat: Seat, reason: Str) { @tell(seat, "! {reason}") }
 
 fn GameTable.announce(edit self, lines: Str) {
   for seat in 0..@players.size { @tell(seat, lines) }

@@ -2,9 +2,10 @@
 // fails or panics, the tables stay as they were.
 import shared_state { SharedState, Table, Tx, Visitor }
 import tasks
-import ./command { Command, Name }
+import ./command { Name }
 import ./game_table { ClientId, GameTable }
 import ./outbox { Outbox }
+import ./piece { Seat }
 
 const any_table_changed = tasks.Notify.new()
 
@@ -30,7 +31,7 @@ fn Lobby.issue_ticket(edit self, table_name: Name) -> Ticket {
   Ticket { table_name, client: ClientId(@tickets_issued) }
 }
 
-fn Lobby.seat_of(self, ticket: Ticket) -> Int? {
+fn Lobby.seat_of(self, ticket: Ticket) -> Seat? {
   (try @tables.get(ticket.table_name)).seat_of(ticket.client)
 }
 
@@ -49,9 +50,9 @@ pub fn Lobby.leave(edit self, edit tx: Tx, ticket: Ticket) {
   tx.wake_all(table_changed(ticket.table_name))
 }
 
-pub fn Lobby.run(edit self, edit tx: Tx, ticket: Ticket, command: Command) {
+pub fn Lobby.run(edit self, edit tx: Tx, ticket: Ticket, line: Str) {
   seat = @seat_of(ticket) else return
-  @tables.at_to_edit(ticket.table_name).run(seat, command)
+  @tables.at_to_edit(ticket.table_name).run(seat, line)
   tx.wake_all(table_changed(ticket.table_name))
 }
 

@@ -71,3 +71,40 @@ test "a shutdown tells the players, and doesn't wait for them" with scenarios {
     expect receive("ann") == "The server is shutting down.\n"
   })
 }
+
+test "a game needs two players, and takes no more once it has begun" with scenarios {
+  with_server(() => {
+    seat(["ann"])
+    expect send("ann", "start") == "! A game needs at least two players.\n"
+    expect send("ann", each("pass", "look")).starts_with("! No game is being played.")
+    seat(["bob"])
+    expect send("ann", "start").contains("Your turn")
+    expect send("ann", "start") == "! The game has already started.\n"
+    expect send("cy", "join cy").contains("! That table is in the middle of a game.")
+  })
+}
+
+test "a game is played to its end, and another can follow" with scenarios {
+  with_server(() => {
+    seat(["ann", "bob"])
+    _ = send("ann", "start\nhook a1 on magnet\nhang bell on a1")
+    for turn in 0..7 { _ = send(["bob", "ann"][turn % 2], "pass\npass") }
+    ending = send("ann", "pass")
+    expect ending.contains("The game is over. The strengths were:\n  ann: a1 ")
+    expect ending.contains("Final scores: ann 16, bob 0\nann wins!\n")
+    expect send("bob", "start\nlook").contains("(nothing hangs here)")
+  })
+}
+
+test "when everyone plays at once, turns are still taken in order" with scenarios {
+  with_server(() => {
+    names = ["ann", "bob", "cy"]
+    seat(["ann", "bob", "cy", "di"])
+    _ = send("di", "start")
+    replies = simulate(only: [], () => tasks.map(names, name => send(name, "pass")))
+    accepted = replies.count(reply => not reply.contains("! It isn't your turn."))
+    heard = receive("di")
+    passes = heard.lines().filter_map(line => line.strip_suffix(" passes."))
+    expect accepted >= 1 and passes == names[..accepted]
+  })
+}

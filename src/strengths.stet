@@ -1,5 +1,5 @@
 // The clips' secret strengths, and what weight does to them. Other modules can only learn of a
-// strength through `known_to`, `known_to_all` or a Fall, so keep this one small.
+// strength what this one chooses to tell them, so keep it small.
 import ./chain { Chain }
 import ./piece { Clip, Piece, Seat, clips_per_player, max_players }
 
@@ -70,7 +70,12 @@ pub proof fn closed_clips_keep_their_secret(a: Strengths, b: Strengths, viewer: 
   claim a.known_to(viewer, clip) == b.known_to(viewer, clip)
 }
 
-fn Strengths.proven_minimum(self, clip: Clip) -> Int { @most_held.get(clip) else weakest }
+// The least that a strength can be, given the loads that the table has seen its clip bear.
+pub fn Strengths.proven_minimum(self, clip: Clip) -> Int {
+  claim result <= strength_in(@deal, clip)
+
+  @most_held.get(clip) else weakest
+}
 
 spec fn is_overloaded(deal: Deal, hanging: Chain, clip: Clip) -> Bool {
   hanging.has(:clip(clip)) and hanging.load(clip) > strength_in(deal, clip)

@@ -82,14 +82,8 @@ fn serve_at_table(edit connection: Connection, ticket: Ticket) {
       lobby.table_changed(ticket.table_name),
       () => shared_state.read(Shared, state => state.has_output(ticket)),
     ) else continue
-    run_line(edit connection, ticket, line.utf8_lossy())
+    shared_state.change(Shared, (state, tx) => state.run(edit tx, ticket, line.utf8_lossy()))
   }
-}
-
-fn run_line(edit connection: Connection, ticket: Ticket, line: Str) {
-  if line.is_blank() { return }
-  request = command.parse(line) else return refuse(edit connection, "That isn't a command.")
-  shared_state.change(Shared, (state, tx) => state.run(edit tx, ticket, request))
 }
 
 fn refuse(edit connection: Connection, reason: Str) { connection.send("! {reason}\n") }
