@@ -2,6 +2,7 @@
 import ./chain { Holder }
 import ./game { Play }
 import ./piece { Charm, Clip, Piece, Seat }
+import ./strengths { Strength }
 
 pub const max_name_size = 16
 const default_table = "main"
@@ -14,7 +15,7 @@ pub type Name = Text
 pub type DoorCommand = join(name: Name, table_name: Name) | quit
 
 // What a seated player can ask for.
-pub type Command = start | play(Play) | look | say(Text) | quit
+pub type Command = start | play(Play) | boast(Clip, Strength) | look | say(Text) | quit
 
 pub fn parse_at_door(line: Str) -> DoorCommand? {
   lowered = line.lower_ascii()
@@ -31,6 +32,8 @@ pub fn parse(line: Str, seat: Seat) -> Command? {
   match lowered.words().list() {
     ["start"] => :start
     ["pass"] => :play(:pass)
+    ["boast", label, grams] =>
+      :boast(try Clip.from_label(label), try Strength.of(try grams.to_int()))
     ["look"] => :look
     ["say", _, ..] => :say(try printable(line.trim()["say".size..].trim()))
     ["quit"] => :quit

@@ -20,3 +20,9 @@ test "a play names a piece and a holder" {
   expect parse("move b2 to magnet", 1) == :play(:move(:clip(b2), :magnet))
   expect parse(each("hook b2", "hook b7 a1", "hang key on bell", "drop b2 a1", "pass 1"), 1) is none
 }
+
+test "a boast has to be a strength that a clip could have" {
+  grams = each(2, 16)
+  expect parse("boast a1 {grams}", 0) == :boast(a1, grams)
+  expect parse("boast a1 {each("1", "17", "-3", "99999999999999999999", "lots")}", 0) is none
+}

@@ -1,7 +1,8 @@
 // The rules of one game: whose turn it is, what they may do, and what it scores.
+import ./boast { Verdict }
 import ./chain { Chain, Holder }
 import ./piece { Charm, Clip, Piece, Seat, max_players }
-import ./strengths { Fall, Strengths }
+import ./strengths { Fall, Strength, Strengths }
 
 pub const min_players = 2
 const min_rounds = 8
@@ -22,6 +23,7 @@ pub table Refusal | message: Str {
   charm_on_magnet | "Charms aren't magnetic, so they have to hang from a clip."
   loops           | "A branch can't hang from itself."
   same_place      | "It already hangs there."
+  second_boast    | "You've already boasted of that clip, and have to stand by it."
 }
 
 // What the table sees come of a play. If it ended a round, `earnings` has each seat's.
@@ -32,6 +34,7 @@ pub type Game {
   pub readonly strengths: Strengths,
   pub readonly scores: List<Int>,
   pub readonly chain: Chain = Chain(),
+  pub readonly boasts: Map<Clip, Strength> = Map(),
   pub readonly turns_taken: Size = 0,
   pub readonly has_added_clip: Bool = false,  // in this turn
 }
@@ -160,4 +163,22 @@ fn Game.end_turn(edit self) -> List<Int>? {
   earnings = List.filled_by(@players, seat => round_earnings(@chain, seat))
   for seat, points in earnings { @scores[seat] += points }
   earnings
+}
+
+// A player may boast at any time, but only once of each clip, so that a lie can't be taken back.
+pub fn Game.boast(edit self, seat: Seat, clip: Clip, boasted: Strength) fails Refusal {
+  // A boast is only talk, and only about one's own clip.
+  claim identical(self, Game { ..old self, boasts: @boasts })
+  claim if succeeds { clip.owner == seat }
+
+  if @is_over() { fail Refusal.game_over }
+  if clip.owner != seat { fail Refusal.not_yours }
+  if @strengths.opened.has(clip) { fail Refusal.has_opened }
+  if @boasts.has(clip) { fail Refusal.second_boast }
+  @boasts[clip] = boasted
+}
+
+// What the table can tell of the boast about a clip. It's none if there hasn't been one.
+pub fn Game.verdict(self, clip: Clip) -> Verdict? {
+  boast.judge(try @boasts.get(clip), @strengths.known_to_all(clip))
 }

@@ -111,3 +111,12 @@ test "a whole game agrees with the plain model" (
     expect current.scores == scores and current.turns_taken == turns
   }
 }
+
+test "a player boasts once of each closed clip of their own, even out of turn" {
+  var current = opening()
+  current.boast(ann, a2, 9)
+  expect current.boast(ann, a2, 16) fails :second_boast
+  expect current.boast(bob, a1, 9) fails :not_yours
+  _ = current.play(bob, :add(:charm(bob, :anchor), :clip(a1)))
+  expect current.boast(ann, a1, 5) fails :has_opened
+}

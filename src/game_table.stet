@@ -4,8 +4,8 @@ import ./game { Game, Play, PlayerCount }
 import ./narration
 import ./outbox { Outbox }
 import ./picture
-import ./piece { Seat, max_players }
-import ./strengths { Strengths }
+import ./piece { Clip, Seat, max_players }
+import ./strengths { Strength, Strengths }
 
 pub type ClientId = distinct Int
 
@@ -67,6 +67,7 @@ fn GameTable.obey(edit self, seat: Seat, request: Command) {
   match request {
     :start => @start(seat)
     :play(play) => @play(seat, play)
+    :boast(clip, boasted) => @boast(seat, clip, boasted)
     :look => @tell(seat, picture.draw(@game else fail Refusal.no_game, @names(), seat))
     :say(text) => @announce("<{@players[seat].name}> {text}")
     :quit => if edit @players[seat].client is some(client) { client.outbox.close("Goodbye.") }
@@ -98,6 +99,12 @@ fn GameTable.play(edit self, seat: Seat, play: Play) {
   } else {
     @begin_turn()
   }
+}
+
+fn GameTable.boast(edit self, seat: Seat, clip: Clip, boasted: Strength) {
+  edit current = @game else fail Refusal.no_game
+  current.boast(seat, clip, boasted)
+  @announce("{@players[seat].name} boasts that {clip.label()}'s strength is {boasted}.")
 }
 
 fn GameTable.begin_turn(edit self) {

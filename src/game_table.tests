@@ -1,4 +1,5 @@
-import ./samples { a1, b1, deal_of }
+import random
+import ./samples { a1, b1, deal_of, random_play }
 
 const ann = 0
 const bob = 1
@@ -61,4 +62,80 @@ test "a clip that falls unopened proves its load" {
   _ = table.after(ann, ["hook a1 on magnet", "pass"])
   told = table.after(bob, ["hook b1 on a1", "hang anchor on b1"])
   expect told.contains("  Proved: bob's b1 fell unopened, so its strength is at least 4.\n")
+}
+
+test "a clip that opens settles its boast" {
+  (boasted, finding) = each((3, "told the truth"), (12, "LIED"))
+  var table = table_with(2, deal_of([(a1, 3)]))
+  _ = table.after(ann, ["hook a1 on magnet", "boast a1 {boasted}", "pass"])
+  expect table.after(bob, ["look"]).contains("strength ? (boasted {boasted})\n")
+  told = table.after(bob, ["hang anchor on a1"])
+  expect told.contains("  Proved: ann {finding} in boasting that a1's strength is {boasted}.\n")
+}
+
+test "a clip that holds more than was boasted shows the lie, and keeps its secret" {
+  var table = table_with(2, deal_of([(a1, 13)]))
+  _ = table.after(ann, ["hook a1 on magnet", "boast a1 3", "pass"])
+  expect table.after(bob, ["hang anchor on a1"]).contains("  Proved: ann LIED")
+  expect table.after(bob, ["look"]).contains("strength 4+ (boasted 3: a lie)\n")
+}
+
+fn line_for(play: Play) -> Text {
+  (verb, played, holder) = match play {
+    :add(added, to) => ("hook", added, to)
+    :move(top, to) => ("move", top, to)
+    :pass => return "pass"
+  }
+
+  what = match played {
+    :clip(clip) => clip.label()
+    :charm(_, kind) => "{kind.name}"
+  }
+
+  "{verb} {what} {if holder is :clip(clip) { clip.label() } else { "magnet" }}"
+}
+
+// Plays all but the last turn of a game at random. Returns who typed what, and where that led.
+fn random_script(
+  players: PlayerCount,
+  deal: strengths.Deal,
+  edit rng: random.Rng,
+) -> (List<(Int, Text)>, Game) {
+  var current = Game(players, Strengths(deal)), script = List<(Int, Text)>()
+  while current.turns_taken < game.rounds_for(players) * players - 1 {
+    seat = current.seat_to_play()
+    clip = Clip { owner: seat, number: rng.between(1, 6) }
+    play = random_play(current, edit rng)
+    script.push((seat, "boast {clip.label()} {rng.between(2, 16)}"))
+    script.push((seat, line_for(play)))
+    _ = current.play(seat, play)
+  }
+
+  (script, current)
+}
+
+test "a player reads exactly the same, whatever strengths their rivals' closed clips have" (
+  players: PlayerCount,
+  deal: strengths.Deal,
+  seed: u32,
+) {
+  var rng = random.new(seed), other_deal = deal
+  viewer = rng.below(players)
+  (script, played) = random_script(players, deal, edit rng)
+  for owner in 0..players {
+    for clip in piece.clips_of(owner) {
+      if owner == viewer or played.strengths.opened.has(clip) { continue }
+      other_deal[owner][clip.number - 1] = rng.between(played.strengths.proven_minimum(clip), 16)
+    }
+  }
+
+  var table = table_with(players, deal), other = table_with(players, other_deal)
+  for (seat, line) in script {
+    table.run(seat, line)
+    other.run(seat, line)
+    expect table.take_output(viewer) == other.take_output(viewer)
+  }
+
+  expect table.game?.chain == played.chain
+  expect table.after(viewer, ["look"]) == other.after(viewer, ["look"])
 }

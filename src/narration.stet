@@ -31,11 +31,7 @@ fn holder_name(names: [Text], holder: Holder) -> Text {
 pub fn outcome_lines(names: [Text], before: Game, after: Game, outcome: Outcome) -> List<Text> {
   var lines = outcome.falls.flat_map(fall => fall_lines(names, before.seat_to_play(), fall))
   for owner in 0..after.players {
-    for clip in piece.clips_of(owner) {
-      if after.strengths.proven_minimum(clip) > before.strengths.proven_minimum(clip) {
-        lines.push(held_line(names, after, clip))
-      }
-    }
+    for clip in piece.clips_of(owner) { lines += proof_lines(names, before, after, clip) }
   }
 
   earnings = outcome.earnings else return lines
@@ -54,10 +50,23 @@ fn fall_lines(names: [Text], culprit: Seat, fall: Fall) -> List<Text> {
   ]
 }
 
-fn held_line(names: [Text], current: Game, clip: Clip) -> Text {
-  fate = if current.chain.has(:clip(clip)) { "holds" } else { "fell unopened" }
-  grams = current.strengths.proven_minimum(clip)
-  "  Proved: {piece_name(names, :clip(clip))} {fate}, so its strength is at least {grams}."
+fn proof_lines(names: [Text], before: Game, after: Game, clip: Clip) -> List<Text> {
+  var lines = List<Text>()
+  owner = names[clip.owner]
+  grams = after.strengths.proven_minimum(clip)
+  if grams > before.strengths.proven_minimum(clip) {
+    fate = if after.chain.has(:clip(clip)) { "holds" } else { "fell unopened" }
+    lines.push("  Proved: {owner}'s {clip.label()} {fate}, so its strength is at least {grams}.")
+  }
+
+  if after.verdict(clip) != before.verdict(clip) {
+    finding = if after.verdict(clip) == :truth { "told the truth" } else { "LIED" }
+    lines.push(
+      "  Proved: {owner} {finding} in boasting that {clip.label()}'s strength is {after.boasts[clip]}."
+    )
+  }
+
+  lines
 }
 
 fn ending_lines(names: [Text], finished: Game) -> List<Text> {
@@ -77,5 +86,5 @@ fn ending_lines(names: [Text], finished: Game) -> List<Text> {
 
 fn revealed_clip(finished: Game, clip: Clip) -> Text {
   :exactly(strength) = finished.strengths.known_to_all(clip) else panic("the game is over")
-  "{clip.label()} {strength}"
+  "{clip.label()} {strength}{picture.boast_note(finished, clip)}"
 }

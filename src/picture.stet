@@ -47,13 +47,28 @@ fn rows_under(
         rows.push([title, "weighs {kind.grams}g", "earns {earnings}"])
       }
       :clip(clip) => {
-        rows.push([title, "load {current.chain.load(clip)}g", strength_note(current, viewer, clip)])
+        rows.push([title, "load {current.chain.load(clip)}g", clip_note(current, viewer, clip)])
         rows += rows_under(current, names, viewer, :clip(clip), "{indent}{stem_below}")
       }
     }
   }
 
   rows
+}
+
+fn clip_note(current: Game, viewer: Seat, clip: Clip) -> Text {
+  strength_note(current, viewer, clip) + boast_note(current, clip)
+}
+
+pub fn boast_note(current: Game, clip: Clip) -> Text {
+  verdict = current.verdict(clip) else return ""
+  remark = match verdict {
+    :truth => ": true"
+    :lie => ": a lie"
+    :unproved => ""
+  }
+
+  " (boasted {current.boasts[clip]}{remark})"
 }
 
 fn strength_note(current: Game, viewer: Seat, clip: Clip) -> Text {
@@ -68,7 +83,7 @@ fn hand(current: Game, viewer: Seat) -> Text {
   var clips = List<Text>(), charms = List<Text>()
   for held in current.hand(viewer) {
     match held {
-      :clip(clip) => clips.push("{clip.label()} {strength_note(current, viewer, clip)}")
+      :clip(clip) => clips.push("{clip.label()} {clip_note(current, viewer, clip)}")
       :charm(_, kind) => charms.push("{kind.name} {kind.grams}g")
     }
   }

@@ -39,7 +39,7 @@ pub fn Strengths.random() -> Strengths {
 
 pub fn Strengths.reveal_all(edit self) { @is_revealed = true }
 
-pub fn Knowledge.allows(self, strength: Strength) -> Bool {
+pub spec fn Knowledge.allows(self, strength: Strength) -> Bool {
   match self {
     :exactly(known) => strength == known
     :at_least(grams) => strength >= grams
@@ -51,8 +51,7 @@ pub fn Strengths.known_to_all(self, clip: Clip) -> Knowledge {
   claim (result is :exactly(_)) == (@opened.has(clip) or @is_revealed)
 
   // What's given as known is true.
-  claim if result is :exactly(grams) { strength_in(@deal, clip) == grams }
-  claim if result is :at_least(grams) { strength_in(@deal, clip) >= grams }
+  claim result.allows(strength_in(@deal, clip))
 
   if @opened.has(clip) or @is_revealed { return :exactly(strength_in(@deal, clip)) }
   :at_least(@proven_minimum(clip))
