@@ -154,6 +154,7 @@ fn moved_paths(paths: Paths, top: Piece, top_path: [Clip]) -> Paths {
 // A piece's path, once the branch at `top` has been moved to `top_path`.
 fn moved_path(piece: Piece, path: [Clip], top: Piece, top_path: [Clip]) -> List<Clip> {
   claim result == path_after_move(piece, path, top, top_path)
+  claim terminates
 
   if piece == top { return copy top_path }
   holder = path.last() else return []

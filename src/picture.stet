@@ -48,6 +48,8 @@ fn rows_under(
       }
       :clip(clip) => {
         rows.push([title, "load {current.chain.load(clip)}g", clip_note(current, viewer, clip)])
+
+        // allow(may-not-terminate): each call goes one clip deeper, and a chain has no loops.
         rows += rows_under(current, names, viewer, :clip(clip), "{indent}{stem_below}")
       }
     }
