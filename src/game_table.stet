@@ -14,8 +14,13 @@ data Client { id: ClientId, outbox: Outbox = Outbox {} }
 // A player who leaves during a game keeps their seat until it ends, with no client.
 data Player { name: Name, client: Client? }
 
-// `game` is none between games.
-pub type GameTable { name: Name, players: List<Player> = [], game: Game? = none }
+pub type GameTable {
+  name: Name,
+  turn_time: Duration,
+  players: List<Player> = [],
+  game: Game? = none,  // none between games
+  turn_began: MonotonicTime? = none,
+}
 
 pub table Refusal | message: Str {
   name_taken      | "Someone at that table has that name."
@@ -27,7 +32,7 @@ pub table Refusal | message: Str {
   no_game         | "No game is being played. To begin one, type: start"
 }
 
-pub fn GameTable.new(name: Name) -> GameTable { GameTable { name } }
+pub fn GameTable.new(name: Name, turn_time: Duration) -> GameTable { GameTable { name, turn_time } }
 
 pub fn GameTable.is_deserted(self) -> Bool { @players.all(player => player.client is none) }
 
@@ -112,7 +117,25 @@ fn GameTable.begin_turn(edit self) {
   seat = current.seat_to_play()
   view = picture.draw(current, @names(), seat)
   @announce("It's {@players[seat].name}'s turn.")
-  @tell(seat, "\n{view}\nYour turn: you may hook a clip, and then hang, move or pass.")
+  @tell(
+    seat,
+    "\n{view}\nYour turn ({@turn_time}): you may hook a clip, and then hang, move or pass.",
+  )
+  @turn_began = Clock.monotonic()
+}
+
+// The seat to play, if its time is up. Nobody waits for a player who has left.
+pub fn GameTable.late_seat(self, now: MonotonicTime) -> Seat? {
+  seat = (try @game).seat_to_play()
+  allowed = if @players[seat].client is none { 0s } else { @turn_time }
+  if now - (try @turn_began) >= allowed { seat } else { none }
+}
+
+pub fn GameTable.pass_if_late(edit self, now: MonotonicTime) {
+  seat = @late_seat(now) else return
+  reason = if @players[seat].client is none { "is away" } else { "is out of time" }
+  @announce("{@players[seat].name} {reason}.")
+  @play(seat, :pass) catch _ { panic("the seat to play can always pass") }
 }
 
 pub fn GameTable.has_output(self, seat: Seat) -> Bool {

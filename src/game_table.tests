@@ -5,7 +5,7 @@ const ann = 0
 const bob = 1
 
 fn table_with(players: PlayerCount, deal: strengths.Deal) -> GameTable {
-  var table = GameTable("main")
+  var table = GameTable("main", 2m)
   for seat, name in ["ann", "bob", "cy", "di", "ed"].first_items(players) {
     table.players.push(Player { name, client: Client { id: ClientId(seat) } })
   }

@@ -13,14 +13,20 @@ pub shared port Shared = SharedState<Lobby>
 
 // A table only lasts while someone is connected to it, so the listener's limit on connections
 // limits the tables too.
-pub type Lobby { tables: Table<Text, GameTable> = Table(), tickets_issued: Int = 0 }
+pub type Lobby {
+  turn_time: Duration,
+  tables: Table<Text, GameTable> = Table(),
+  tickets_issued: Int = 0,
+}
 
 // What a connection holds to find its seat.
 pub type Ticket { pub readonly table_name: Name, client: ClientId }
 
 fn Lobby.visit_tables(edit self, edit visitor: Visitor) { @tables.visit(edit visitor) }
 
-pub fn new() -> SharedState<Lobby> { shared_state.new(Lobby {}, Lobby.visit_tables) }
+pub fn new(turn_time: Duration) -> SharedState<Lobby> {
+  shared_state.new(Lobby { turn_time }, Lobby.visit_tables)
+}
 
 pub fn table_changed(table_name: Str) -> tasks.Notify {
   any_table_changed.derive_from_text(table_name)
@@ -37,7 +43,7 @@ fn Lobby.seat_of(self, ticket: Ticket) -> Seat? {
 
 pub fn Lobby.join(edit self, edit tx: Tx, name: Name, table_name: Name) -> Ticket {
   ticket = @issue_ticket(table_name)
-  @tables.get_or_insert(table_name, GameTable(table_name)).join(name, ticket.client)
+  @tables.get_or_insert(table_name, GameTable(table_name, @turn_time)).join(name, ticket.client)
   tx.wake_all(table_changed(table_name))
   ticket
 }
@@ -64,4 +70,29 @@ pub fn Lobby.has_output(self, ticket: Ticket) -> Bool {
 pub fn Lobby.take_output(edit self, ticket: Ticket) -> Outbox {
   seat = @seat_of(ticket) else return Outbox { is_last: true }
   @tables.at_to_edit(ticket.table_name).take_output(seat)
+}
+
+// Passes for each player whose time is up, until the server stops.
+pub fn watch_turn_clocks() {
+  while tasks.sleep(1s) is :woke {
+    now = Clock.monotonic()
+    for name in shared_state.read(Shared, state => state.late_tables(now)) {
+      // A bug at one table mustn't end the server.
+      tasks.isolated(() => {
+        shared_state.change(Shared, (state, tx) => state.pass_if_late(edit tx, name, now))
+      }) catch why {
+        Log.line("couldn't pass a late turn: {why}")
+      }
+    }
+  }
+}
+
+fn Lobby.late_tables(self, now: MonotonicTime) -> List<Text> {
+  @tables.keys_where((_, table) => table.late_seat(now) is not none)
+}
+
+fn Lobby.pass_if_late(edit self, edit tx: Tx, table_name: Str, now: MonotonicTime) {
+  edit table = @tables.get_to_edit(table_name) else return
+  table.pass_if_late(now)
+  tx.wake_all(table_changed(table_name))
 }

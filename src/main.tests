@@ -1,10 +1,10 @@
 // These tests run the real main on a simulated network and clock. Each connection is named after
 // its player.
 import tasks
-import server/scenarios { checkpoint, close, send_sigterm, write_bytes }
+import server/scenarios { checkpoint, close, send_sigterm, wait, write_bytes }
 
 fn with_server(scenario: fn()) {
-  scenarios.run(main, settings: ["--listen", "127.0.0.1:8090"], scenario)
+  scenarios.run(main, settings: ["--listen", "127.0.0.1:8090", "--turn-time", "60s"], scenario)
 }
 
 // Sends a line, and returns all that the connection hadn't read, up to the next pause.
@@ -106,5 +106,42 @@ test "when everyone plays at once, turns are still taken in order" with scenario
     heard = receive("di")
     passes = heard.lines().filter_map(line => line.strip_suffix(" passes."))
     expect accepted >= 1 and passes == names[..accepted]
+  })
+}
+
+test "a turn is passed when its time is up, and a new clip or a boast buys no more" with scenarios {
+  with_server(() => {
+    seat(["ann", "bob"])
+    expect send("ann", "start").contains("Your turn (60s)")
+    wait(58s)
+    expect send("ann", "hook a1 on magnet\nboast a1 9").ends_with("strength is 9.\n")
+    wait(3s)
+    expect receive("ann") == "ann is out of time.\nann passes.\nIt's bob's turn.\n"
+    wait(55s)
+    expect receive("ann") == ""
+  })
+}
+
+test "a game goes on without a player who quits, and their seat is freed when it ends"
+    with scenarios {
+  with_server(() => {
+    seat(["ann", "bob"])
+    _ = send("ann", "start\nhook a1 on magnet\nquit")
+    wait(1s)
+    expect receive("bob").contains("ann has left.\nann is away.\nann passes.\nIt's bob's turn.\n")
+    _ = send("bob", "hang bead on a1")
+    wait(8m)
+    expect receive("bob").contains("Final scores: ann 0, bob 8\nbob wins!\n")
+    expect send("cy", "join cy").contains("Here now: bob, cy.\n")
+    expect send("bob", "start").contains("Your clips: a1 ")
+  })
+}
+
+test "a table is cleared when its last player leaves" with scenarios {
+  with_server(() => {
+    seat(["ann", "bob"])
+    _ = send("ann", "start\nquit")
+    _ = send("bob", "quit")
+    expect send("cy", "join cy").contains("Here now: cy.\n")
   })
 }
