@@ -12,7 +12,10 @@ pub type Name = Text
   where 1 <= it.size <= max_name_size and it.bytes.all(byte => byte is 'a'..='z' | '0'..='9')
 
 // What a client can ask for before it has a seat.
-pub type DoorCommand = join(name: Name, table_name: Name) | quit
+pub type DoorCommand =
+  | join(name: Name, table_name: Name)
+  | rejoin(table_name: Name, code: Text)
+  | quit
 
 // What a seated player can ask for.
 pub type Command = start | play(Play) | boast(Clip, Strength) | look | say(Text) | quit
@@ -22,6 +25,7 @@ pub fn parse_at_door(line: Str) -> DoorCommand? {
   match lowered.words().list() {
     ["join", name] => :join(try Name.of(name), default_table)
     ["join", name, table_name] => :join(try Name.of(name), try Name.of(table_name))
+    ["rejoin", table_name, code] => :rejoin(try Name.of(table_name), code)
     ["quit"] => :quit
     else => none
   }

@@ -1,4 +1,6 @@
 // One table: who sits at it, the game that they're playing, and what each of them is told.
+import codec
+import sha256
 import ./command { Command, Name }
 import ./game { Game, Play, PlayerCount }
 import ./narration
@@ -7,12 +9,15 @@ import ./picture
 import ./piece { Clip, Seat, max_players }
 import ./strengths { Strength, Strengths }
 
+const rejoin_time = 20s  // how long each turn waits for a player who was cut off
+
 pub type ClientId = distinct Int
 
 data Client { id: ClientId, outbox: Outbox = Outbox {} }
 
-// A player who leaves during a game keeps their seat until it ends, with no client.
-data Player { name: Name, client: Client? }
+// A player who leaves during a game keeps their seat until it ends, with no client. A seat shows
+// its secrets, so it takes `seat_code` to return to it. Quitting gives that up.
+data Player { name: Name, client: Client?, seat_code: Text? }
 
 pub type GameTable {
   name: Name,
@@ -26,6 +31,7 @@ pub table Refusal | message: Str {
   name_taken      | "Someone at that table has that name."
   table_full      | "That table is full. Try another: join NAME TABLE"
   table_busy      | "That table is in the middle of a game. Try another: join NAME TABLE"
+  no_such_seat    | "No seat there has that code. To take a new one, type: join NAME"
   bad_command     | "That isn't a command."
   already_started | "The game has already started."
   too_few_players | "A game needs at least two players."
@@ -44,9 +50,23 @@ pub fn GameTable.join(edit self, name: Name, id: ClientId) {
   if @game is not none { fail Refusal.table_busy }
   if @players.any(player => player.name == name) { fail Refusal.name_taken }
   if @players.size >= max_players { fail Refusal.table_full }
-  @players.push(Player { name, client: Client { id } })
+  code = codec.hex(Random.bytes(16))
+  @players.push(Player { name, client: Client { id }, seat_code: code })
   @announce("{name} sits down at table {@name}. Here now: {@names().join(", ")}.")
+  @tell(@players.size - 1, "If you're cut off in a game, type: rejoin {@name} {code}")
   @tell(@players.size - 1, "Once everyone is here, type: start")
+}
+
+// This replaces any client that the seat has, since a dead connection takes minutes to notice.
+pub fn GameTable.rejoin(edit self, code: Str, id: ClientId) {
+  seat = @players.find_where(player => player.has_code(code)) else fail Refusal.no_such_seat
+  @players[seat].client = Client { id }
+  @announce("{@players[seat].name} is back.")
+  if @game is not none { @look(seat) }
+}
+
+fn Player.has_code(self, code: Str) -> Bool {
+  @seat_code is some(own) and sha256.constant_time_eq(own, code)
 }
 
 pub fn GameTable.leave(edit self, seat: Seat) {
@@ -73,10 +93,22 @@ fn GameTable.obey(edit self, seat: Seat, request: Command) {
     :start => @start(seat)
     :play(play) => @play(seat, play)
     :boast(clip, boasted) => @boast(seat, clip, boasted)
-    :look => @tell(seat, picture.draw(@game else fail Refusal.no_game, @names(), seat))
+    :look => @look(seat)
     :say(text) => @announce("<{@players[seat].name}> {text}")
-    :quit => if edit @players[seat].client is some(client) { client.outbox.close("Goodbye.") }
+    :quit => @quit(seat)
   }
+}
+
+fn GameTable.look(edit self, seat: Seat) {
+  current = @game else fail Refusal.no_game
+  view = picture.draw(current, @names(), seat)
+  turn = narration.turn_line(@names(), current)
+  @tell(seat, "{narration.round_heading(current)}\n{view}\n{turn}")
+}
+
+fn GameTable.quit(edit self, seat: Seat) {
+  @players[seat].seat_code = none
+  if edit @players[seat].client is some(client) { client.outbox.close("Goodbye.") }
 }
 
 fn GameTable.start(edit self, seat: Seat) {
@@ -116,7 +148,7 @@ fn GameTable.begin_turn(edit self) {
   current = @game else panic("turns only begin during a game")
   seat = current.seat_to_play()
   view = picture.draw(current, @names(), seat)
-  @announce("It's {@players[seat].name}'s turn.")
+  @announce(narration.turn_line(@names(), current))
   @tell(
     seat,
     "\n{view}\nYour turn ({@turn_time}): you may hook a clip, and then hang, move or pass.",
@@ -124,10 +156,15 @@ fn GameTable.begin_turn(edit self) {
   @turn_began = Clock.monotonic()
 }
 
-// The seat to play, if its time is up. Nobody waits for a player who has left.
+fn Player.time_allowed(self, turn_time: Duration) -> Duration {
+  if @seat_code is none { return 0s }
+  if @client is none { min(turn_time, rejoin_time) } else { turn_time }
+}
+
+// The seat to play, if its time is up.
 pub fn GameTable.late_seat(self, now: MonotonicTime) -> Seat? {
   seat = (try @game).seat_to_play()
-  allowed = if @players[seat].client is none { 0s } else { @turn_time }
+  allowed = @players[seat].time_allowed(@turn_time)
   if now - (try @turn_began) >= allowed { seat } else { none }
 }
 

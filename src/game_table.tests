@@ -7,7 +7,7 @@ const bob = 1
 fn table_with(players: PlayerCount, deal: strengths.Deal) -> GameTable {
   var table = GameTable("main", 2m)
   for seat, name in ["ann", "bob", "cy", "di", "ed"].first_items(players) {
-    table.players.push(Player { name, client: Client { id: ClientId(seat) } })
+    table.players.push(Player { name, client: Client { id: ClientId(seat) }, seat_code: name })
   }
 
   table.game = Game(players, Strengths(deal))

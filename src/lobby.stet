@@ -37,6 +37,7 @@ fn Lobby.issue_ticket(edit self, table_name: Name) -> Ticket {
   Ticket { table_name, client: ClientId(@tickets_issued) }
 }
 
+// This is none once another connection has taken the seat over.
 fn Lobby.seat_of(self, ticket: Ticket) -> Seat? {
   (try @tables.get(ticket.table_name)).seat_of(ticket.client)
 }
@@ -44,6 +45,14 @@ fn Lobby.seat_of(self, ticket: Ticket) -> Seat? {
 pub fn Lobby.join(edit self, edit tx: Tx, name: Name, table_name: Name) -> Ticket {
   ticket = @issue_ticket(table_name)
   @tables.get_or_insert(table_name, GameTable(table_name, @turn_time)).join(name, ticket.client)
+  tx.wake_all(table_changed(table_name))
+  ticket
+}
+
+pub fn Lobby.rejoin(edit self, edit tx: Tx, table_name: Name, code: Str) -> Ticket {
+  ticket = @issue_ticket(table_name)
+  edit table = @tables.get_to_edit(table_name) else fail game_table.Refusal.no_such_seat
+  table.rejoin(code, ticket.client)
   tx.wake_all(table_changed(table_name))
   ticket
 }
@@ -68,7 +77,8 @@ pub fn Lobby.has_output(self, ticket: Ticket) -> Bool {
 }
 
 pub fn Lobby.take_output(edit self, ticket: Ticket) -> Outbox {
-  seat = @seat_of(ticket) else return Outbox { is_last: true }
+  seat = @seat_of(ticket)
+    else return Outbox { text: "You've rejoined from somewhere else.\n", is_last: true }
   @tables.at_to_edit(ticket.table_name).take_output(seat)
 }
 

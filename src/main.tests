@@ -145,3 +145,59 @@ test "a table is cleared when its last player leaves" with scenarios {
     expect send("cy", "join cy").contains("Here now: cy.\n")
   })
 }
+
+// Starts a game between ann and bob. Returns the line that gets ann's seat back, and her clips.
+fn start_game() -> (Text, Text) {
+  code = rest_of_line(send("ann", "join ann"), "rejoin main ")
+  seat(["bob"])
+  clips = rest_of_line(send("ann", "start"), "Your clips: ")
+  _ = receive("bob")
+  ("rejoin main {code}", clips)
+}
+
+fn rest_of_line(text: Str, start: Str) -> Text {
+  (text.cut_text(start).1 else panic("no such line")).cut('\n').0
+}
+
+test "only the seat code brings a player back to their secrets" with scenarios {
+  with_server(() => {
+    (rejoin, clips) = start_game()
+    close("ann")
+    expect send("spy", "join ann").contains("! That table is in the middle of a game.")
+    expect send("spy", "rejoin main {"0".repeat(32)}").starts_with("! No seat there")
+    expect send("spy", rejoin.replace("main", "den")).starts_with("! No seat there")
+
+    wait(15s)
+    expect rest_of_line(send("ann", rejoin), "Your clips: ") == clips
+    _ = send("ann", "pass")
+    expect receive("bob").starts_with("ann has left.\nann is back.\nann passes.\n")
+  })
+}
+
+test "a turn waits 20 seconds for a player who was cut off, who can still return" with scenarios {
+  with_server(() => {
+    (rejoin, _) = start_game()
+    close("ann")
+    wait(21s)
+    expect receive("bob").contains("ann is away.\nann passes.\n")
+    expect send("ann", rejoin).ends_with("It's bob's turn.\n")
+  })
+}
+
+test "quitting gives up the seat code" with scenarios {
+  with_server(() => {
+    (rejoin, _) = start_game()
+    _ = send("ann", "quit")
+    expect send("again", rejoin).contains("! No seat there")
+  })
+}
+
+test "of the connections that claim a seat at once, just one keeps it" with scenarios {
+  with_server(() => {
+    (rejoin, _) = start_game()
+    replies = simulate(only: [], () => tasks.map_index(3, i => send("new{i}", rejoin)))
+    expect replies.count(reply => not reply.contains("from somewhere else")) == 1
+    expect receive("ann") == "You've rejoined from somewhere else.\n"
+    expect receive("bob") == "ann is back.\n".repeat(3)
+  })
+}

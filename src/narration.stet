@@ -10,6 +10,10 @@ pub fn round_heading(current: Game) -> Text {
   "--- Round {current.rounds_played() + 1} of {game.rounds_for(current.players)} ---"
 }
 
+pub fn turn_line(names: [Text], current: Game) -> Text {
+  "It's {names[current.seat_to_play()]}'s turn."
+}
+
 pub fn play_line(names: [Text], seat: Seat, play: Play) -> Text {
   action = match play {
     :add(:clip(clip), holder) => "hooks {clip.label()} on {holder_name(names, holder)}"

@@ -52,6 +52,7 @@ fn serve_at_door(edit connection: Connection) -> Seated? {
     {
       match request {
         :join(name, table_name) => return join(name, table_name)
+        :rejoin(table_name, code) => return rejoin(table_name, code)
         :quit => {
           connection.send("Goodbye.\n")
           return none
@@ -65,6 +66,11 @@ fn serve_at_door(edit connection: Connection) -> Seated? {
 
 fn join(name: command.Name, table_name: command.Name) -> Seated {
   ticket = shared_state.change(Shared, (state, tx) => state.join(edit tx, name, table_name))
+  Seated { ticket }
+}
+
+fn rejoin(table_name: command.Name, code: Str) -> Seated {
+  ticket = shared_state.change(Shared, (state, tx) => state.rejoin(edit tx, table_name, code))
   Seated { ticket }
 }
 
