@@ -15,10 +15,20 @@ pub type Name = Text
 pub type DoorCommand =
   | join(name: Name, table_name: Name)
   | rejoin(table_name: Name, code: Text)
+  | help
+  | rules
   | quit
 
 // What a seated player can ask for.
-pub type Command = start | play(Play) | boast(Clip, Strength) | look | say(Text) | quit
+pub type Command =
+  | start
+  | play(Play)
+  | boast(Clip, Strength)
+  | look
+  | say(Text)
+  | help
+  | rules
+  | quit
 
 pub fn parse_at_door(line: Str) -> DoorCommand? {
   lowered = line.lower_ascii()
@@ -26,6 +36,8 @@ pub fn parse_at_door(line: Str) -> DoorCommand? {
     ["join", name] => :join(try Name.of(name), default_table)
     ["join", name, table_name] => :join(try Name.of(name), try Name.of(table_name))
     ["rejoin", table_name, code] => :rejoin(try Name.of(table_name), code)
+    ["help"] => :help
+    ["rules"] => :rules
     ["quit"] => :quit
     else => none
   }
@@ -40,6 +52,8 @@ pub fn parse(line: Str, seat: Seat) -> Command? {
       :boast(try Clip.from_label(label), try Strength.of(try grams.to_int()))
     ["look"] => :look
     ["say", _, ..] => :say(try printable(line.trim()["say".size..].trim()))
+    ["help"] => :help
+    ["rules"] => :rules
     ["quit"] => :quit
     [verb, what, where_to] | [verb, what, "on" | "onto" | "to", where_to] =>
       :play(try parse_play(verb, try parse_piece(what, seat), try parse_holder(where_to)))

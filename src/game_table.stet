@@ -3,6 +3,7 @@ import codec
 import sha256
 import ./command { Command, Name }
 import ./game { Game, Play, PlayerCount }
+import ./help
 import ./narration
 import ./outbox { Outbox }
 import ./picture
@@ -32,7 +33,7 @@ pub table Refusal | message: Str {
   table_full      | "That table is full. Try another: join NAME TABLE"
   table_busy      | "That table is in the middle of a game. Try another: join NAME TABLE"
   no_such_seat    | "No seat there has that code. To take a new one, type: join NAME"
-  bad_command     | "That isn't a command."
+  bad_command     | "That isn't a command. For examples, type: help"
   already_started | "The game has already started."
   too_few_players | "A game needs at least two players."
   no_game         | "No game is being played. To begin one, type: start"
@@ -95,6 +96,8 @@ fn GameTable.obey(edit self, seat: Seat, request: Command) {
     :boast(clip, boasted) => @boast(seat, clip, boasted)
     :look => @look(seat)
     :say(text) => @announce("<{@players[seat].name}> {text}")
+    :help => @tell(seat, help.commands)
+    :rules => @tell(seat, help.rules)
     :quit => @quit(seat)
   }
 }

@@ -22,7 +22,8 @@ fn seat(names: [Str]) {
 
 test "players at a table hear each other, and other tables don't" with scenarios {
   with_server(() => {
-    expect receive("ann") == "Welcome to One More Paperclip. To sit down, type: join NAME\n"
+    expect receive("ann")
+      == "Welcome to One More Paperclip. Type rules, help, or to sit down: join NAME\n"
     seat(["ann"])
     _ = send("bob", "join Bob\r")
     expect receive("ann") == "bob sits down at table main. Here now: ann, bob.\n"
@@ -199,5 +200,13 @@ test "of the connections that claim a seat at once, just one keeps it" with scen
     expect replies.count(reply => not reply.contains("from somewhere else")) == 1
     expect receive("ann") == "You've rejoined from somewhere else.\n"
     expect receive("bob") == "ann is back.\n".repeat(3)
+  })
+}
+
+test "the help and the rules can be read with or without a seat" with scenarios {
+  with_server(() => {
+    if each(true, false) { seat(["ann"]) }
+    expect send("ann", "help").contains("hook a1 on magnet")
+    expect send("ann", "rules").contains("bead 1g, bell 2g, key 3g, anchor 4g")
   })
 }

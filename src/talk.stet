@@ -5,12 +5,13 @@ import tasks
 import server/listener { Connection }
 import ./command
 import ./game_table
+import ./help
 import ./lobby { Shared, Ticket }
 import ./outbox
 
 const max_line_size = 512
 
-const welcome = "Welcome to One More Paperclip. To sit down, type: join NAME"
+const welcome = "Welcome to One More Paperclip. Type rules, help, or to sit down: join NAME"
 
 const how_to_join =
   "Connect again, and type: join NAME (up to {command.max_name_size} letters and digits)"
@@ -53,6 +54,8 @@ fn serve_at_door(edit connection: Connection) -> Seated? {
       match request {
         :join(name, table_name) => return join(name, table_name)
         :rejoin(table_name, code) => return rejoin(table_name, code)
+        :help => connection.send("{help.commands}\n")
+        :rules => connection.send("{help.rules}\n")
         :quit => {
           connection.send("Goodbye.\n")
           return none

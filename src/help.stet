@@ -1,0 +1,40 @@
+// What the server says to teach the game, so that a player needs nothing else.
+import ./game { min_players }
+import ./piece { Charm, clip_grams, clips_per_player, max_players }
+import ./strengths { strongest, weakest }
+
+pub const commands = """
+  Before you have a seat:
+    join NAME [TABLE]   sit down, at table main unless you name another
+    rejoin TABLE CODE   return to a game after you were cut off
+  At a table:
+    start               begin a game for the {min_players} to {max_players} players here
+    hook a1 on magnet   add a clip, to the magnet or any clip (once a turn)
+    hang key on b2      add a charm, to any clip (ends your turn)
+    move a1 to b2       move your piece and all beneath it (ends your turn)
+    pass                end your turn
+    boast a1 12         claim a strength, {weakest} to {strongest}, for your clip (any time)
+    look                see the chain, your hand and the scores
+    say TEXT            talk to the table
+  Anywhere: help, rules, quit
+  """
+
+const charms = Charm.all.map(kind => "{kind.name} {kind.grams}g").join(", ")
+
+pub const rules = """
+  You have {clips_per_player} clips of {clip_grams}g each, and these charms: {charms}.
+  Each clip has a strength from {weakest} to {strongest}, which only its owner knows. You may
+  boast of each of yours once, and you may lie.
+
+  On your turn you may hook one more paperclip onto the chain. Then hang a
+  charm, or move a piece of yours with everything beneath it, or pass.
+
+  A clip's load is the weight of everything beneath it. If that's more than its
+  strength, it opens and is out of the game. The lowest opens first, which may
+  save those above. All else that falls goes back to its owner's hand.
+  If your play opens a clip, your turn ends and you lose its load in points.
+  They go to the clip's owner, unless that's you.
+
+  After each round, every hanging charm earns its grams times the number of
+  clips above it. The highest score after the last round wins.
+  """
