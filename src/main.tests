@@ -210,3 +210,20 @@ test "the help and the rules can be read with or without a seat" with scenarios 
     expect send("ann", "rules").contains("bead 1g, bell 2g, key 3g, anchor 4g")
   })
 }
+
+test "a line that's too long doesn't cost a player their seat" with scenarios {
+  with_server(() => {
+    seat(["ann"])
+    expect send("ann", "say {"x".repeat(509)}\nsay hi") == "! That line is too long.\n<ann> hi\n"
+  })
+}
+
+test "a flood of chat is slowed to five lines a second, and others are still heard" with scenarios {
+  with_server(() => {
+    seat(["ann", "bob"])
+    _ = send("ann", "say {"x".repeat(100)}\n".repeat(500))
+    wait(2s)
+    expect 50 <= receive("bob").count("<ann>") <= 52
+    expect send("bob", "say stop").contains("<bob> stop\n")
+  })
+}

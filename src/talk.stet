@@ -1,5 +1,6 @@
 // Handles one connection: first at the door, until it has a seat, and then at its table.
 import net
+import rate_limit { Bucket, BucketLimit }
 import shared_state
 import tasks
 import server/listener { Connection }
@@ -10,6 +11,9 @@ import ./lobby { Shared, Ticket }
 import ./outbox
 
 const max_line_size = 512
+
+// Without this, one player's chat could overflow a rival's outbox, and cut them off.
+const pace: BucketLimit = BucketLimit { n: 5, per: 1s, burst: 40 }
 
 const welcome = "Welcome to One More Paperclip. Type rules, help, or to sit down: join NAME"
 
@@ -80,19 +84,36 @@ fn rejoin(table_name: command.Name, code: Str) -> Seated {
 fn serve_at_table(edit connection: Connection, ticket: Ticket) {
   connection.read_timeout = options.idle_timeout
   connection.idle_timeout = forever  // A player may only listen. TCP keepalive drops a dead one.
+  var allowance = Bucket.full(pace, Clock.monotonic())
   loop {
     output = shared_state.change(Shared, (state, _) => state.take_output(ticket))
     connection.send(output.text)
     if output.is_last { return }
 
-    connection.mark_idle()
-    line = connection.read_line_or(
-      max_line_size,
-      lobby.table_changed(ticket.table_name),
-      () => shared_state.read(Shared, state => state.has_output(ticket)),
-    ) else continue
-    shared_state.change(Shared, (state, tx) => state.run(edit tx, ticket, line.utf8_lossy()))
+    line = next_line(edit connection, ticket) else continue
+    while allowance.try_take(pace, Clock.monotonic()) is :wait(delay) {
+      connection.flush()
+      if tasks.sleep(delay) is not :woke { return }
+    }
+
+    shared_state.change(Shared, (state, tx) => state.run(edit tx, ticket, line))
   }
+}
+
+// Returns none if there's output to send first, or if the line was refused for its size.
+fn next_line(edit connection: Connection, ticket: Ticket) -> Text? {
+  connection.mark_idle()
+  line = connection.read_line_or(
+    max_line_size,
+    lobby.table_changed(ticket.table_name),
+    () => shared_state.read(Shared, state => state.has_output(ticket)),
+  ) catch :too_long {
+    connection.skip_line()
+    refuse(edit connection, "That line is too long.")
+    return none
+  }
+
+  line?.utf8_lossy()
 }
 
 fn refuse(edit connection: Connection, reason: Str) { connection.send("! {reason}\n") }
