@@ -1,7 +1,12 @@
 #!/usr/bin/env python3
-"""Tries the built server over real sockets. PROGRAM is its path, and PORT is a free port."""
+"""Plays whole games at many full tables at once, against the built server.
+
+PROGRAM is its path, and PORT is a free port.
+"""
 import asyncio
 import os
+import random
+import re
 import subprocess
 
 PORT = int(os.environ["PORT"])
@@ -14,6 +19,7 @@ class Client:
     async def join(cls, name, table):
         client = cls()
         client.name = name
+        client.heard = []
         client.reader, client.writer = await asyncio.open_connection("127.0.0.1", PORT)
         client.send(f"join {name} {table}")
         await client.read_until(f"{name} sits down")
@@ -29,6 +35,7 @@ class Client:
             line = await self.reader.readline()
             assert line, f"{self.name} was disconnected after {lines[-5:]}"
             lines.append(line.decode().rstrip("\n"))
+        self.heard += lines
         return lines
 
 
@@ -42,8 +49,42 @@ async def fill_table(number):
     return clients
 
 
+async def play(client):
+    """Keeps adding to the low end of the chain, until the game ends."""
+    while (lines := await client.read_until("Your turn", "To play again"))[-1].startswith("Your"):
+        *chain, clips, charms, _scores, _prompt = lines[lines.index("[MAGNET]"):]
+        holder = random.choice(re.findall(r"'s (\w\d) ", "".join(chain))[-2:] or ["magnet"])
+        if clip := re.search(r"[a-e][1-6]", clips):
+            client.send(f"hook {clip[0]} on {holder}")
+            reply = await client.read_until("Still your turn", "It's", "The game is over")
+            if not reply[-1].startswith("Still"):
+                continue
+            holder = clip[0]
+        charm = re.search(r"bead|bell|key|anchor", charms)
+        client.send(f"hang {charm[0]} on {holder}" if charm and holder != "magnet" else "pass")
+
+
+async def play_table(number):
+    """Checks what a table was told against the strengths revealed, and returns its count of falls."""
+    clients = await fill_table(number)
+    clients[0].send("start")
+    await asyncio.gather(*map(play, clients))
+    assert not [line for client in clients for line in client.heard if line.startswith("!")]
+
+    told, ending = "\n".join(clients[0].heard).split("The game is over")
+    strengths = {clip: int(grams) for clip, grams in re.findall(r" ([a-e][1-6]) (\d+)", ending)}
+    assert len(strengths) == 6 * PLAYERS
+    for clip, grams in re.findall(r"(\w\d) (?:holds|fell unopened), .* at least (\d+)", told):
+        assert strengths[clip] >= int(grams), told
+    falls = re.findall(r"(\w\d) opens under (\d+)g. Its strength was (\d+)", told)
+    for clip, load, strength in falls:
+        assert int(load) > int(strength) == strengths[clip], told
+    return len(falls)
+
+
 async def main():
-    await asyncio.wait_for(asyncio.gather(*map(fill_table, range(TABLES))), 55)
+    falls = await asyncio.wait_for(asyncio.gather(*map(play_table, range(TABLES))), 55)
+    assert sum(falls) > 0
 
 
 server = subprocess.Popen([os.environ["PROGRAM"], "--listen", f"127.0.0.1:{PORT}"], stdout=subprocess.PIPE)
