@@ -65,9 +65,10 @@ pub fn Game.hand(self, seat: Seat) -> List<Piece> {
   owned.filter(held => not @chain.has(held))
 }
 
+pub fn Game.seats(self) -> List<Seat> { List.filled_by(@players, seat => Seat(seat)) }
+
 pub fn Game.leaders(self) -> List<Seat> {
-  seats = List.filled_by(@players, seat => Seat(seat))
-  seats.filter(seat => @scores.all(score => score <= @scores[seat]))
+  @seats().filter(seat => @scores.all(score => score <= @scores[seat]))
 }
 
 // What a charm earns in a round: its grams, for each clip above it.

@@ -29,7 +29,7 @@ test "the table is told what fell, and what that proves" {
   _ = table.after(ann, ["hook a1 on magnet", "hang key on a1"])
   expect table.after(bob, ["hook b1 on a1"]) == """
     bob hooks b1 on ann's a1.
-      Proved: ann's a1 holds, so its strength is at least 4.
+      Held, which proves: a1 bears 4g.
     Still your turn: hang a charm, move a branch or pass.
 
     """
@@ -61,7 +61,7 @@ test "a clip that falls unopened proves its load" {
   var table = table_with(2, deal_of([(a1, 4), (b1, 9)]))
   _ = table.after(ann, ["hook a1 on magnet", "pass"])
   told = table.after(bob, ["hook b1 on a1", "hang anchor on b1"])
-  expect told.contains("  Proved: bob's b1 fell unopened, so its strength is at least 4.\n")
+  expect told.contains("  Fell unopened, which proves: b1 bears 4g.\n")
 }
 
 test "a clip that opens settles its boast" {
@@ -70,14 +70,33 @@ test "a clip that opens settles its boast" {
   _ = table.after(ann, ["hook a1 on magnet", "boast a1 {boasted}", "pass"])
   expect table.after(bob, ["look"]).contains("strength ? (boasted {boasted})\n")
   told = table.after(bob, ["hang anchor on a1"])
-  expect told.contains("  Proved: ann {finding} in boasting that a1's strength is {boasted}.\n")
+  expect told.contains("  So ann {finding} in boasting that a1's strength is {boasted}.\n")
 }
 
 test "a clip that holds more than was boasted shows the lie, and keeps its secret" {
   var table = table_with(2, deal_of([(a1, 13)]))
   _ = table.after(ann, ["hook a1 on magnet", "boast a1 3", "pass"])
-  expect table.after(bob, ["hang anchor on a1"]).contains("  Proved: ann LIED")
+  expect table.after(bob, ["hang anchor on a1"]).contains("  So ann LIED")
   expect table.after(bob, ["look"]).contains("strength 4+ (boasted 3: a lie)\n")
+}
+
+test "the end of a game reveals every strength, and settles every boast" {
+  var table = table_with(2, deal_of([(a1, 3), (b1, 9)]))
+  table.run(ann, "boast a1 12")
+  table.run(bob, "boast b1 9")
+  while table.game?.seat_to_play() is some(seat) { table.run(seat, "pass") }
+  ending = """
+    ann passes.
+    Round 8 pays ann 0, bob 0.
+    The game is over. The strengths were:
+      ann: a1 3 (boasted 12: a lie), a2 16, a3 16, a4 16, a5 16, a6 16
+      bob: b1 9 (boasted 9: true), b2 16, b3 16, b4 16, b5 16, b6 16
+    Final scores: ann 0, bob 0
+    ann and bob share the win!
+    To play again, type: start
+
+    """
+  expect table.take_output(each(ann, bob)).text.ends_with(ending)
 }
 
 fn line_for(play: Play) -> Text {

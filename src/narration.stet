@@ -34,9 +34,9 @@ fn holder_name(names: [Text], holder: Holder) -> Text {
 // What fell, what that proves, and what was scored, in the play that led from `before` to `after`.
 pub fn outcome_lines(names: [Text], before: Game, after: Game, outcome: Outcome) -> List<Text> {
   var lines = outcome.falls.flat_map(fall => fall_lines(names, before.seat_to_play(), fall))
-  for owner in 0..after.players {
-    for clip in piece.clips_of(owner) { lines += proof_lines(names, before, after, clip) }
-  }
+  clips = after.seats().flat_map(seat => piece.clips_of(seat))
+  lines += survivor_lines(before, after, clips)
+  lines += clips.filter_map(clip => verdict_line(names, before, after, clip))
 
   earnings = outcome.earnings else return lines
   lines.push("Round {after.rounds_played()} pays {by_player(names, earnings)}.")
@@ -47,30 +47,38 @@ pub fn outcome_lines(names: [Text], before: Game, after: Game, outcome: Outcome)
 fn fall_lines(names: [Text], culprit: Seat, fall: Fall) -> List<Text> {
   owner = fall.clip.owner
   penalty = if owner == culprit { "loses" } else { "pays {names[owner]}" }
+  opened = piece_name(names, :clip(fall.clip))
   [
-    "SNAP! {piece_name(names, :clip(fall.clip))} opens under {fall.load}g. Its strength was {fall.strength}.",
+    "SNAP! {opened} opens under {fall.load}g. Its strength was {fall.strength}.",
     "  What fell: {fall.pieces.map(fallen => piece_name(names, fallen)).join(", ")}.",
     "  {names[culprit]} {penalty} {fall.load} points.",
   ]
 }
 
-fn proof_lines(names: [Text], before: Game, after: Game, clip: Clip) -> List<Text> {
-  var lines = List<Text>()
-  owner = names[clip.owner]
-  grams = after.strengths.proven_minimum(clip)
-  if grams > before.strengths.proven_minimum(clip) {
-    fate = if after.chain.has(:clip(clip)) { "holds" } else { "fell unopened" }
-    lines.push("  Proved: {owner}'s {clip.label()} {fate}, so its strength is at least {grams}.")
+// Names the clips that have just borne more than they were known to.
+fn survivor_lines(before: Game, after: Game, clips: [Clip]) -> List<Text> {
+  var held = List<Text>(), fallen = List<Text>(), lines = List<Text>()
+  for clip in clips {
+    grams = after.strengths.proven_minimum(clip)
+    if grams == before.strengths.proven_minimum(clip) { continue }
+    edit survivors = if after.chain.has(:clip(clip)) { held } else { fallen }
+    survivors.push("{clip.label()} bears {grams}g")
   }
 
-  if after.verdict(clip) != before.verdict(clip) {
-    finding = if after.verdict(clip) == :truth { "told the truth" } else { "LIED" }
-    lines.push(
-      "  Proved: {owner} {finding} in boasting that {clip.label()}'s strength is {after.boasts[clip]}."
-    )
+  if not fallen.is_empty() {
+    lines.push("  Fell unopened, which proves: {fallen.join(", ")}.")
   }
 
+  if not held.is_empty() { lines.push("  Held, which proves: {held.join(", ")}.") }
   lines
+}
+
+fn verdict_line(names: [Text], before: Game, after: Game, clip: Clip) -> Text? {
+  if after.verdict(clip) == before.verdict(clip) { return none }
+  if after.is_over() and not after.strengths.opened.has(clip) { return none }  // The ending has it.
+  finding = if after.verdict(clip) == :truth { "told the truth" } else { "LIED" }
+  boasted = "{clip.label()}'s strength is {after.boasts[clip]}"
+  "  So {names[clip.owner]} {finding} in boasting that {boasted}."
 }
 
 fn ending_lines(names: [Text], finished: Game) -> List<Text> {

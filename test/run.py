@@ -74,8 +74,8 @@ async def play_table(number):
     told, ending = "\n".join(clients[0].heard).split("The game is over")
     strengths = {clip: int(grams) for clip, grams in re.findall(r" ([a-e][1-6]) (\d+)", ending)}
     assert len(strengths) == 6 * PLAYERS
-    for clip, grams in re.findall(r"(\w\d) (?:holds|fell unopened), .* at least (\d+)", told):
-        assert strengths[clip] >= int(grams), told
+    proofs = re.findall(r"(\w\d) bears (\d+)g", told)
+    assert proofs and all(strengths[clip] >= int(grams) for clip, grams in proofs), told
     falls = re.findall(r"(\w\d) opens under (\d+)g. Its strength was (\d+)", told)
     for clip, load, strength in falls:
         assert int(load) > int(strength) == strengths[clip], told
