@@ -158,6 +158,8 @@ fn moved_path(piece: Piece, path: [Clip], top: Piece, top_path: [Clip]) -> List<
 
   if piece == top { return copy top_path }
   holder = path.last() else return []
+
+  // allow(deep-input): it goes one level for each clip above the piece, and a game has at most 30.
   moved_path(:clip(holder), path[..path.size - 1], top, top_path) + [holder]
 }
 

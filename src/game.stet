@@ -140,6 +140,18 @@ pub fn Game.play(edit self, seat: Seat, play: Play) -> Outcome fails Refusal {
   // No play leaves a clip overloaded.
   claim if succeeds { @strengths.can_bear(@chain) }
 
+  // Apart from falls, a score only changes when a round ends, by what that player's charms earn.
+  claim if succeeds and result.falls.is_empty() {
+    every earner in 0..@players {
+      @scores[earner] - (old @scores)[earner]
+        == if @rounds_played() > (old self).rounds_played() {
+          Charm.all.sum(kind => charm_earnings(@chain, earner, kind))
+        } else {
+          0
+        }
+    }
+  }
+
   if @refusal(seat, play) is some(reason) { fail reason }
   match play {
     :add(added, holder) => @chain.add(added, holder)

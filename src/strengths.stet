@@ -104,7 +104,13 @@ fn lowest_overloaded(deal: Deal, hanging: Chain) -> Clip? {
 
 // Opens clips until the chain holds, and returns the falls in the order that they happened.
 pub fn Strengths.settle(edit self, edit hanging: Chain) -> List<Fall> {
+  // No clip is left overloaded, and nothing falls from a chain that had none.
   claim @can_bear(hanging)
+  claim if (old self).can_bear(old hanging) {
+    result.is_empty() and identical(hanging, old hanging)
+  }
+
+  // Each fall is of a clip that was too weak, and only those clips are given away.
   claim every fall in result {
     fall.strength == strength_in(@deal, fall.clip) and fall.load > fall.strength
   }
