@@ -15,3 +15,16 @@ SPEC.md is a short brief, so these were decided here. README.md has the rules in
 5. Nobody plays out of turn or with my pieces, and a play that's refused changes nothing.
 6. Moving a branch loses nothing, and nothing is left hanging in mid-air.
 7. Every round pays me for each of my charms on the chain, and pays more for a deeper one.
+
+## Other rules that a player would notice
+- A name, of a player or a table, is 1 to 16 ASCII letters and digits. Case is ignored everywhere but in chat.
+- The magnet and each clip can hold any number of pieces. A charm can't hang from the magnet.
+- A move has to go somewhere new, and not onto the branch itself.
+- A boast has to be from 2 to 16. It's a lie unless it's exact, even if it's too modest, and a lie costs no points.
+- `hook` and `hang` mean the same, and the `on` or `to` may be left out.
+- A refusal begins with `!`, and chat with `<name>`. Chat that holds a control character is refused.
+- Anyone may join a table between games, and any player there may start one. Nobody can join or watch a game that has begun.
+- A player who leaves a game keeps their pieces and goes on scoring. If they were cut off, each of their turns is passed 20 seconds after it began. If they quit, it's passed within a second, and they can't return. Empty seats are freed when the game ends.
+- Rejoining closes any other connection to that seat. A table and its game are gone once nobody is connected to it.
+- A line may have 512 bytes. Before a client has a seat, a longer line, a line that isn't a command or ten minutes of silence closes its connection.
+- After a burst of 40 lines, a player's lines are taken at five a second. A client that falls 64 KiB behind in reading is cut off.

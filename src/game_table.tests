@@ -99,6 +99,26 @@ test "the end of a game reveals every strength, and settles every boast" {
   expect table.take_output(each(ann, bob)).text.ends_with(ending)
 }
 
+test "the example in README.md" {
+  var table = table_with(2, deal_of([(a1, 7), (b1, 9)]))
+  _ = table.after(ann, ["hook a1 on magnet", "boast a1 14", "hang key on a1"])
+  expect table.after(bob, ["hook b1 on a1", "hang bell on b1"]).contains("""
+    [MAGNET]
+      `- ann's a1          load 6g    strength 6+ (boasted 14)
+         |- ann's key      weighs 3g  earns 3
+         `- bob's b1       load 2g    strength 9
+            `- bob's bell  weighs 2g  earns 4
+    """)
+  expect table.after(bob, ["hang anchor on b1"]).starts_with("""
+    bob hangs the anchor on bob's b1.
+    SNAP! ann's a1 opens under 10g. Its strength was 7.
+      What fell: ann's key, bob's b1, bob's bell, bob's anchor.
+      bob pays ann 10 points.
+      Fell unopened, which proves: b1 bears 6g.
+      So ann LIED in boasting that a1's strength is 14.
+    """)
+}
+
 fn line_for(play: Play) -> Text {
   (verb, played, holder) = match play {
     :add(added, to) => ("hook", added, to)
