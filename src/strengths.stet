@@ -58,6 +58,8 @@ pub fn Strengths.known_to_all(self, clip: Clip) -> Knowledge {
 }
 
 pub fn Strengths.known_to(self, viewer: Seat, clip: Clip) -> Knowledge {
+  claim result.allows(strength_in(@deal, clip))
+
   if clip.owner == viewer { :exactly(strength_in(@deal, clip)) } else { @known_to_all(clip) }
 }
 
