@@ -48,6 +48,13 @@ pub fn GameTable.seat_of(self, id: ClientId) -> Seat? {
 }
 
 pub fn GameTable.join(edit self, name: Name, id: ClientId) {
+  // Nobody can guess a seat code, since it's 16 random bytes that were drawn just for it.
+  claim if succeeds {
+    any Random.bytes(size) returned drawn {
+      size == 16 and @players.last()?.seat_code == codec.hex(drawn)
+    }
+  }
+
   if @game is not none { fail Refusal.table_busy }
   if @players.any(player => player.name == name) { fail Refusal.name_taken }
   if @players.size >= max_players { fail Refusal.table_full }
@@ -60,6 +67,13 @@ pub fn GameTable.join(edit self, name: Name, id: ClientId) {
 
 // This replaces any client that the seat has, since a dead connection takes minutes to notice.
 pub fn GameTable.rejoin(edit self, code: Str, id: ClientId) {
+  // A seat only changes hands for its own code, and that code always works.
+  claim succeeds == (old @players).any(player => player.seat_code == code)
+  claim @players.size == old @players.size
+  claim every seat, player in old @players {
+    @players[seat].client?.id == player.client?.id or player.seat_code == code
+  }
+
   seat = @players.find_where(player => player.has_code(code)) else fail Refusal.no_such_seat
   @players[seat].client = Client { id }
   @announce("{@players[seat].name} is back.")
@@ -115,6 +129,13 @@ fn GameTable.quit(edit self, seat: Seat) {
 }
 
 fn GameTable.start(edit self, seat: Seat) {
+  // Each game has a fresh deal, so the last one's ending says nothing about it.
+  claim if succeeds {
+    last Strengths.random returned dealt
+      and @game is some(begun)
+      and identical(begun.strengths, dealt)
+  }
+
   if @game is not none { fail Refusal.already_started }
   players = PlayerCount.of(@players.size) else fail Refusal.too_few_players
   dealt = Game(players, Strengths.random())

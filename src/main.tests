@@ -175,6 +175,38 @@ test "only the seat code brings a player back to their secrets" with scenarios {
   })
 }
 
+test "a seat code is new each time, even for the same name at the same table" with scenarios {
+  with_server(() => {
+    codes = List.filled_by(3, _ => {
+      code = rest_of_line(send("ann", "join ann"), "rejoin main ")
+      close("ann")
+      wait(1s)
+      code
+    })
+
+    expect Set.of(codes).size == 3 and codes.all(code => code.size == 32)
+  })
+}
+
+test "a part of a seat code isn't enough" with scenarios {
+  with_server(() => {
+    (rejoin, _) = start_game()
+    guess =
+      each(rejoin[..rejoin.size - 1], rejoin[..rejoin.size - 31], "{rejoin}0", "rejoin main ann")
+    expect send("spy", guess).contains("! No seat there")
+    expect receive("ann") == ""
+  })
+}
+
+test "each game has a new deal" with scenarios {
+  with_server(() => {
+    (_, clips) = start_game()
+    _ = send("ann", "pass")
+    for turn in 0..8 { _ = send(["bob", "ann"][turn % 2], "pass\npass") }
+    expect rest_of_line(send("ann", "start"), "Your clips: ") != clips
+  })
+}
+
 test "a turn waits 20 seconds for a player who was cut off, who can still return" with scenarios {
   with_server(() => {
     (rejoin, _) = start_game()

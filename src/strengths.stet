@@ -27,8 +27,16 @@ fn strength_in(deal: Deal, clip: Clip) -> Strength { deal[clip.owner][clip.numbe
 
 pub fn Strengths.new(deal: Deal) -> Strengths { Strengths { deal } }
 
-// Each strength is drawn by itself, so seeing some of them says nothing about the rest.
 pub fn Strengths.random() -> Strengths {
+  // Each strength is a draw of its own, from the whole range, so seeing some of them says nothing
+  // about the rest.
+  claim before Random.below(choices) { choices == 15 }
+  claim Random.below.calls.size == max_players * clips_per_player
+  claim every clip: Clip {
+    Random.below.calls[clip.owner * clips_per_player + clip.number - 1].result
+      == strength_in(result.deal, clip) - 2
+  }
+
   var deal: Deal = [[weakest; clips_per_player]; max_players]
   for edit hand in deal {
     for edit strength in hand { strength = weakest + Random.below(strongest - weakest + 1) }

@@ -69,3 +69,14 @@ test "a deal can hold every strength" {
   seen = Set.of(List.filled_by(500, _ => strength_in(Strengths.random().deal, b2)))
   expect seen.size == 15
 }
+
+// By chance, two clips match in about 20 deals of 300.
+test "no clip's strength follows another's" {
+  deals = List.filled_by(300, _ => Strengths.random().deal)
+  clips = List.filled_by(max_players, owner => piece.clips_of(owner)).flat_map(hand => hand)
+  for at, clip in clips {
+    for other in clips[..at] {
+      expect deals.count(deal => strength_in(deal, clip) == strength_in(deal, other)) < 50
+    }
+  }
+}
