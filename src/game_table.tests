@@ -1,12 +1,14 @@
 import random
+import ./piece { Piece }
 import ./samples { a1, b1, deal_of, random_play }
+import ./scorekeeper { Notes, Snap, names }
 
 const ann = 0
 const bob = 1
 
 fn table_with(players: PlayerCount, deal: strengths.Deal) -> GameTable {
   var table = GameTable("main", 2m)
-  for seat, name in ["ann", "bob", "cy", "di", "ed"].first_items(players) {
+  for seat, name in names.first_items(players) {
     table.players.push(Player { name, client: Client { id: ClientId(seat) }, seat_code: name })
   }
 
@@ -55,6 +57,17 @@ test "a moved branch can bring a clip down" {
         What fell: bob's b1, bob's anchor.
         bob pays ann 5 points.
       """)
+}
+
+test "with three players, a fall is paid for to the clip's owner" {
+  var table = table_with(3, deal_of([(b1, 3)]))
+  _ = table.after(ann, ["pass"])
+  _ = table.after(bob, ["hook b1 on magnet", "pass"])
+  expect table.after(2, ["hang anchor on b1"]).contains("""
+      cy pays bob 4 points.
+    Round 1 pays ann 0, bob 0, cy 0.
+    Scores: ann 0, bob 4, cy -4
+    """)
 }
 
 test "a clip that falls unopened proves its load" {
@@ -132,6 +145,55 @@ fn line_for(play: Play) -> Text {
   }
 
   "{verb} {what} {if holder is :clip(clip) { clip.label() } else { "magnet" }}"
+}
+
+fn spoken_name(named: Piece) -> Text {
+  match named {
+    :clip(clip) => "{names[clip.owner]}'s {clip.label()}"
+    :charm(owner, kind) => "{names[owner]}'s {kind.name}"
+  }
+}
+
+test "all that a table is told in a whole game is true, and adds up to the scores" (
+  players: PlayerCount,
+  deal: strengths.Deal,
+  seed: u32,
+) {
+  var table = table_with(players, deal), current = Game(players, Strengths(deal))
+  var rng = random.new(seed), notes = Notes { scores: List.filled(players, 0) }
+  listener = rng.below(players)
+  clips = current.seats().flat_map(seat => piece.clips_of(seat))
+  actual = Map.of(clips, clip => (clip, Int(deal[clip.owner][clip.number - 1])))
+  while not current.is_over() {
+    seat = current.seat_to_play()
+    boasted = Clip { owner: seat, number: rng.between(1, 6) }
+    grams = if rng.below(2) == 0 { actual[boasted] } else { rng.between(2, 16) }
+    play = random_play(current, edit rng)
+    table.run(seat, "boast {boasted.label()} {grams}")
+    table.run(seat, line_for(play))
+    falls = current.play(seat, play).falls
+
+    notes.snaps = []
+    notes.hear(table.take_output(listener).text)
+    expect notes.scores == current.scores
+    expect notes.snaps == falls.map(fall => Snap {
+      clip: fall.clip,
+      load: fall.load,
+      strength: actual[fall.clip],
+      fallen: fall.pieces.map(spoken_name),
+    })
+
+    expect notes.borne.all((clip, load) => load <= actual[clip])
+    expect current.chain.clips()
+      .all(clip => current.chain.load(clip) <= (notes.borne.get(clip) else 2))
+    expect notes.was_honest.all((clip, was) => was == (notes.boasts[clip] == actual[clip]))
+  }
+
+  expect notes.revealed == actual and notes.was_honest.size == notes.boasts.size
+  expect notes.winners
+    == current.seats()
+      .filter(seat => notes.scores[seat] == notes.scores.max())
+      .map(seat => Int(seat))
 }
 
 // Plays all but the last turn of a game at random. Returns who typed what, and where that led.

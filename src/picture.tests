@@ -1,4 +1,7 @@
-import ./samples { a1, b1, b2, deal_of }
+import random
+import ./model { Model }
+import ./samples { a1, b1, b2, deal_of, random_play }
+import ./scorekeeper
 
 const names: List<Text> = ["ann", "bob"]
 
@@ -25,4 +28,53 @@ test "a player sees their own strengths, and what's proved of the others" {
     Scores: ann 3, bob 4
     """
   expect draw(forked(), names, 0).contains("bob's b1       load 2g    strength ?\n")
+}
+
+// Reads a picture back as a plain chain. Also returns the words after each piece's name.
+fn read_back(drawn: Str) -> (Model, Map<Piece, List<Text>>) {
+  var plain = Model {}, notes = Map<Piece, List<Text>>(), holders: List<Holder> = [:magnet]
+  for line in drawn.lines() {
+    (stems, some(row)) = line.cut_text("- ") else continue
+    words = row.words().map(word => "{word}")
+    owner = scorekeeper.names.find(words[0].trim_suffix("'s")) else panic("no such name")
+    holders.truncate(stems.size / 3)
+    shown = if piece.Charm.from_name(words[1]) is some(kind) {
+      Piece.charm(owner, kind)
+    } else {
+      Piece.clip(Clip.from_label(words[1]) else panic("no such piece"))
+    }
+
+    expect shown.owner() == owner and not notes.has(shown)
+    plain.hooks[shown] = holders[holders.size - 1]
+    notes[shown] = copy words[2..]
+    if shown is :clip(clip) { holders.push(:clip(clip)) }
+  }
+
+  (plain, notes)
+}
+
+test "a picture shows where each piece hangs, its true load, and only the viewer's strengths" (
+  players: game.PlayerCount,
+  deal: strengths.Deal,
+  seed: u32,
+) {
+  var current = Game(players, strengths.Strengths(deal)), rng = random.new(seed)
+  for _ in 0..15 {
+    _ = current.play(current.seat_to_play(), random_play(current, edit rng))
+  }
+
+  viewer = rng.below(players)
+  (plain, notes) = read_back(draw(current, scorekeeper.names[..players], viewer))
+  expect plain.hooks
+    == Map.of(current.chain.pieces(), held => (held, current.chain.holder_of(held)))
+  for shown, words in notes {
+    :clip(clip) = shown else continue
+    strength = deal[clip.owner][clip.number - 1]
+    expect words[..3] == ["load", "{plain.load(shown)}g", "strength"]
+    if clip.owner == viewer {
+      expect words[3] == "{strength}"
+    } else if words[3] != "?" {
+      expect words[3].strip_suffix("+")?.to_int() is some(least) and least <= strength
+    }
+  }
 }

@@ -1,0 +1,98 @@
+// Someone at the table who writes down what's announced. They only have the text to go on, so their
+// notes can be held against what really happened.
+import ./piece { Clip }
+
+pub const names: List<Text> = ["ann", "bob", "cy", "di", "ed"]
+
+pub data Snap { clip: Clip, load: Int, strength: Int, fallen: List<Text> = [] }
+
+pub data Notes {
+  scores: List<Int>,  // added up from each payment
+  snaps: List<Snap> = [],
+  borne: Map<Clip, Int> = Map(),  // the latest load that each clip was said to bear
+  boasts: Map<Clip, Int> = Map(),
+  was_honest: Map<Clip, Bool> = Map(),  // the verdicts on those boasts
+  revealed: Map<Clip, Int> = Map(),
+  winners: List<Int> = [],
+}
+
+pub fn Notes.hear(edit self, text: Str) {
+  for line in text.lines() { @hear_line(line) }
+}
+
+fn Notes.hear_line(edit self, line: Str) {
+  items = (line.cut_text(": ").1 else "").trim_suffix(".").split_text(", ").list()
+  match line.words().list() {
+    ["SNAP!", owner, label, "opens", "under", load, "Its", "strength", "was", strength] =>
+      @snaps.push(Snap {
+        clip: clip_of(owner.trim_suffix("'s"), label),
+        load: number(load),
+        strength: number(strength),
+      })
+    ["What", "fell:", ..] => @snaps[@snaps.size - 1].fallen = items.map(item => "{item}")
+    [payer, "pays", payee, points, "points."] => {
+      @scores[seat_of(payer)] -= number(points)
+      @scores[seat_of(payee)] += number(points)
+    }
+    [loser, "loses", points, "points."] => @scores[seat_of(loser)] -= number(points)
+    ["Round", _, "pays", ..] => for seat, points in by_seat(line.cut_text("pays ").1 else "") {
+      @scores[seat] += points
+    }
+    ["Scores:", ..] | ["Final", "scores:", ..] => expect by_seat(items.join(", ")) == @scores
+    ["Held,", ..] | ["Fell", "unopened,", ..] => for item in items {
+      [label, "bears", grams] = item.words().list() else panic("not a load")
+      @borne[labeled(label)] = number(grams)
+    }
+    [name, "boasts", "that", label, "strength", "is", grams] =>
+      @boasts[clip_of(name, label.trim_suffix("'s"))] = number(grams)
+    ["So", name, .., label, "strength", "is", grams] => {
+      clip = clip_of(name, label.trim_suffix("'s"))
+      expect @boasts.get(clip) == number(grams) and not @was_honest.has(clip)
+      @was_honest[clip] = line.contains("told the truth")
+    }
+    [name, ..] if line.starts_with("  ") and name.ends_with(":") => for item in items {
+      @hear_revealed(name.trim_suffix(":"), item)
+    }
+    [.., "wins!" | "win!"] =>
+      @winners = line.words().filter_map(word => names.find_where(name => name == word))
+    else => {}
+  }
+}
+
+// Reads one clip from the ending, such as "a1 3 (boasted 12: a lie)".
+fn Notes.hear_revealed(edit self, name: Str, item: Str) {
+  [label, grams, ..] = item.words().list() else panic("not a strength")
+  clip = clip_of(name, label)
+  @revealed[clip] = number(grams)
+  if item.ends_with(": true)") or item.ends_with(": a lie)") {
+    expect item.contains("(boasted {@boasts[clip]}:")
+    @was_honest[clip] = item.ends_with(": true)")
+  }
+}
+
+// Reads "ann 3, bob -4".
+fn by_seat(text: Str) -> List<Int> {
+  var points = List<Int>()
+  for item in text.split_text(", ") {
+    [name, amount] = item.words().list() else panic("not a score")
+    expect seat_of(name) == points.size
+    points.push(number(amount))
+  }
+
+  points
+}
+
+fn seat_of(name: Str) -> Int {
+  names.find_where(known => known == name) else panic("no such name")
+}
+
+fn labeled(label: Str) -> Clip { Clip.from_label(label) else panic("not a clip") }
+
+fn clip_of(name: Str, label: Str) -> Clip {
+  expect labeled(label).owner == seat_of(name)
+  labeled(label)
+}
+
+fn number(word: Str) -> Int {
+  word.trim_chars(ascii_set("g.")).to_int() else panic("not a number")
+}
