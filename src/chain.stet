@@ -109,6 +109,9 @@ pub fn Chain.drop_branch(edit self, top: Piece) {
     }
   }
 
+  claim @paths.entry_list()
+    == (old @paths).entry_list().filter(entry => not (old self).is_in_branch(entry.key, top))
+
   prove every piece, path in @paths {
     if path.last() is some(holder) and @is_in_branch(:clip(holder), top) {
       @is_in_branch(piece, top)

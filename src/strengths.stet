@@ -1,5 +1,7 @@
 // The clips' secret strengths, and what weight does to them. Other modules can only learn of a
 // strength what this one chooses to tell them, so keep it small.
+part lowest_first
+
 import ./chain { Chain }
 import ./piece { Clip, Piece, Seat, clips_per_player, max_players }
 
@@ -114,6 +116,12 @@ fn lowest_overloaded(deal: Deal, hanging: Chain) -> Clip? {
 
 // Opens clips until the chain holds, and returns the falls in the order that they happened.
 pub fn Strengths.settle(edit self, edit hanging: Chain) -> List<Fall> {
+  // The lowest overloaded clips open first, and loads are recounted before any higher one fails.
+  claim @is_cascade(old hanging, result)
+
+  // Each takes its branch with it, and every other piece stays where it was.
+  claim is_remainder(hanging, old hanging, result)
+
   // No clip is left overloaded, and nothing falls from a chain that had none.
   claim @can_bear(hanging)
   claim if (old self).can_bear(old hanging) {
@@ -132,7 +140,20 @@ pub fn Strengths.settle(edit self, edit hanging: Chain) -> List<Fall> {
   claim @deal == old @deal and @is_revealed == old @is_revealed
 
   var falls = List<Fall>()
-  while lowest_overloaded(@deal, hanging) is some(clip) { falls.push(@open(edit hanging, clip)) }
+  while lowest_overloaded(@deal, hanging) is some(clip) {
+    invariant is_remainder(hanging, old hanging, falls)
+    invariant every at, fall in falls { is_next_fall(@deal, old hanging, falls[..at], fall) }
+    invariant @deal == old @deal
+
+    spec earlier = falls
+    spec before = hanging
+    fall = @open(edit hanging, clip)
+    proof fall_is_next(@deal, old hanging, earlier, before, fall)
+    proof remainder_shrinks(old hanging, earlier, before, fall, hanging)
+    falls.push(fall)
+  }
+
+  proof overloads_are_recounted(@deal, hanging, old hanging, falls)
   @note_loads(hanging, hanging.clips())
   falls
 }
@@ -151,6 +172,9 @@ fn Strengths.open(edit self, edit hanging: Chain, clip: Clip) -> Fall {
     hanging.has(other)
       == ((old hanging).has(other) and not (old hanging).is_in_branch(other, :clip(clip)))
   }
+
+  claim hanging.paths.entry_list() == (old hanging).paths.entry_list()
+    .filter(entry => not (old hanging).is_in_branch(entry.key, :clip(clip)))
 
   // The clips beneath it would have opened first, so they've proved that they bear their loads.
   lower_clips = hanging.clips().filter(lower => hanging.is_beneath(:clip(lower), clip))
