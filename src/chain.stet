@@ -39,6 +39,12 @@ pub fn Chain.holder_of(self, piece: Piece) -> Holder {
   if @paths[piece].last() is some(clip) { :clip(clip) } else { :magnet }
 }
 
+// What a piece hangs from. It's none if the piece isn't on the chain.
+pub spec fn Chain.hook_of(self, piece: Piece) -> Holder? {
+  path = try @paths.get(piece)
+  if path.last() is some(clip) { Holder.clip(clip) } else { Holder.magnet }
+}
+
 pub fn Chain.is_beneath(self, piece: Piece, clip: Clip) -> Bool {
   @paths.get(piece) is some(path) and path.has(clip)
 }

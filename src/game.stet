@@ -1,4 +1,6 @@
 // The rules of one game: whose turn it is, what they may do, and what it scores.
+part play_rules
+
 import ./boast { Verdict }
 import ./chain { Chain, Holder }
 import ./piece { Charm, Clip, Piece, Seat, max_players }
@@ -137,6 +139,39 @@ pub fn Game.play(edit self, seat: Seat, play: Play) -> Outcome fails Refusal {
     succeeds and @turns_taken == old @turns_taken + 1
   }
 
+  // A play that the rules allow is never refused, and no other is accepted.
+  claim succeeds == (old self).allows(seat, play)
+
+  // Once the piece is in place, the lowest overloaded clips open first, with loads recounted after
+  // each. Their branches fall, and nothing else does.
+  claim if succeeds {
+    (old @strengths).is_cascade(as_played(old @chain, play), result.falls)
+  }
+
+  claim if succeeds {
+    strengths.is_remainder(@chain, as_played(old @chain, play), result.falls)
+  }
+
+  // The played piece hangs where its player said, and every other from what it did before. A piece
+  // is only missing if it's reported to have opened or fallen.
+  claim if succeeds {
+    every held: Piece {
+      if result.falls.any(fall => held == :clip(fall.clip) or fall.pieces.has(held)) {
+        not @chain.has(held)
+      } else {
+        @chain.hook_of(held) == hook_after(old @chain, play, held)
+      }
+    }
+  }
+
+  // Only the clips that opened are given away.
+  claim if succeeds {
+    every clip: Clip {
+      @strengths.opened.has(clip)
+        == ((old @strengths).opened.has(clip) or result.falls.any(fall => fall.clip == clip))
+    }
+  }
+
   // No play leaves a clip overloaded.
   claim if succeeds { @strengths.can_bear(@chain) }
 
@@ -153,18 +188,25 @@ pub fn Game.play(edit self, seat: Seat, play: Play) -> Outcome fails Refusal {
   }
 
   if @refusal(seat, play) is some(reason) { fail reason }
-  match play {
-    :add(added, holder) => @chain.add(added, holder)
-    :move(top, holder) => @chain.move_branch(top, holder)
-    :pass => {}
-  }
-
+  place(edit @chain, play)
+  spec loaded = @chain
   falls = @strengths.settle(edit @chain)
+  proof strengths.remainder_is_in_place(@chain, loaded, falls)
   for fall in falls { pay_for_fall(edit @scores, seat, fall) }
 
   // A turn only goes on after a new clip that brings nothing down.
   @has_added_clip = play is :add(:clip(_), _) and falls.is_empty()
   Outcome { falls, earnings: if @has_added_clip { none } else { @end_turn() } }
+}
+
+fn place(edit hanging: Chain, play: Play) {
+  proved require can_place(hanging, play)
+
+  match play {
+    :add(added, holder) => hanging.add(added, holder)
+    :move(top, holder) => hanging.move_branch(top, holder)
+    :pass => {}
+  }
 }
 
 // Returns each seat's earnings, if that was the last turn of a round.

@@ -122,6 +122,13 @@ pub fn Strengths.settle(edit self, edit hanging: Chain) -> List<Fall> {
   // Each takes its branch with it, and every other piece stays where it was.
   claim is_remainder(hanging, old hanging, result)
 
+  // Whatever leaves the chain is reported.
+  claim every held: Piece {
+    hanging.has(held)
+      == ((old hanging).has(held)
+        and not result.any(fall => held == :clip(fall.clip) or fall.pieces.has(held)))
+  }
+
   // No clip is left overloaded, and nothing falls from a chain that had none.
   claim @can_bear(hanging)
   claim if (old self).can_bear(old hanging) {

@@ -1,0 +1,37 @@
+// The terms that Game.play's claims use. They're written from the rules in README.md, apart from
+// the code that they judge.
+part of game
+
+spec fn Game.allows(self, seat: Seat, play: Play) -> Bool {
+  if @is_over() or seat != @seat_to_play() { return false }
+  (:add(played, holder) | :move(played, holder)) = play else return true
+  if played.owner() != seat or not can_place(@chain, play) { return false }
+  if played is :charm(_, _) and holder is :magnet { return false }
+  if play is :add(:clip(clip), _) { return not (@has_added_clip or @strengths.opened.has(clip)) }
+  @chain.hook_of(played) != holder
+}
+
+spec fn can_place(hanging: Chain, play: Play) -> Bool {
+  match play {
+    :add(added, holder) => not hanging.has(added) and hanging.has_holder(holder)
+    :move(top, holder) =>
+      hanging.has(top) and hanging.has_holder(holder) and not hanging.would_loop(top, holder)
+    :pass => true
+  }
+}
+
+// What a piece hangs from once a play has been made, if nothing falls.
+spec fn hook_after(hanging: Chain, play: Play, held: Piece) -> Holder? {
+  if play is :add(played, holder) | :move(played, holder) and played == held { return holder }
+  hanging.hook_of(held)
+}
+
+// The chain once a play has been made, before anything falls.
+fn as_played(start: Chain, play: Play) -> Chain {
+  proved require can_place(start, play)
+  claim every held: Piece { result.hook_of(held) == hook_after(start, play, held) }
+
+  var hanging = copy start
+  place(edit hanging, play)
+  hanging
+}
