@@ -45,6 +45,15 @@ pub type Game {
   // The strengths are revealed when the last turn has been taken, and no sooner.
   claim @strengths.is_revealed == (@turns_taken >= rounds_for(@players) * @players)
 
+  // No clip is left overloaded, and one that has opened never hangs again.
+  claim @strengths.can_bear(@chain)
+  claim every clip in @strengths.opened { not @chain.has(:clip(clip)) }
+
+  // A clip keeps the strength that it was dealt.
+  claim every method {
+    every clip: Clip { @strengths.actual(clip) == (old @strengths).actual(clip) }
+  }
+
 // Going last in a round is an advantage, so the lead rotates, and everyone leads equally often.
 pub fn rounds_for(players: PlayerCount) -> Int { min_rounds.round_up(players) }
 
@@ -91,9 +100,19 @@ fn round_earnings(hanging: Chain, seat: Seat) -> Int {
 }
 
 // Whoever opens a clip loses its load in points. They go to its owner, if that's someone else.
-fn pay_for_fall(edit scores: [Int], culprit: Seat, fall: Fall) {
-  scores[culprit] -= fall.load
-  if fall.clip.owner != culprit { scores[fall.clip.owner] += fall.load }
+fn pay_for_falls(edit scores: [Int], culprit: Seat, falls: [Fall]) {
+  claim every seat in 0..scores.size {
+    scores[seat] == (old scores)[seat] + falls.sum(fall => payment(fall, culprit, seat))
+  }
+
+  for at, fall in falls {
+    invariant every seat in 0..scores.size {
+      scores[seat] == (old scores)[seat] + falls[..at].sum(paid => payment(paid, culprit, seat))
+    }
+
+    scores[culprit] -= fall.load
+    if fall.clip.owner != culprit { scores[fall.clip.owner] += fall.load }
+  }
 }
 
 pub fn Game.refusal(self, seat: Seat, play: Play) -> Refusal? {
@@ -175,15 +194,29 @@ pub fn Game.play(edit self, seat: Seat, play: Play) -> Outcome fails Refusal {
   // No play leaves a clip overloaded.
   claim if succeeds { @strengths.can_bear(@chain) }
 
-  // Apart from falls, a score only changes when a round ends, by what that player's charms earn.
-  claim if succeeds and result.falls.is_empty() {
+  // A turn ends with any play but a new clip that brings nothing down.
+  claim if succeeds {
+    @has_added_clip == (play is :add(:clip(_), _) and result.falls.is_empty())
+      and @turns_taken == old @turns_taken + if @has_added_clip { 0 } else { 1 }
+  }
+
+  // The end of each round pays every player for each of their charms.
+  claim if succeeds {
+    (result.earnings is not none) == (@rounds_played() > (old self).rounds_played())
+  }
+
+  claim if succeeds and result.earnings is some(earnings) {
+    earnings.size == @players and every earner in 0..@players {
+      earnings[earner] == Charm.all.sum(kind => charm_earnings(@chain, earner, kind))
+    }
+  }
+
+  // A score only changes by that, and by what's paid for falls.
+  claim if succeeds {
     every earner in 0..@players {
-      @scores[earner] - (old @scores)[earner]
-        == if @rounds_played() > (old self).rounds_played() {
-          Charm.all.sum(kind => charm_earnings(@chain, earner, kind))
-        } else {
-          0
-        }
+      for_falls = result.falls.sum(fall => payment(fall, seat, earner))
+      for_charms = if result.earnings is some(earnings) { earnings[earner] } else { 0 }
+      @scores[earner] == (old @scores)[earner] + for_falls + for_charms
     }
   }
 
@@ -192,7 +225,7 @@ pub fn Game.play(edit self, seat: Seat, play: Play) -> Outcome fails Refusal {
   spec loaded = @chain
   falls = @strengths.settle(edit @chain)
   proof strengths.remainder_is_in_place(@chain, loaded, falls)
-  for fall in falls { pay_for_fall(edit @scores, seat, fall) }
+  pay_for_falls(edit @scores, seat, falls)
 
   // A turn only goes on after a new clip that brings nothing down.
   @has_added_clip = play is :add(:clip(_), _) and falls.is_empty()
@@ -211,6 +244,15 @@ fn place(edit hanging: Chain, play: Play) {
 
 // Returns each seat's earnings, if that was the last turn of a round.
 fn Game.end_turn(edit self) -> List<Int>? {
+  claim (result is not none) == (@rounds_played() > (old self).rounds_played())
+  claim if result is none { @scores == old @scores }
+  claim if result is some(earnings) {
+    earnings.size == @players and every seat in 0..@players {
+      earnings[seat] == Charm.all.sum(kind => charm_earnings(@chain, seat, kind))
+        and @scores[seat] == (old @scores)[seat] + earnings[seat]
+    }
+  }
+
   @turns_taken += 1
   if @turns_taken >= rounds_for(@players) * @players { @strengths.reveal_all() }
   if @turns_taken % @players != 0 { return none }
@@ -226,6 +268,10 @@ pub fn Game.boast(edit self, seat: Seat, clip: Clip, boasted: Strength) fails Re
   claim identical(self, Game { ..old self, boasts: @boasts })
   claim if succeeds { clip.owner == seat }
 
+  // It's recorded as it was made, and no other is changed or taken back.
+  claim if succeeds { @boasts.get(clip) == boasted }
+  claim every other, earlier in old @boasts { @boasts.get(other) == earlier }
+
   if @is_over() { fail Refusal.game_over }
   if clip.owner != seat { fail Refusal.not_yours }
   if @strengths.opened.has(clip) { fail Refusal.has_opened }
@@ -235,5 +281,11 @@ pub fn Game.boast(edit self, seat: Seat, clip: Clip, boasted: Strength) fails Re
 
 // What the table can tell of the boast about a clip. It's none if there hasn't been one.
 pub fn Game.verdict(self, clip: Clip) -> Verdict? {
+  // It's never wrong about the clip's real strength.
+  claim if result is some(:truth) { @boasts.get(clip) == @strengths.actual(clip) }
+  claim if result is some(:lie) {
+    @boasts.has(clip) and @boasts[clip] != @strengths.actual(clip)
+  }
+
   boast.judge(try @boasts.get(clip), @strengths.known_to_all(clip))
 }

@@ -35,3 +35,8 @@ fn as_played(start: Chain, play: Play) -> Chain {
   place(edit hanging, play)
   hanging
 }
+
+// What a fall that `culprit` caused adds to a seat's score.
+spec fn payment(fall: Fall, culprit: Seat, seat: Int) -> Int {
+  if seat == culprit { -fall.load } else if seat == fall.clip.owner { fall.load } else { 0 }
+}

@@ -27,6 +27,9 @@ pub type Strengths {
 
 fn strength_in(deal: Deal, clip: Clip) -> Strength { deal[clip.owner][clip.number - 1] }
 
+// Only claims can call this, so it tells other modules' code nothing.
+pub spec fn Strengths.actual(self, clip: Clip) -> Strength { strength_in(@deal, clip) }
+
 pub fn Strengths.new(deal: Deal) -> Strengths { Strengths { deal } }
 
 pub fn Strengths.random() -> Strengths {
