@@ -215,21 +215,33 @@ fn random_script(
   (script, current)
 }
 
-test "a player reads exactly the same, whatever strengths their rivals' closed clips have" (
-  players: PlayerCount,
+// Gives the rivals' closed clips other strengths, with which the game could have gone the same way.
+fn redealt(
   deal: strengths.Deal,
-  seed: u32,
-) {
-  var rng = random.new(seed), other_deal = deal
-  viewer = rng.below(players)
-  (script, played) = random_script(players, deal, edit rng)
-  for owner in 0..players {
+  played: Game,
+  viewer: Seat,
+  edit rng: random.Rng,
+) -> strengths.Deal {
+  var other_deal = deal
+  for owner in 0..played.players {
     for clip in piece.clips_of(owner) {
       if owner == viewer or played.strengths.opened.has(clip) { continue }
       other_deal[owner][clip.number - 1] = rng.between(played.strengths.proven_minimum(clip), 16)
     }
   }
 
+  other_deal
+}
+
+test "a player reads exactly the same, whatever strengths their rivals' closed clips have" (
+  players: PlayerCount,
+  deal: strengths.Deal,
+  seed: u32,
+) {
+  var rng = random.new(seed)
+  viewer = rng.below(players)
+  (script, played) = random_script(players, deal, edit rng)
+  other_deal = redealt(deal, played, viewer, edit rng)
   var table = table_with(players, deal), other = table_with(players, other_deal)
   for (seat, line) in script {
     table.run(seat, line)
@@ -239,4 +251,70 @@ test "a player reads exactly the same, whatever strengths their rivals' closed c
 
   expect table.game?.chain == played.chain
   expect table.after(viewer, ["look"]) == other.after(viewer, ["look"])
+}
+
+// Anything that can happen at a table during a game.
+type Act = types(Seat, Text) | leaves(Seat) | rejoins(code: Text, id: Int) | joins | dawdles
+
+// Returns what the viewer is sent, or the refusal if it comes at the door.
+fn GameTable.reply_to(edit self, act: Act, viewer: Seat) -> Text {
+  {
+    match act {
+      :types(seat, line) => @run(seat, line)
+      :leaves(seat) => if seat != viewer { @leave(seat) }
+      :rejoins(code, id) => @rejoin(code, ClientId(id))
+      :joins => @join("spy", ClientId(99))
+      :dawdles => @pass_if_late(Clock.monotonic() + 2m)
+    }
+  } catch failure {
+    return "{failure}"
+  }
+
+  @take_output(viewer).text
+}
+
+fn random_act(current: Game, edit rng: random.Rng) -> Act {
+  seat = rng.below(current.players)
+  clip = Clip { owner: rng.below(current.players), number: rng.between(1, 6) }
+  holder = Clip { owner: rng.below(current.players), number: rng.between(1, 6) }
+  acts: List<Act> = [
+    :types(seat, "boast {clip.label()} {rng.between(2, 16)}"),
+    :types(seat, "hook {clip.label()} on {holder.label()}"),
+    :types(seat, "move {clip.label()} to {holder.label()}"),
+    :types(seat, "hang anchor on {holder.label()}"),
+    :types(seat, ["look", "start", "say hi", "help", "rules", "dance"][rng.below(6)]),
+    :leaves(seat),
+    :rejoins(names[rng.below(names.size)], rng.between(10, 1000)),
+    :joins,
+    :dawdles,
+  ]
+
+  if rng.below(3) > 0 { return acts[rng.below(acts.size)] }
+  :types(current.seat_to_play(), line_for(random_play(current, edit rng)))
+}
+
+test "refusals, rejoining and timeouts say nothing of a rival's closed clips either" (
+  players: PlayerCount,
+  deal: strengths.Deal,
+  seed: u32,
+) {
+  var rng = random.new(seed), table = table_with(players, deal), heard = List<(Act, Text)>()
+  viewer = rng.below(players)
+  last_turn = game.rounds_for(players) * players - 1
+  while table.game is some(current) and current.turns_taken < last_turn {
+    act = random_act(current, edit rng)
+    heard.push((act, table.reply_to(act, viewer)))
+  }
+
+  played = table.game else panic("there's a turn left")
+  var other = table_with(players, redealt(deal, played, viewer, edit rng))
+  for (act, reply) in heard { expect other.reply_to(act, viewer) == reply }
+}
+
+test "a guess at a rival's strength is refused in the same words, right or wrong" {
+  var table = table_with(2, deal_of([(a1, 9)]))
+  if each(true, false) { table.run(ann, "hook a1 on magnet") }
+  for guess in 2..=16 {
+    expect table.after(bob, ["boast a1 {guess}"]) == "! That isn't yours.\n"
+  }
 }

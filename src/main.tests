@@ -175,6 +175,54 @@ test "only the seat code brings a player back to their secrets" with scenarios {
   })
 }
 
+test "each connection only sees its own seat's clips, after seats shift and players rejoin"
+    with scenarios {
+  with_server(() => {
+    _ = send("eve", "join eve den")
+    seat(["zed"])
+    names = ["ann", "bob", "cy"]
+    codes = names.map(name => rest_of_line(send(name, "join {name}"), "rejoin main "))
+    close("zed")
+    wait(1s)
+    _ = send("ann", "start")
+    for at, name in names {
+      letter = "abc"[at..=at]
+      looked = send(name, "look")
+      back = send("{name} again", "rejoin main {codes[at]}")
+      expect looked.count("Your clips: {letter}1 ") == looked.count("Your clips: ")
+      expect back.count("Your clips: ") == 1
+      expect rest_of_line(back, "Your clips: ") == rest_of_line(looked, "Your clips: ")
+      expect codes.all(code => not (looked + back).contains(code))
+    }
+
+    expect receive("eve") == ""
+  })
+}
+
+test "a seat code is only sent to its player" with scenarios {
+  with_server(() => {
+    seat(["ann"])
+    code = rest_of_line(send("bob", "join bob"), "rejoin main ")
+    _ = send("bob", "start")
+    _ = send("bob again", "rejoin main {code}")
+    expect not (send("ann", "look") + send("cy", "join bob")).contains(code)
+  })
+}
+
+test "a connection that has lost its seat can't play from it, or free it" with scenarios {
+  with_server(() => {
+    (rejoin, _) = start_game()
+
+    // After a full burst, the pass waits 200 ms for the rate limit. The seat changes hands by then.
+    wait(1s)
+    _ = write_bytes("ann", "\n".repeat(40) + "pass\n", 50ms)
+    _ = send("new", rejoin)
+    wait(5s)
+    expect receive("bob") == "ann is back.\n"
+    expect send("new", "pass").starts_with("ann passes.\n")
+  })
+}
+
 test "a seat code is new each time, even for the same name at the same table" with scenarios {
   with_server(() => {
     codes = List.filled_by(3, _ => {
