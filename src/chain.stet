@@ -79,6 +79,10 @@ pub fn Chain.beneath(self, clip: Clip) -> List<Piece> {
   @pieces().filter(piece => @is_beneath(piece, clip))
 }
 
+pub fn Chain.clips_beneath(self, clip: Clip) -> List<Clip> {
+  @clips().filter(lower => @is_beneath(:clip(lower), clip))
+}
+
 pub fn Chain.load(self, clip: Clip) -> Int {
   // A clip's load is exactly the weight of everything beneath it.
   claim result == @pieces().filter(piece => @is_beneath(piece, clip)).sum(piece => piece.grams())

@@ -1,5 +1,5 @@
 // The rules of one game: whose turn it is, what they may do, and what it scores.
-part play_rules
+part game_secrecy, play_rules
 
 import ./boast { Verdict }
 import ./chain { Chain, Holder }
@@ -218,6 +218,19 @@ pub fn Game.play(edit self, seat: Seat, play: Play) -> Outcome fails Refusal {
       for_charms = if result.earnings is some(earnings) { earnings[earner] } else { 0 }
       @scores[earner] == (old @scores)[earner] + for_falls + for_charms
     }
+  }
+
+  // For the proof of secrecy, these say the rest of what it does.
+  claim if fails reason { (old self).refusal(seat, play) == reason }
+  claim @players == old @players and identical(@boasts, old @boasts)
+  claim if succeeds and not @is_over() {
+    strengths.has_settled(
+      old @strengths,
+      as_played(old @chain, play),
+      @strengths,
+      @chain,
+      result.falls,
+    )
   }
 
   if @refusal(seat, play) is some(reason) { fail reason }

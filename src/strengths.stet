@@ -1,6 +1,6 @@
 // The clips' secret strengths, and what weight does to them. Other modules can only learn of a
 // strength what this one chooses to tell them, so keep it small.
-part lowest_first
+part hidden_strength, lowest_first
 
 import ./chain { Chain }
 import ./piece { Clip, Piece, Seat, clips_per_player, max_players }
@@ -149,11 +149,15 @@ pub fn Strengths.settle(edit self, edit hanging: Chain) -> List<Fall> {
 
   claim @deal == old @deal and @is_revealed == old @is_revealed
 
+  // For the proof of secrecy, this says all that it does, a step at a time.
+  claim has_settled(old self, old hanging, self, hanging, result)
+
   var falls = List<Fall>()
   while lowest_overloaded(@deal, hanging) is some(clip) {
     invariant is_remainder(hanging, old hanging, falls)
     invariant every at, fall in falls { is_next_fall(@deal, old hanging, falls[..at], fall) }
     invariant @deal == old @deal
+    invariant is_reached(old self, old hanging, self, hanging, falls)
 
     spec earlier = falls
     spec before = hanging
@@ -186,8 +190,20 @@ fn Strengths.open(edit self, edit hanging: Chain, clip: Clip) -> Fall {
   claim hanging.paths.entry_list() == (old hanging).paths.entry_list()
     .filter(entry => not (old hanging).is_in_branch(entry.key, :clip(clip)))
 
+  // Nothing but this clip's strength goes into what's reported or recorded.
+  claim result.clip == clip
+    and result.strength == strength_in(@deal, clip)
+    and result.pieces == (old hanging).beneath(clip)
+  claim identical(
+    @most_held,
+    with_loads(old @most_held, old hanging, (old hanging).clips_beneath(clip)),
+  )
+  claim identical(@opened, with_clip(old @opened, clip))
+  claim identical(hanging, without_branch(old hanging, clip))
+  claim @deal == old @deal and @is_revealed == old @is_revealed
+
   // The clips beneath it would have opened first, so they've proved that they bear their loads.
-  lower_clips = hanging.clips().filter(lower => hanging.is_beneath(:clip(lower), clip))
+  lower_clips = hanging.clips_beneath(clip)
   prove every lower in lower_clips {
     hanging.has(:clip(lower)) and hanging.depth(:clip(lower)) > hanging.depth(:clip(clip))
   } by {
@@ -210,7 +226,20 @@ fn Strengths.open(edit self, edit hanging: Chain, clip: Clip) -> Fall {
 fn Strengths.note_loads(edit self, hanging: Chain, clips: [Clip]) {
   proved require every clip in clips { hanging.load(clip) <= strength_in(@deal, clip) }
 
-  for clip in clips {
-    @most_held[clip] = max(@proven_minimum(clip), hanging.load(clip))
+  @most_held = with_loads(@most_held, hanging, clips)
+}
+
+// This isn't given the deal, so what's recorded can't depend on a strength.
+fn with_loads(take most_held: Map<Clip, Int>, hanging: Chain, clips: [Clip]) -> Map<Clip, Int> {
+  claim every clip, grams in result {
+    most_held.get(clip) == grams or (clips.has(clip) and grams == hanging.load(clip))
   }
+
+  var raised = most_held
+  for clip in clips {
+    load = hanging.load(clip)
+    if load > (raised.get(clip) else weakest) { raised[clip] = load }
+  }
+
+  raised
 }
