@@ -63,6 +63,21 @@ pub fn Game.new(players: PlayerCount, take dealt: Strengths) -> Game {
   Game { players, strengths: dealt, scores: List.filled(players, 0) }
 }
 
+// The game without the strengths that the viewer may not know, or that anyone may not if there's no
+// viewer. Whatever a player is sent is written from one of these, so it can't give a secret away.
+pub fn Game.seen_by(self, viewer: Seat?) -> Game {
+  // All that they may know is still there, so what's written from it is true of the real game.
+  claim identical(result, Game { ..self, strengths: result.strengths })
+  claim every clip: Clip {
+    result.strengths.known_to_all(clip) == @strengths.known_to_all(clip)
+      and if viewer is some(seat) {
+        result.strengths.known_to(seat, clip) == @strengths.known_to(seat, clip)
+      }
+  }
+
+  Game { ..self, strengths: @strengths.seen_by(viewer) }
+}
+
 pub fn Game.is_over(self) -> Bool { @strengths.is_revealed }
 
 pub fn Game.rounds_played(self) -> Int { @turns_taken / @players }

@@ -57,3 +57,12 @@ pub proof fn playing_keeps_secret(a: Game, b: Game, secret: Clip, seat: Seat, pl
     prove one.outcome.earnings == two.outcome.earnings
   }
 }
+
+// Anyone but the clip's owner sees the very same game.
+pub proof fn views_keep_secret(a: Game, b: Game, secret: Clip, viewer: Seat?) {
+  require a.differs_only_in(b, secret) and viewer != secret.owner
+
+  claim identical(a.seen_by(viewer), b.seen_by(viewer))
+
+  strengths.copies_keep_secret(a.strengths, b.strengths, secret, viewer)
+}

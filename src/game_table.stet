@@ -117,10 +117,10 @@ fn GameTable.obey(edit self, seat: Seat, request: Command) {
 }
 
 fn GameTable.look(edit self, seat: Seat) {
-  current = @game else fail Refusal.no_game
-  view = picture.draw(current, @names(), seat)
-  turn = narration.turn_line(@names(), current)
-  @tell(seat, "{narration.round_heading(current)}\n{view}\n{turn}")
+  seen = (@game else fail Refusal.no_game).seen_by(seat)
+  view = picture.draw(seen, @names(), seat)
+  turn = narration.turn_line(@names(), seen)
+  @tell(seat, "{narration.round_heading(seen)}\n{view}\n{turn}")
 }
 
 fn GameTable.quit(edit self, seat: Seat) {
@@ -139,17 +139,17 @@ fn GameTable.start(edit self, seat: Seat) {
   if @game is not none { fail Refusal.already_started }
   players = PlayerCount.of(@players.size) else fail Refusal.too_few_players
   dealt = Game(players, Strengths.random())
-  @announce("{@players[seat].name} starts the game.\n{narration.round_heading(dealt)}")
+  heading = narration.round_heading(dealt.seen_by(none))
+  @announce("{@players[seat].name} starts the game.\n{heading}")
   @game = dealt
   @begin_turn()
 }
 
 fn GameTable.play(edit self, seat: Seat, play: Play) {
-  before = copy (@game else fail Refusal.no_game)
-  var after = before
+  var after = @game else fail Refusal.no_game
+  before = after.seen_by(none)
   outcome = after.play(seat, play)
-  @announce(narration.play_line(@names(), seat, play))
-  for line in narration.outcome_lines(@names(), before, after, outcome) { @announce(line) }
+  @announce(narration.play_report(@names(), before, play, after.seen_by(none), outcome))
 
   @game = after
   if after.is_over() {
@@ -171,8 +171,8 @@ fn GameTable.boast(edit self, seat: Seat, clip: Clip, boasted: Strength) {
 fn GameTable.begin_turn(edit self) {
   current = @game else panic("turns only begin during a game")
   seat = current.seat_to_play()
-  view = picture.draw(current, @names(), seat)
-  @announce(narration.turn_line(@names(), current))
+  view = picture.draw(current.seen_by(seat), @names(), seat)
+  @announce(narration.turn_line(@names(), current.seen_by(none)))
   @tell(
     seat,
     "\n{view}\nYour turn ({@turn_time}): you may hook a clip, and then hang, move or pass.",

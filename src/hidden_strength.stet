@@ -14,6 +14,19 @@ pub spec fn Strengths.differs_only_in(self, other: Strengths, secret: Clip) -> B
     and every clip: Clip { clip == secret or @actual(clip) == other.actual(clip) }
 }
 
+pub proof fn copies_keep_secret(a: Strengths, b: Strengths, secret: Clip, viewer: Seat?) {
+  require a.differs_only_in(b, secret) and a.is_secret(secret) and viewer != secret.owner
+
+  claim identical(a.seen_by(viewer), b.seen_by(viewer))
+
+  prove every owner in 0..max_players {
+    every at in 0..clips_per_player {
+      a.seen_by(viewer).actual(Clip { owner, number: at + 1 })
+        == b.seen_by(viewer).actual(Clip { owner, number: at + 1 })
+    }
+  }
+}
+
 // A point in the loop of `settle`. A proof can't compare two runs of a loop, so `settle` claims to
 // go through these stages, and the lemmas below compare those.
 pub data Stage { clips: Strengths, hanging: Chain, falls: List<Fall> }

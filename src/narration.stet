@@ -14,7 +14,13 @@ pub fn turn_line(names: [Text], current: Game) -> Text {
   "It's {names[current.seat_to_play()]}'s turn."
 }
 
-pub fn play_line(names: [Text], seat: Seat, play: Play) -> Text {
+// What the table is told of the play that led from `before` to `after`.
+pub fn play_report(names: [Text], before: Game, play: Play, after: Game, outcome: Outcome) -> Text {
+  headline = play_line(names, before.seat_to_play(), play)
+  ([headline] + outcome_lines(names, before, after, outcome)).join("\n")
+}
+
+fn play_line(names: [Text], seat: Seat, play: Play) -> Text {
   action = match play {
     :add(:clip(clip), holder) => "hooks {clip.label()} on {holder_name(names, holder)}"
     :add(:charm(_, kind), holder) => "hangs the {kind.name} on {holder_name(names, holder)}"
@@ -31,8 +37,8 @@ fn holder_name(names: [Text], holder: Holder) -> Text {
   if holder is :clip(clip) { piece_name(names, :clip(clip)) } else { "the magnet" }
 }
 
-// What fell, what that proves, and what was scored, in the play that led from `before` to `after`.
-pub fn outcome_lines(names: [Text], before: Game, after: Game, outcome: Outcome) -> List<Text> {
+// What fell, what that proves, and what was scored.
+fn outcome_lines(names: [Text], before: Game, after: Game, outcome: Outcome) -> List<Text> {
   var lines = outcome.falls.flat_map(fall => fall_lines(names, before.seat_to_play(), fall))
   clips = after.seats().flat_map(seat => piece.clips_of(seat))
   lines += survivor_lines(before, after, clips)

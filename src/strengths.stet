@@ -76,6 +76,30 @@ pub fn Strengths.known_to(self, viewer: Seat, clip: Clip) -> Knowledge {
   if clip.owner == viewer { :exactly(strength_in(@deal, clip)) } else { @known_to_all(clip) }
 }
 
+// A copy with nothing in it that the viewer may not know: each strength that's hidden from them is
+// replaced by the greatest. With no viewer, it's what the whole table may know.
+pub fn Strengths.seen_by(self, viewer: Seat?) -> Strengths {
+  claim identical(result, Strengths { ..self, deal: result.deal })
+  claim every clip: Clip {
+    result.actual(clip)
+      == if @is_secret(clip) and clip.owner != viewer { strongest } else { @actual(clip) }
+  }
+
+  if @is_revealed { return self }
+  var deal: Deal = [[strongest; clips_per_player]; max_players]
+  if viewer is some(seat) { deal[seat] = @deal[seat] }
+  for clip in @opened {
+    invariant every other: Clip {
+      is_copied = other.owner == viewer or (@opened.has(other) and not _rest.has(other))
+      strength_in(deal, other) == if is_copied { @actual(other) } else { strongest }
+    }
+
+    deal[clip.owner][clip.number - 1] = strength_in(@deal, clip)
+  }
+
+  Strengths { ..self, deal }
+}
+
 // If the table has seen the same things happen, a rival's closed clip looks the same in any deal.
 pub proof fn closed_clips_keep_their_secret(a: Strengths, b: Strengths, viewer: Seat, clip: Clip) {
   require clip.owner != viewer and identical(a.most_held, b.most_held)
