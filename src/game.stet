@@ -300,11 +300,21 @@ pub fn Game.boast(edit self, seat: Seat, clip: Clip, boasted: Strength) fails Re
   claim if succeeds { @boasts.get(clip) == boasted }
   claim every other, earlier in old @boasts { @boasts.get(other) == earlier }
 
-  if @is_over() { fail Refusal.game_over }
-  if clip.owner != seat { fail Refusal.not_yours }
-  if @strengths.opened.has(clip) { fail Refusal.has_opened }
-  if @boasts.has(clip) { fail Refusal.second_boast }
+  // Whether it's refused, and why, doesn't depend on the number.
+  claim succeeds == ((old self).refusal_to_boast(seat, clip) is none)
+  claim if fails reason {
+    (old self).refusal_to_boast(seat, clip) == reason and identical(self, old self)
+  }
+
+  if @refusal_to_boast(seat, clip) is some(reason) { fail reason }
   @boasts[clip] = boasted
+}
+
+pub fn Game.refusal_to_boast(self, seat: Seat, clip: Clip) -> Refusal? {
+  if @is_over() { return :game_over }
+  if clip.owner != seat { return :not_yours }
+  if @strengths.opened.has(clip) { return :has_opened }
+  if @boasts.has(clip) { :second_boast } else { none }
 }
 
 // What the table can tell of the boast about a clip. It's none if there hasn't been one.

@@ -3,6 +3,7 @@ part of game
 
 // The two games are the same in everything but one clip's strength, which is still a secret.
 pub spec fn Game.differs_only_in(self, other: Game, secret: Clip) -> Bool {
+  opaque
   @strengths.is_secret(secret)
     and @strengths.differs_only_in(other.strengths, secret)
     and @players == other.players
@@ -55,6 +56,29 @@ pub proof fn playing_keeps_secret(a: Game, b: Game, secret: Clip, seat: Seat, pl
       two.stage(),
     )
     prove one.outcome.earnings == two.outcome.earnings
+  }
+}
+
+pub fn Game.after_boast(self, seat: Seat, clip: Clip, boasted: Strength) -> Game? {
+  var next = copy self
+  next.boast(seat, clip, boasted) catch _ { return none }
+  next
+}
+
+pub proof fn boasting_keeps_secret(
+  a: Game,
+  b: Game,
+  secret: Clip,
+  seat: Seat,
+  clip: Clip,
+  boasted: Strength,
+) {
+  require a.differs_only_in(b, secret)
+
+  claim a.refusal_to_boast(seat, clip) == b.refusal_to_boast(seat, clip)
+  claim if a.after_boast(seat, clip, boasted) is some(one)
+      and b.after_boast(seat, clip, boasted) is some(two) {
+    one.differs_only_in(two, secret)
   }
 }
 

@@ -1,16 +1,19 @@
 // One table: who sits at it, the game that they're playing, and what each of them is told.
+part table_mail, table_secrecy
+
 import codec
 import sha256
 import ./command { Command, Name }
 import ./game { Game, Play, PlayerCount }
 import ./help
 import ./narration
-import ./outbox { Outbox }
+import ./outbox { Mail, Outbox }
 import ./picture
 import ./piece { Clip, Seat, max_players }
-import ./strengths { Strength, Strengths }
+import ./strengths { Deal, Strength, Strengths }
 
 const rejoin_time = 20s  // how long each turn waits for a player who was cut off
+const still_your_turn = "Still your turn: hang a charm, move a branch or pass."
 
 pub type ClientId = distinct Int
 
@@ -44,6 +47,9 @@ pub fn GameTable.new(name: Name, turn_time: Duration) -> GameTable { GameTable {
 pub fn GameTable.is_deserted(self) -> Bool { @players.all(player => player.client is none) }
 
 pub fn GameTable.seat_of(self, id: ClientId) -> Seat? {
+  // A client only acts as, and reads as, the seat that it holds.
+  claim if result is some(seat) { @players.get(seat)?.client?.id == id }
+
   Seat(try @players.find_where(player => player.client?.id == id))
 }
 
@@ -74,10 +80,25 @@ pub fn GameTable.rejoin(edit self, code: Str, id: ClientId) {
     @players[seat].client?.id == player.client?.id or player.seat_code == code
   }
 
-  seat = @players.find_where(player => player.has_code(code)) else fail Refusal.no_such_seat
+  // The view that's shown is that seat's.
+  claim before GameTable.look(_, viewer) { (old self).seat_with_code(code) == viewer }
+
+  claim if (old self).seat_with_code(code) is some(seat) {
+    @has_reseated(old self, seat, Sitter { ..(old self).sitters()[seat], id })
+  } else {
+    identical(self, old self)
+  }
+
+  seat = @seat_with_code(code) else fail Refusal.no_such_seat
   @players[seat].client = Client { id }
   @announce("{@players[seat].name} is back.")
   if @game is not none { @look(seat) }
+}
+
+fn GameTable.seat_with_code(self, code: Str) -> Int? {
+  claim result == @sitters().find_where(sitter => sitter.seat_code == code)
+
+  @players.find_where(player => player.has_code(code))
 }
 
 fn Player.has_code(self, code: Str) -> Bool {
@@ -92,10 +113,10 @@ pub fn GameTable.leave(edit self, seat: Seat) {
 
 fn GameTable.free_empty_seats(edit self) { @players.retain(player => player.client is not none) }
 
-pub fn GameTable.run(edit self, seat: Seat, line: Str) {
+pub fn GameTable.run(edit self, seat: Seat, line: Str, now: MonotonicTime) {
   if line.is_blank() { return }
   request = command.parse(line, seat) else return @refuse(seat, Refusal.bad_command.message)
-  @obey(seat, request) catch failure {
+  @obey(seat, request, now) catch failure {
     match failure {
       Refusal(reason) => @refuse(seat, reason.message)
       game.Refusal(reason) => @refuse(seat, reason.message)
@@ -103,10 +124,10 @@ pub fn GameTable.run(edit self, seat: Seat, line: Str) {
   }
 }
 
-fn GameTable.obey(edit self, seat: Seat, request: Command) {
+fn GameTable.obey(edit self, seat: Seat, request: Command, now: MonotonicTime) {
   match request {
-    :start => @start(seat)
-    :play(play) => @play(seat, play)
+    :start => @start(seat, now)
+    :play(play) => @play(seat, play, now)
     :boast(clip, boasted) => @boast(seat, clip, boasted)
     :look => @look(seat)
     :say(text) => @announce("<{@players[seat].name}> {text}")
@@ -117,18 +138,30 @@ fn GameTable.obey(edit self, seat: Seat, request: Command) {
 }
 
 fn GameTable.look(edit self, seat: Seat) {
-  seen = (@game else fail Refusal.no_game).seen_by(seat)
-  view = picture.draw(seen, @names(), seat)
-  turn = narration.turn_line(@names(), seen)
-  @tell(seat, "{narration.round_heading(seen)}\n{view}\n{turn}")
+  // Only that seat gets its view.
+  claim if old @game is some(current) {
+    succeeds and @has_told(old self, seat, overview(@names(), current.seen_by(seat), seat))
+  } else {
+    fails and identical(self, old self)
+  }
+
+  current = @game else fail Refusal.no_game
+  @tell(seat, overview(@names(), current.seen_by(seat), seat))
+}
+
+fn overview(names: [Text], seen: Game, seat: Seat) -> Text {
+  view = picture.draw(seen, names, seat)
+  "{narration.round_heading(seen)}\n{view}\n{narration.turn_line(names, seen)}"
 }
 
 fn GameTable.quit(edit self, seat: Seat) {
+  claim @has_quit(old self, seat)
+
   @players[seat].seat_code = none
   if edit @players[seat].client is some(client) { client.outbox.close("Goodbye.") }
 }
 
-fn GameTable.start(edit self, seat: Seat) {
+fn GameTable.start(edit self, seat: Seat, now: MonotonicTime) {
   // Each game has a fresh deal, so the last one's ending says nothing about it.
   claim if succeeds {
     last Strengths.random returned dealt
@@ -136,16 +169,33 @@ fn GameTable.start(edit self, seat: Seat) {
       and identical(begun.strengths, dealt)
   }
 
+  claim if old @game is not none {
+    fails Refusal(reason) and reason == :already_started and identical(self, old self)
+  }
+
   if @game is not none { fail Refusal.already_started }
   players = PlayerCount.of(@players.size) else fail Refusal.too_few_players
-  dealt = Game(players, Strengths.random())
+  @begin_game(seat, Game(players, Strengths.random()), now)
+}
+
+fn GameTable.begin_game(edit self, seat: Seat, take dealt: Game, now: MonotonicTime) {
   heading = narration.round_heading(dealt.seen_by(none))
   @announce("{@players[seat].name} starts the game.\n{heading}")
   @game = dealt
-  @begin_turn()
+  @begin_turn(now)
 }
 
-fn GameTable.play(edit self, seat: Seat, play: Play) {
+fn GameTable.play(edit self, seat: Seat, play: Play, now: MonotonicTime) {
+  // The table's game changes just as that seat's play changes it, or not at all if it's refused.
+  claim if fails { identical(self, old self) }
+  claim if old @game is some(current) {
+    if current.refusal(seat, play) is some(reason) {
+      fails game.Refusal(given) and given == reason
+    } else {
+      succeeds and @has_played(old self, seat, play, now)
+    }
+  }
+
   var after = @game else fail Refusal.no_game
   before = after.seen_by(none)
   outcome = after.play(seat, play)
@@ -156,28 +206,45 @@ fn GameTable.play(edit self, seat: Seat, play: Play) {
     @game = none
     @free_empty_seats()
   } else if after.has_added_clip {
-    @tell(seat, "Still your turn: hang a charm, move a branch or pass.")
+    @tell(seat, still_your_turn)
   } else {
-    @begin_turn()
+    @begin_turn(now)
   }
 }
 
 fn GameTable.boast(edit self, seat: Seat, clip: Clip, boasted: Strength) {
+  claim if fails { identical(self, old self) }
+  claim if old @game is some(before) {
+    if before.refusal_to_boast(seat, clip) is some(reason) {
+      fails game.Refusal(given) and given == reason
+    } else {
+      succeeds and @has_boasted(old self, seat, clip, boasted)
+    }
+  }
+
   edit current = @game else fail Refusal.no_game
   current.boast(seat, clip, boasted)
-  @announce("{@players[seat].name} boasts that {clip.label()}'s strength is {boasted}.")
+  @announce(narration.boast_line(@names(), seat, clip, boasted))
 }
 
-fn GameTable.begin_turn(edit self) {
+fn GameTable.begin_turn(edit self, now: MonotonicTime) {
+  // Only the player whose turn it is gets their view.
+  claim @only_heard_since(GameTable { ..old self, turn_began: now })
+  claim @game is some(current) and every seat, player in old @players {
+    @players[seat].mail() == mail_at_turn(player.mail(), seat, @names(), current, @turn_time)
+  }
+
   current = @game else panic("turns only begin during a game")
   seat = current.seat_to_play()
-  view = picture.draw(current.seen_by(seat), @names(), seat)
+  prompt = turn_prompt(@names(), current.seen_by(seat), seat, @turn_time)
   @announce(narration.turn_line(@names(), current.seen_by(none)))
-  @tell(
-    seat,
-    "\n{view}\nYour turn ({@turn_time}): you may hook a clip, and then hang, move or pass.",
-  )
-  @turn_began = Clock.monotonic()
+  @tell(seat, prompt)
+  @turn_began = now
+}
+
+fn turn_prompt(names: [Text], seen: Game, seat: Seat, turn_time: Duration) -> Text {
+  view = picture.draw(seen, names, seat)
+  "\n{view}\nYour turn ({turn_time}): you may hook a clip, and then hang, move or pass."
 }
 
 fn Player.time_allowed(self, turn_time: Duration) -> Duration {
@@ -193,10 +260,21 @@ pub fn GameTable.late_seat(self, now: MonotonicTime) -> Seat? {
 }
 
 pub fn GameTable.pass_if_late(edit self, now: MonotonicTime) {
+  // All that it does is say why, and pass for the seat that's late.
+  claim if (old self).late_seat(now) is some(seat) {
+    (old self).after_announcing((old @players)[seat].excuse()) is some(told)
+      and @has_played(told, seat, :pass, now)
+  } else {
+    identical(self, old self)
+  }
+
   seat = @late_seat(now) else return
-  reason = if @players[seat].client is none { "is away" } else { "is out of time" }
-  @announce("{@players[seat].name} {reason}.")
-  @play(seat, :pass) catch _ { panic("the seat to play can always pass") }
+  @announce(@players[seat].excuse())
+  @play(seat, :pass, now) catch _ { panic("the seat to play can always pass") }
+}
+
+fn Player.excuse(self) -> Text {
+  "{@name} {if @client is none { "is away" } else { "is out of time" }}."
 }
 
 pub fn GameTable.has_output(self, seat: Seat) -> Bool {
@@ -208,14 +286,26 @@ pub fn GameTable.take_output(edit self, seat: Seat) -> Outbox {
   replace(edit client.outbox, Outbox {})
 }
 
+fn Player.tell(edit self, lines: Str) {
+  if edit @client is some(client) { client.outbox.add(lines) }
+}
+
 fn GameTable.tell(edit self, seat: Seat, lines: Str) {
-  if edit @players[seat].client is some(client) { client.outbox.add(lines) }
+  claim @has_told(old self, seat, lines)
+
+  @players[seat].tell(lines)
 }
 
 fn GameTable.refuse(edit self, seat: Seat, reason: Str) { @tell(seat, "! {reason}") }
 
 fn GameTable.announce(edit self, lines: Str) {
-  for seat in 0..@players.size { @tell(seat, lines) }
+  claim @has_announced(old self, lines)
+
+  for edit player in @players { player.tell(lines) }
 }
 
-fn GameTable.names(self) -> List<Text> { @players.map(player => player.name) }
+fn GameTable.names(self) -> List<Text> {
+  claim result == @sitters().map(sitter => sitter.name)
+
+  @players.map(player => player.name)
+}

@@ -16,11 +16,13 @@ fn table_with(players: PlayerCount, deal: strengths.Deal) -> GameTable {
   table
 }
 
+fn GameTable.hear(edit self, seat: Seat, line: Str) { @run(seat, line, Clock.monotonic()) }
+
 // Runs the lines, and returns what the last of them made the server tell its sender.
 fn GameTable.after(edit self, seat: Seat, lines: [Str]) -> Text {
   for line in lines {
     _ = @take_output(seat)
-    @run(seat, line)
+    @hear(seat, line)
   }
 
   @take_output(seat).text
@@ -95,9 +97,9 @@ test "a clip that holds more than was boasted shows the lie, and keeps its secre
 
 test "the end of a game reveals every strength, and settles every boast" {
   var table = table_with(2, deal_of([(a1, 3), (b1, 9)]))
-  table.run(ann, "boast a1 12")
-  table.run(bob, "boast b1 9")
-  while table.game?.seat_to_play() is some(seat) { table.run(seat, "pass") }
+  table.hear(ann, "boast a1 12")
+  table.hear(bob, "boast b1 9")
+  while table.game?.seat_to_play() is some(seat) { table.hear(seat, "pass") }
   ending = """
     ann passes.
     Round 8 pays ann 0, bob 0.
@@ -169,8 +171,8 @@ test "all that a table is told in a whole game is true, and adds up to the score
     boasted = Clip { owner: seat, number: rng.between(1, 6) }
     grams = if rng.below(2) == 0 { actual[boasted] } else { rng.between(2, 16) }
     play = random_play(current, edit rng)
-    table.run(seat, "boast {boasted.label()} {grams}")
-    table.run(seat, line_for(play))
+    table.hear(seat, "boast {boasted.label()} {grams}")
+    table.hear(seat, line_for(play))
     falls = current.play(seat, play).falls
 
     notes.snaps = []
@@ -244,8 +246,8 @@ test "a player reads exactly the same, whatever strengths their rivals' closed c
   other_deal = redealt(deal, played, viewer, edit rng)
   var table = table_with(players, deal), other = table_with(players, other_deal)
   for (seat, line) in script {
-    table.run(seat, line)
-    other.run(seat, line)
+    table.hear(seat, line)
+    other.hear(seat, line)
     expect table.take_output(viewer) == other.take_output(viewer)
   }
 
@@ -260,11 +262,11 @@ type Act = types(Seat, Text) | leaves(Seat) | rejoins(code: Text, id: Int) | joi
 fn GameTable.reply_to(edit self, act: Act, viewer: Seat) -> Text {
   {
     match act {
-      :types(seat, line) => @run(seat, line)
+      :types(seat, line) => @hear(seat, line)
       :leaves(seat) => if seat != viewer { @leave(seat) }
       :rejoins(code, id) => @rejoin(code, ClientId(id))
       :joins => @join("spy", ClientId(99))
-      :dawdles => @pass_if_late(Clock.monotonic() + 2m)
+      :dawdles => @pass_if_late((@turn_began else Clock.monotonic()) + 2m)
     }
   } catch failure {
     return "{failure}"
@@ -313,7 +315,7 @@ test "refusals, rejoining and timeouts say nothing of a rival's closed clips eit
 
 test "a guess at a rival's strength is refused in the same words, right or wrong" {
   var table = table_with(2, deal_of([(a1, 9)]))
-  if each(true, false) { table.run(ann, "hook a1 on magnet") }
+  if each(true, false) { table.hear(ann, "hook a1 on magnet") }
   for guess in 2..=16 {
     expect table.after(bob, ["boast a1 {guess}"]) == "! That isn't yours.\n"
   }

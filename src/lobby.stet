@@ -67,7 +67,7 @@ pub fn Lobby.leave(edit self, edit tx: Tx, ticket: Ticket) {
 
 pub fn Lobby.run(edit self, edit tx: Tx, ticket: Ticket, line: Str) {
   seat = @seat_of(ticket) else return
-  @tables.at_to_edit(ticket.table_name).run(seat, line)
+  @tables.at_to_edit(ticket.table_name).run(seat, line, Clock.monotonic())
   tx.wake_all(table_changed(ticket.table_name))
 }
 

@@ -4,7 +4,7 @@ import ./chain { Holder }
 import ./game { Game, Outcome, Play }
 import ./picture { by_player, piece_name }
 import ./piece { Clip, Seat }
-import ./strengths { Fall }
+import ./strengths { Fall, Strength }
 
 pub fn round_heading(current: Game) -> Text {
   "--- Round {current.rounds_played() + 1} of {game.rounds_for(current.players)} ---"
@@ -12,6 +12,10 @@ pub fn round_heading(current: Game) -> Text {
 
 pub fn turn_line(names: [Text], current: Game) -> Text {
   "It's {names[current.seat_to_play()]}'s turn."
+}
+
+pub fn boast_line(names: [Text], seat: Seat, clip: Clip, boasted: Strength) -> Text {
+  "{names[seat]} boasts that {clip.label()}'s strength is {boasted}."
 }
 
 // What the table is told of the play that led from `before` to `after`.

@@ -6,7 +6,21 @@ pub const max_size = 64 << 10  // A client that falls further behind than this i
 // If `is_last` is set, the connection ends after `text`.
 pub data Outbox { text: Text = "", is_last: Bool = false }
 
+// An outbox as claims see it, with no limit on the size of its text.
+pub spec data Mail { text: List<u8>, is_last: Bool }
+
+pub spec fn Outbox.mail(self) -> Mail { Mail { text: @text.bytes, is_last: @is_last } }
+
+pub spec fn Mail.plus(self, lines: Str) -> Mail {
+  opaque
+  if @is_last { return self }
+  is_last = @text.size + lines.size >= max_size
+  Mail { text: @text + if is_last { "You fell too far behind.\n" } else { "{lines}\n" }, is_last }
+}
+
 pub fn Outbox.add(edit self, lines: Str) {
+  claim @mail() == (old self).mail().plus(lines)
+
   if @is_last { return }
   @is_last = @text.size + lines.size >= max_size
   @text.add(if @is_last { "You fell too far behind.\n" } else { "{lines}\n" })
