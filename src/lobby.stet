@@ -18,6 +18,8 @@ pub type Lobby {
   tables: Table<Text, GameTable> = Table(),
   tickets_issued: Int = 0,
 }
+  // With the claims of `join` and `rejoin`, this means that no two connections get the same id.
+  claim every method { @tickets_issued >= old @tickets_issued }
 
 // What a connection holds to find its seat.
 pub type Ticket { pub readonly table_name: Name, client: ClientId }
@@ -43,6 +45,12 @@ fn Lobby.seat_of(self, ticket: Ticket) -> Seat? {
 }
 
 pub fn Lobby.join(edit self, edit tx: Tx, name: Name, table_name: Name) -> Ticket {
+  claim before GameTable.join(_, _, id) { Int(id) == old @tickets_issued + 1 }
+  claim if succeeds {
+    result == Ticket { table_name, client: ClientId(@tickets_issued) }
+      and @tickets_issued == old @tickets_issued + 1
+  }
+
   ticket = @issue_ticket(table_name)
   @tables.get_or_insert(table_name, GameTable(table_name, @turn_time)).join(name, ticket.client)
   tx.wake_all(table_changed(table_name))
@@ -50,6 +58,15 @@ pub fn Lobby.join(edit self, edit tx: Tx, name: Name, table_name: Name) -> Ticke
 }
 
 pub fn Lobby.rejoin(edit self, edit tx: Tx, table_name: Name, code: Str) -> Ticket {
+  claim before GameTable.rejoin(_, given, id) {
+    given == code and Int(id) == old @tickets_issued + 1
+  }
+
+  claim if succeeds {
+    result == Ticket { table_name, client: ClientId(@tickets_issued) }
+      and @tickets_issued == old @tickets_issued + 1
+  }
+
   ticket = @issue_ticket(table_name)
   edit table = @tables.get_to_edit(table_name) else fail game_table.Refusal.no_such_seat
   table.rejoin(code, ticket.client)
@@ -66,6 +83,9 @@ pub fn Lobby.leave(edit self, edit tx: Tx, ticket: Ticket) {
 }
 
 pub fn Lobby.run(edit self, edit tx: Tx, ticket: Ticket, line: Str) {
+  // A connection only acts for its own seat.
+  claim before GameTable.run(_, seat, _, _) { (old self).seat_of(ticket) == seat }
+
   seat = @seat_of(ticket) else return
   @tables.at_to_edit(ticket.table_name).run(seat, line, Clock.monotonic())
   tx.wake_all(table_changed(ticket.table_name))
@@ -77,6 +97,9 @@ pub fn Lobby.has_output(self, ticket: Ticket) -> Bool {
 }
 
 pub fn Lobby.take_output(edit self, ticket: Ticket) -> Outbox {
+  // A connection is only sent its own seat's text.
+  claim before GameTable.take_output(_, seat) { (old self).seat_of(ticket) == seat }
+
   seat = @seat_of(ticket)
     else return Outbox { text: "You've rejoined from somewhere else.\n", is_last: true }
   @tables.at_to_edit(ticket.table_name).take_output(seat)
