@@ -77,6 +77,7 @@ test "everyone plays once a round and leads equally often, and a tie is shared" 
 
   expect current.leaders().size == players
   expect current.play(current.seat_to_play(), :pass) fails :game_over
+  expect current.boast(ann, a1, 9) fails :game_over
 }
 
 test "a whole game agrees with the plain model" (

@@ -156,6 +156,19 @@ fn spoken_name(named: Piece) -> Text {
   }
 }
 
+fn spoken_play(seat: Seat, play: Play) -> Text {
+  (:add(played, holder) | :move(played, holder)) = play else return "{names[seat]} passes."
+  place = if holder is :clip(clip) { spoken_name(:clip(clip)) } else { "the magnet" }
+  action = match played {
+    :clip(clip) if play is :add(_, _) => "hooks {clip.label()} on"
+    :clip(clip) => "moves the branch at {clip.label()} to"
+    :charm(_, kind) if play is :add(_, _) => "hangs the {kind.name} on"
+    :charm(_, kind) => "moves the {kind.name} to"
+  }
+
+  "{names[seat]} {action} {place}."
+}
+
 test "all that a table is told in a whole game is true, and adds up to the scores" (
   players: PlayerCount,
   deal: strengths.Deal,
@@ -177,6 +190,8 @@ test "all that a table is told in a whole game is true, and adds up to the score
 
     notes.snaps = []
     notes.hear(table.take_output(listener).text)
+    expect notes.last_play == spoken_play(seat, play)
+    expect current.is_over() or notes.seat_to_play == current.seat_to_play()
     expect notes.scores == current.scores
     expect notes.snaps == falls.map(fall => Snap {
       clip: fall.clip,

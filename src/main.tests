@@ -77,7 +77,7 @@ test "a game needs two players, and takes no more once it has begun" with scenar
   with_server(() => {
     seat(["ann"])
     expect send("ann", "start") == "! A game needs at least two players.\n"
-    expect send("ann", each("pass", "look")).starts_with("! No game is being played.")
+    expect send("ann", each("pass", "look", "boast a1 9")).starts_with("! No game is being played.")
     seat(["bob"])
     expect send("ann", "start").contains("Your turn")
     expect send("ann", "start") == "! The game has already started.\n"
@@ -305,5 +305,20 @@ test "a flood of chat is slowed to five lines a second, and others are still hea
     wait(2s)
     expect 50 <= receive("bob").count("<ann>") <= 52
     expect send("bob", "say stop").contains("<bob> stop\n")
+  })
+}
+
+test "at the door, quitting, a long line or ten minutes of silence ends a connection"
+    with scenarios {
+  with_server(() => {
+    seat(["ann"])
+    expect send("one", "\nquit").ends_with("Goodbye.\n")
+    expect send("two", "x".repeat(513)).ends_with("! That line is too long.\n")
+    _ = receive("three")
+    wait(9m)
+    expect receive("three") == ""
+    wait(1m)
+    expect receive("three") == "You were silent for too long.\n"
+    expect send("ann", "say still here") == "<ann> still here\n"
   })
 }

@@ -6,7 +6,7 @@ import ./strengths { Deal }
 
 pub data Model { hooks: Map<Piece, Holder> = Map() }
 
-table grams(weighed: Piece) -> Int {
+pub table grams(weighed: Piece) -> Int {
   :clip(_)           => 1
   :charm(_, :bead)   => 1
   :charm(_, :bell)   => 2
@@ -45,7 +45,7 @@ fn Model.settle_branch(edit self, top: Piece, deal: Deal, edit opened: Map<Clip,
   }
 }
 
-fn Model.clips_above(self, low: Piece) -> Int {
+pub fn Model.clips_above(self, low: Piece) -> Int {
   if @hooks[low] is :clip(holder) { 1 + @clips_above(:clip(holder)) } else { 0 }
 }
 

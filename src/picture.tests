@@ -59,6 +59,10 @@ test "a picture shows where each piece hangs, its true load, and only the viewer
   seed: u32,
 ) {
   var current = Game(players, strengths.Strengths(deal)), rng = random.new(seed)
+  for seat in current.seats() {
+    for clip in piece.clips_of(seat)[..4] { current.boast(seat, clip, rng.between(2, 16)) }
+  }
+
   for _ in 0..15 {
     _ = current.play(current.seat_to_play(), random_play(current, edit rng))
   }
@@ -68,7 +72,16 @@ test "a picture shows where each piece hangs, its true load, and only the viewer
   expect plain.hooks
     == Map.of(current.chain.pieces(), held => (held, current.chain.holder_of(held)))
   for shown, words in notes {
-    :clip(clip) = shown else continue
+    :clip(clip) = shown else {
+      expect words == [
+        "weighs",
+        "{model.grams(shown)}g",
+        "earns",
+        "{model.grams(shown) * plain.clips_above(shown)}",
+      ]
+      continue
+    }
+
     strength = deal[clip.owner][clip.number - 1]
     expect words[..3] == ["load", "{plain.load(shown)}g", "strength"]
     if clip.owner == viewer {
@@ -76,5 +89,14 @@ test "a picture shows where each piece hangs, its true load, and only the viewer
     } else if words[3] != "?" {
       expect words[3].strip_suffix("+")?.to_int() is some(least) and least <= strength
     }
+
+    // Even its owner only sees a boast about a hanging clip judged by the loads that it has borne.
+    remark = match current.boasts.get(clip) {
+      some(grams) if grams < current.strengths.proven_minimum(clip) => "(boasted {grams}: a lie)"
+      some(grams) => "(boasted {grams})"
+      none => ""
+    }
+
+    expect words[4..].join(" ") == remark
   }
 }

@@ -14,6 +14,8 @@ pub data Notes {
   was_honest: Map<Clip, Bool> = Map(),  // the verdicts on those boasts
   revealed: Map<Clip, Int> = Map(),
   winners: List<Int> = [],
+  last_play: Text = "",
+  seat_to_play: Int = 0,
 }
 
 pub fn Notes.hear(edit self, text: Str) {
@@ -29,6 +31,9 @@ fn Notes.hear_line(edit self, line: Str) {
         load: number(load),
         strength: number(strength),
       })
+    [_, "hooks" | "hangs" | "moves" | "passes.", ..] if not line.starts_with(" ") =>
+      @last_play = line
+    ["It's", name, "turn."] => @seat_to_play = seat_of(name.trim_suffix("'s"))
     ["What", "fell:", ..] => @snaps[@snaps.size - 1].fallen = items.map(item => "{item}")
     [payer, "pays", payee, points, "points."] => {
       @scores[seat_of(payer)] -= number(points)
