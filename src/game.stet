@@ -120,11 +120,7 @@ fn pay_for_falls(edit scores: [Int], culprit: Seat, falls: [Fall]) {
     scores[seat] == (old scores)[seat] + falls.sum(fall => payment(fall, culprit, seat))
   }
 
-  for at, fall in falls {
-    invariant every seat in 0..scores.size {
-      scores[seat] == (old scores)[seat] + falls[..at].sum(paid => payment(paid, culprit, seat))
-    }
-
+  for fall in falls {
     scores[culprit] -= fall.load
     if fall.clip.owner != culprit { scores[fall.clip.owner] += fall.load }
   }

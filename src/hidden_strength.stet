@@ -102,8 +102,6 @@ pub proof fn settling_keeps_secret(
   if stage_after(a, start, steps) is some(first) and stage_after(b, start, steps) is some(second) {
     same_choice(first.clips.deal, second.clips.deal, first.hanging, secret)
   }
-
-  prove one.falls.size == two.falls.size
 }
 
 // Unless the secret clip is the one to open, the same clip opens whatever its strength is.

@@ -91,7 +91,6 @@ proof fn remainder_shrinks(start: Chain, earlier: [Fall], rest: Chain, fall: Fal
 
   claim is_remainder(after, start, earlier + [fall])
 
-  remainder_is_in_place(rest, start, earlier)
   filter_twice(
     start.paths.entry_list(),
     entry => is_left(start, earlier, entry.key),

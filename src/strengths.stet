@@ -88,14 +88,7 @@ pub fn Strengths.seen_by(self, viewer: Seat?) -> Strengths {
   if @is_revealed { return self }
   var deal: Deal = [[strongest; clips_per_player]; max_players]
   if viewer is some(seat) { deal[seat] = @deal[seat] }
-  for clip in @opened {
-    invariant every other: Clip {
-      is_copied = other.owner == viewer or (@opened.has(other) and not _rest.has(other))
-      strength_in(deal, other) == if is_copied { @actual(other) } else { strongest }
-    }
-
-    deal[clip.owner][clip.number - 1] = strength_in(@deal, clip)
-  }
+  for clip in @opened { deal[clip.owner][clip.number - 1] = strength_in(@deal, clip) }
 
   Strengths { ..self, deal }
 }

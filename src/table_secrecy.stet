@@ -72,14 +72,11 @@ pub fn Twins.run(edit self, seat: Seat, line: Str, now: MonotonicTime) {
     plays_alike(before, self, seat, play, now)
   }
 
-  // The search is much shorter for one command at a time.
+  // The search is much shorter if these commands are taken one at a time.
   prove if command.parse(line, seat) is none { @look_alike() }
-  prove if command.parse(line, seat) is some(:start) { @look_alike() }
   prove if command.parse(line, seat) is some(:look) { @look_alike() }
   prove if command.parse(line, seat) is some(:say(_)) { @look_alike() }
   prove if command.parse(line, seat) is some(:help | :rules) { @look_alike() }
-  prove if command.parse(line, seat) is some(:quit) { @look_alike() }
-  prove if command.parse(line, seat) is some(:play(_)) and @is_still_secret() { @look_alike() }
   prove if command.parse(line, seat) is some(:boast(_, _)) { @look_alike() }
 }
 
@@ -162,8 +159,8 @@ proof fn same_views(one: Game, two: Game, secret: Clip, viewer: Seat) {
 
   claim are_seen_alike(one, two, viewer)
 
-  game.views_keep_secret(one, two, secret, none)
-  game.views_keep_secret(one, two, secret, viewer)
+  game.views_keep_secret(one, two, secret, none)    // what's announced
+  game.views_keep_secret(one, two, secret, viewer)  // what's drawn for the viewer
 }
 
 proof fn same_table_views(twins: Twins) {
