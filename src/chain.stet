@@ -59,6 +59,13 @@ pub proof fn beneath_follows_the_hooks(chain: Chain, piece: Piece, clip: Clip) {
       and (holder == clip or chain.is_beneath(:clip(holder), clip)))
 }
 
+pub proof fn depth_follows_the_hooks(chain: Chain, piece: Piece) {
+  require chain.has(piece)
+
+  claim chain.depth(piece)
+    == if chain.holder_of(piece) is :clip(holder) { chain.depth(:clip(holder)) + 1 } else { 0 }
+}
+
 pub proof fn beneath_is_deeper(chain: Chain, piece: Piece, clip: Clip) {
   require chain.is_beneath(piece, clip)
   decreases chain.depth(piece)

@@ -61,6 +61,9 @@ pub fn GameTable.join(edit self, name: Name, id: ClientId) {
     }
   }
 
+  // Nobody joins a game that has begun.
+  claim if succeeds { old @game is none }
+
   if @game is not none { fail Refusal.table_busy }
   if @players.any(player => player.name == name) { fail Refusal.name_taken }
   if @players.size >= max_players { fail Refusal.table_full }

@@ -15,9 +15,15 @@ spec fn can_place(hanging: Chain, play: Play) -> Bool {
   match play {
     :add(added, holder) => not hanging.has(added) and hanging.has_holder(holder)
     :move(top, holder) =>
-      hanging.has(top) and hanging.has_holder(holder) and not hanging.would_loop(top, holder)
+      hanging.has(top) and hanging.has_holder(holder) and not is_on_own_branch(hanging, top, holder)
     :pass => true
   }
+}
+
+spec fn is_on_own_branch(hanging: Chain, top: Piece, holder: Holder) -> Bool {
+  top is :clip(moved)
+    and holder is :clip(clip)
+    and (clip == moved or hanging.is_beneath(:clip(clip), moved))
 }
 
 // What a piece hangs from once a play has been made, if nothing falls.

@@ -79,7 +79,8 @@ spec fn mail_at_turn(
   heard.plus(turn_prompt(names, current.seen_by(to_play), to_play, turn_time))
 }
 
-// What a play that's accepted does to a table. It says nothing of one that ends the game.
+// What a play that's accepted does to a table. The table only drops a game that's over, and then
+// this says nothing of the mail.
 spec fn GameTable.has_played(
   self,
   before: GameTable,
@@ -88,9 +89,9 @@ spec fn GameTable.has_played(
   now: MonotonicTime,
 ) -> Bool {
   opaque
-  after = @game else return true
   current = before.game else return false
   played = current.after(seat, play) else return false
+  after = @game else return played.game.is_over()
   names = before.names()
   report =
     narration.play_report(names, current.seen_by(none), play, after.seen_by(none), played.outcome)

@@ -13,6 +13,9 @@ pub type Twins { a: GameTable, b: GameTable, secret: Clip, viewer: Seat }
       and if (old self).look_alike() and @is_still_secret() { @look_alike() }
   }
 
+  // Only a play can end the secret, by opening the clip or by taking the last turn.
+  claim every method except [run, pass_if_late] { @is_still_secret() }
+
 // All is the same but the secret, and the mail of players other than the viewer.
 spec fn Twins.look_alike(self) -> Bool {
   @a.game is some(one)
@@ -57,6 +60,7 @@ pub fn Twins.deal(
 // Anyone types anything.
 pub fn Twins.run(edit self, seat: Seat, line: Str, now: MonotonicTime) {
   proved require @look_alike()
+  claim if command.parse(line, seat) is not some(:play(_)) { @is_still_secret() }
 
   spec before = self
   proof same_table_views(self)
