@@ -10,7 +10,7 @@ SPEC.md is a short brief, so these were decided here. README.md has the rules in
 ## Rules that must always hold
 1. A clip's load is exactly the weight of everything beneath it.
 2. The lowest overloaded clips open first, and loads are recounted before any higher one fails. A clip that can bear its load never opens, and none is left overloaded.
-3. Nobody else learns my clip's strength until it opens or the game ends.
+3. Nobody else learns my clip's strength until it opens or the game ends. No refusal or other strength hints at it, and nobody can take my seat without its code, which can't be guessed.
 4. Whatever the server says is proved about a clip is true.
 5. Nobody plays out of turn or with my pieces, and a play that's refused changes nothing.
 6. Moving a branch loses nothing, and nothing is left hanging in mid-air.

@@ -55,20 +55,32 @@ He types `hang anchor on b1`:
 
 These hold for every call that returns. It isn't proved that nothing panics, but a panic in a command leaves the game as it was, and only ends that connection.
 
-- A clip's load is exactly the weight of everything beneath it.
-- A clip only opens if its load at that moment is more than its strength, and no lower clip is overloaded. Just what's beneath it falls with it, and no play leaves a clip overloaded.
-- Asking what a player knows of a rival's clip gives its strength only once it has opened or the last turn has been taken. Until then the answer depends only on the record of what it has borne. That the server sends each player no more than this is only tested.
-- Any strength or minimum that's given as known is true. Judging a boast by what's known never calls the truth a lie, or a lie the truth.
-- No seat plays out of turn or picks up another's piece, a refused play changes nothing, and the seat to play can always pass.
-- Moving a branch loses nothing and rehooks only its top piece. Nothing ever hangs from a clip that isn't on the chain.
-- A charm earns more when it's deeper. In a play where nothing falls, a score changes only if the round ends, and then by what that player's charms earn.
+**Loads.** A clip's load is exactly the weight of everything beneath it. What each piece weighs is only tested.
+
+**Lowest first.** Once a piece is played, each clip that opens is overloaded by what's still beneath it, and no deeper clip is. That goes on until none is overloaded. Just those clips and what was beneath them leave the chain, and a clip that has opened never hangs again. The order of clips at the same depth is only tested.
+
+**Secrecy.** Take two tables whose games differ only in one clip's strength. From the deal on, and for as long as that clip is closed at both and the game goes on, every player but its owner is given exactly the same text to read. That holds whatever anyone types, refusals included, and whoever leaves, rejoins, tries to join or runs out of time.
+- Each strength is a random draw of its own, made anew for each game.
+- A seat code is 16 random bytes. Rejoining only takes over the seat that has that code, and nobody joins a game that has begun.
+- Each connection gets an id of its own, and only plays for, and is handed the text of, the seat that's found for that id.
+- The proof stops at the text that's queued for a seat. Finding a connection's table, writing to its socket, and keeping a seat code from other players are only tested. Nothing checks whether timing or a panic depends on a strength.
+- It covers the methods of a table that src/table_secrecy.stet lists, which today is all of them. It trusts the system's random numbers.
+
+**The other rules.**
+- Any strength or minimum that the game gives as known is true, and a clip keeps the strength that it was dealt. A verdict on a boast is never wrong, and a boast can't be changed. Putting those into words is only tested.
+- A play is accepted exactly when the rules allow it. So no seat plays out of turn or picks up another's piece, and the seat to play can always pass. A refused play changes nothing.
+- A played piece hangs where its player said, and every other from what it did before, unless it's listed as having opened or fallen. Nothing ever hangs from a clip that isn't on the chain.
+- A turn ends with any play but a new clip that brings nothing down.
+- A score changes only by what's paid for falls, and at the end of each round, by what that player's charms earn. A charm earns more when it's deeper, but the amount is only tested.
 
 ## What's only tested
 
-- **Secrecy on the wire.** Random games are replayed with other strengths for the rivals' closed clips, and a player has to read exactly the same text.
-- **The exact points** for charms and falls, and when a turn ends. Random games are compared with a plain model.
-- **The rest,** by examples: which other plays are refused, the order of turns, the winner, parsing, wording, matching a connection to its seat, seat codes, the turn clock, and players who act at once. test/run.py plays 40 five-player games at once against the built server.
+- **That the words are true.** In random games of 2 to 5 players, a scorekeeper who has only the text follows each play, fall, payment, proof and verdict, and is compared with the game. Pictures are read back into a plain model.
+- **Weights and earnings.** Random games are compared with that model.
+- **The rest,** by examples: the reason given for a refusal, the order of turns, the number of rounds, parsing, wording, what each connection receives, the turn clock, and players who act at once. test/run.py plays 40 five-player games at once against the built server.
 
 ## The code
 
 The rules are in src/piece, chain, strengths, boast and game. The words are in command, picture, narration and help. game_table joins those for one table, lobby holds the tables, and talk and outbox serve each connection.
+
+The server runs nothing in these files, which are for the proofs. lowest_first, play_rules and table_mail define the terms that claims use. Secrecy is proved of falls in hidden_strength, of a game in game_secrecy, and of what players read in table_secrecy.

@@ -221,6 +221,5 @@ proof fn plays_alike(before: Twins, after: Twins, seat: Seat, play: Play, now: M
   same_table_views(before)
   same_play(before, seat, play)
   unfold after.a.has_played(before.a, seat, play, now)
-  unfold after.b.has_played(before.b, seat, play, now)
   prove before.a.names() == before.b.names()
 }
