@@ -322,3 +322,23 @@ test "at the door, quitting, a long line or ten minutes of silence ends a connec
     expect send("ann", "say still here") == "<ann> still here\n"
   })
 }
+
+test "connecting again doesn't buy a new burst of chat, with which to cut a rival off"
+    with scenarios {
+  with_server(() => {
+    chat = "say {"x".repeat(500)}\n".repeat(39)
+    visit = if each(true, false) {
+      "{start_game().0}\n{chat}"
+    } else {
+      seat(["bob"])
+      "join ann\n{chat}quit\n"
+    }
+
+    // This takes a second, in which bob doesn't read.
+    since = checkpoint()
+    for i in 0..10 { _ = write_bytes("visit{i}", visit, 1ms) }
+    heard = receive("bob")
+    expect not heard.contains("You fell too far behind.")
+    expect 40 <= heard.count("<ann>") <= 40 + (checkpoint().at - since.at) / 200
+  })
+}
