@@ -342,3 +342,39 @@ test "connecting again doesn't buy a new burst of chat, with which to cut a riva
     expect 40 <= heard.count("<ann>") <= 40 + (checkpoint().at - since.at) / 200
   })
 }
+
+type Count = Int where 0 <= it <= 45
+
+// A few connections in a row, each of which tries to get ann's seat and to talk from it.
+data Visits { times: Count, by_code: Bool, lines: Count, ending: Ending }
+
+type Ending = quits | hangs_up | stays
+type FewVisits = List<Visits> where it.size <= 3
+
+test "however a seat changes hands, the table hears no more from it than its pace allows" (
+  in_game: Bool,
+  script: FewVisits,
+) with scenarios {
+  with_server(() => {
+    seat(["bob"])
+    since = checkpoint()
+    var code = rest_of_line(send("ann", "join ann"), "rejoin main "), heard = "", connections = 0
+    if in_game { _ = send("ann", "start") } else { close("ann") }
+    for visits in script {
+      for _ in 0..visits.times {
+        connections += 1
+        name = "visit{connections}"
+        arrival = if visits.by_code { "rejoin main {code}\n" } else { "join ann\n" }
+        talk = "say hi\n".repeat(visits.lines) + if visits.ending is :quits { "quit\n" } else { "" }
+        reply = write_bytes(name, arrival + talk, 1ms).bytes().utf8_lossy()
+        if reply.contains("type: rejoin main ") { code = rest_of_line(reply, "type: rejoin main ") }
+        if visits.ending is :hangs_up { close(name) }
+      }
+
+      heard += receive("bob")
+      elapsed_ms = checkpoint().at - since.at
+      expect heard.count("<ann>") <= 40 + elapsed_ms / 200
+      expect heard.count("ann sits down") + heard.count("ann is back") <= 10 + elapsed_ms / 1000
+    }
+  })
+}
