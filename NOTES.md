@@ -27,4 +27,5 @@ SPEC.md is a short brief, so these were decided here. README.md has the rules in
 - A player who leaves a game keeps their pieces and goes on scoring. If they were cut off, each of their turns is passed 20 seconds after it began. If they quit, it's passed within a second, and they can't return. Empty seats are freed when the game ends.
 - Rejoining closes any other connection to that seat. A table and its game are gone once nobody is connected to it.
 - A line may have 512 bytes. Before a client has a seat, a longer line, a line that isn't a command or ten minutes of silence closes its connection.
-- After a burst of 40 lines, a player's lines are taken at five a second. A client that falls 64 KiB behind in reading is cut off.
+- After a burst of 40 lines, a seat's lines are taken at five a second. A seat can be joined or rejoined ten times in a row, and after that, more than once a second is refused. Both limits stay with the seat, whoever takes it next.
+- A client that falls 64 KiB behind in reading is cut off.

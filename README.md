@@ -81,6 +81,6 @@ These hold for every call that returns. It isn't proved that nothing panics, but
 
 ## The code
 
-The rules are in src/piece, chain, strengths, boast and game. The words are in command, picture, narration and help. game_table joins those for one table, lobby holds the tables, and talk and outbox serve each connection.
+The rules are in src/piece, chain, strengths, boast and game. The words are in command, picture, narration and help. game_table joins those for one table, lobby holds the tables, pace limits each seat, and talk and outbox serve each connection.
 
 The server runs nothing in these files, which are for the proofs. lowest_first, play_rules and table_mail define the terms that claims use. Secrecy is proved of falls in hidden_strength, of a game in game_secrecy, and of what players read in table_secrecy.

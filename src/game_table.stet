@@ -36,6 +36,7 @@ pub table Refusal | message: Str {
   table_full      | "That table is full. Try another: join NAME TABLE"
   table_busy      | "That table is in the middle of a game. Try another: join NAME TABLE"
   no_such_seat    | "No seat there has that code. To take a new one, type: join NAME"
+  too_soon        | "That seat has changed hands too often. Try again in a second."
   bad_command     | "That isn't a command. For examples, type: help"
   already_started | "The game has already started."
   too_few_players | "A game needs at least two players."

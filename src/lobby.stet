@@ -1,33 +1,33 @@
 // The tables, which are all the state that connections share. A change runs on a draft, so if it
 // fails or panics, the tables stay as they were.
+import rate_limit { Decision }
 import shared_state { SharedState, Table, Tx, Visitor }
 import tasks
 import ./command { Name }
 import ./game_table { ClientId, GameTable }
 import ./outbox { Outbox }
+import ./pace { Pace }
 import ./piece { Seat }
 
 const any_table_changed = tasks.Notify.new()
 
 pub shared port Shared = SharedState<Lobby>
 
+data Room { table: GameTable, pace: Pace }
+
 // A table only lasts while someone is connected to it, so the listener's limit on connections
 // limits the tables too.
-pub type Lobby {
-  turn_time: Duration,
-  tables: Table<Text, GameTable> = Table(),
-  tickets_issued: Int = 0,
-}
+pub type Lobby { turn_time: Duration, rooms: Table<Text, Room> = Table(), tickets_issued: Int = 0 }
   // With the claims of `join` and `rejoin`, this means that no two connections get the same id.
   claim every method { @tickets_issued >= old @tickets_issued }
 
 // What a connection holds to find its seat.
 pub type Ticket { pub readonly table_name: Name, client: ClientId }
 
-fn Lobby.visit_tables(edit self, edit visitor: Visitor) { @tables.visit(edit visitor) }
+fn Lobby.visit_rooms(edit self, edit visitor: Visitor) { @rooms.visit(edit visitor) }
 
 pub fn new(turn_time: Duration) -> SharedState<Lobby> {
-  shared_state.new(Lobby { turn_time }, Lobby.visit_tables)
+  shared_state.new(Lobby { turn_time }, Lobby.visit_rooms)
 }
 
 pub fn table_changed(table_name: Str) -> tasks.Notify {
@@ -41,7 +41,13 @@ fn Lobby.issue_ticket(edit self, table_name: Name) -> Ticket {
 
 // This is none once another connection has taken the seat over.
 fn Lobby.seat_of(self, ticket: Ticket) -> Seat? {
-  (try @tables.get(ticket.table_name)).seat_of(ticket.client)
+  (try @rooms.get(ticket.table_name)).table.seat_of(ticket.client)
+}
+
+// If this fails, so does the change that seated the client, and the table never hears of them.
+fn Room.count_arrival(edit self, client: ClientId) {
+  seat = @table.seat_of(client) else panic("the client has just been seated")
+  if @pace.take_arrival(seat, Clock.monotonic()) is :wait(_) { fail game_table.Refusal.too_soon }
 }
 
 pub fn Lobby.join(edit self, edit tx: Tx, name: Name, table_name: Name) -> Ticket {
@@ -52,7 +58,10 @@ pub fn Lobby.join(edit self, edit tx: Tx, name: Name, table_name: Name) -> Ticke
   }
 
   ticket = @issue_ticket(table_name)
-  @tables.get_or_insert(table_name, GameTable(table_name, @turn_time)).join(name, ticket.client)
+  empty_room = Room { table: GameTable(table_name, @turn_time), pace: Pace(Clock.monotonic()) }
+  edit room = @rooms.get_or_insert(table_name, empty_room)
+  room.table.join(name, ticket.client)
+  room.count_arrival(ticket.client)
   tx.wake_all(table_changed(table_name))
   ticket
 }
@@ -68,32 +77,38 @@ pub fn Lobby.rejoin(edit self, edit tx: Tx, table_name: Name, code: Str) -> Tick
   }
 
   ticket = @issue_ticket(table_name)
-  edit table = @tables.get_to_edit(table_name) else fail game_table.Refusal.no_such_seat
-  table.rejoin(code, ticket.client)
+  edit room = @rooms.get_to_edit(table_name) else fail game_table.Refusal.no_such_seat
+  room.table.rejoin(code, ticket.client)
+  room.count_arrival(ticket.client)
   tx.wake_all(table_changed(table_name))
   ticket
 }
 
 pub fn Lobby.leave(edit self, edit tx: Tx, ticket: Ticket) {
   seat = @seat_of(ticket) else return
-  edit table = @tables.at_to_edit(ticket.table_name)
+  edit table = @rooms.at_to_edit(ticket.table_name).table
   table.leave(seat)
-  if table.is_deserted() { @tables.remove(ticket.table_name) }
+  if table.is_deserted() { @rooms.remove(ticket.table_name) }
   tx.wake_all(table_changed(ticket.table_name))
 }
 
-pub fn Lobby.run(edit self, edit tx: Tx, ticket: Ticket, line: Str) {
+// If the seat is ahead of its pace, this does nothing, and says when to try the line again.
+pub fn Lobby.run(edit self, edit tx: Tx, ticket: Ticket, line: Str) -> Decision {
   // A connection only acts for its own seat.
   claim before GameTable.run(_, seat, _, _) { (old self).seat_of(ticket) == seat }
 
-  seat = @seat_of(ticket) else return
-  @tables.at_to_edit(ticket.table_name).run(seat, line, Clock.monotonic())
+  seat = @seat_of(ticket) else return :allowed
+  edit room = @rooms.at_to_edit(ticket.table_name)
+  now = Clock.monotonic()
+  if room.pace.take_line(seat, now) is :wait(delay) { return :wait(delay) }
+  room.table.run(seat, line, now)
   tx.wake_all(table_changed(ticket.table_name))
+  :allowed
 }
 
 pub fn Lobby.has_output(self, ticket: Ticket) -> Bool {
   seat = @seat_of(ticket) else return true
-  @tables.at(ticket.table_name).has_output(seat)
+  @rooms.at(ticket.table_name).table.has_output(seat)
 }
 
 pub fn Lobby.take_output(edit self, ticket: Ticket) -> Outbox {
@@ -102,7 +117,7 @@ pub fn Lobby.take_output(edit self, ticket: Ticket) -> Outbox {
 
   seat = @seat_of(ticket)
     else return Outbox { text: "You've rejoined from somewhere else.\n", is_last: true }
-  @tables.at_to_edit(ticket.table_name).take_output(seat)
+  @rooms.at_to_edit(ticket.table_name).table.take_output(seat)
 }
 
 // Passes for each player whose time is up, until the server stops.
@@ -121,11 +136,11 @@ pub fn watch_turn_clocks() {
 }
 
 fn Lobby.late_tables(self, now: MonotonicTime) -> List<Text> {
-  @tables.keys_where((_, table) => table.late_seat(now) is not none)
+  @rooms.keys_where((_, room) => room.table.late_seat(now) is not none)
 }
 
 fn Lobby.pass_if_late(edit self, edit tx: Tx, table_name: Str, now: MonotonicTime) {
-  edit table = @tables.get_to_edit(table_name) else return
-  table.pass_if_late(now)
+  edit room = @rooms.get_to_edit(table_name) else return
+  room.table.pass_if_late(now)
   tx.wake_all(table_changed(table_name))
 }

@@ -378,3 +378,19 @@ test "however a seat changes hands, the table hears no more from it than its pac
     }
   })
 }
+
+test "an eleventh arrival in a row is refused, changes nothing, and holds up no other seat"
+    with scenarios {
+  with_server(() => {
+    codes = ["ann", "bob"].map(name => rest_of_line(send(name, "join {name}"), "rejoin main "))
+    _ = send("bob", "start")
+    wait(1s)
+    replies = tasks.map_index(11, i => send("new{i}", "rejoin main {codes[0]}"))
+    expect replies.count(reply => reply.contains("! That seat has changed hands too often.")) == 1
+    expect replies.count(reply => not reply.contains("from somewhere else")) == 2
+    expect receive("bob") == "ann is back.\n".repeat(10)
+    expect send("bob again", "rejoin main {codes[1]}").contains("Your clips: b1 ")
+    wait(1s)
+    expect send("later", "rejoin main {codes[0]}").contains("Your clips: a1 ")
+  })
+}

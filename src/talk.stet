@@ -1,6 +1,6 @@
 // Handles one connection: first at the door, until it has a seat, and then at its table.
 import net
-import rate_limit { Bucket, BucketLimit }
+import rate_limit { Decision }
 import shared_state
 import tasks
 import server/listener { Connection }
@@ -11,9 +11,6 @@ import ./lobby { Shared, Ticket }
 import ./outbox
 
 const max_line_size = 512
-
-// Without this, one player's chat could overflow a rival's outbox, and cut them off.
-const pace: BucketLimit = BucketLimit { n: 5, per: 1s, burst: 40 }
 
 const welcome = "Welcome to One More Paperclip. Type rules, help, or to sit down: join NAME"
 
@@ -81,22 +78,23 @@ fn rejoin(table_name: command.Name, code: Str) -> Seated {
   Seated { ticket }
 }
 
+fn run(ticket: Ticket, line: Str) -> Decision {
+  shared_state.change(Shared, (state, tx) => state.run(edit tx, ticket, line))
+}
+
 fn serve_at_table(edit connection: Connection, ticket: Ticket) {
   connection.read_timeout = options.idle_timeout
   connection.idle_timeout = forever  // A player may only listen. TCP keepalive drops a dead one.
-  var allowance = Bucket.full(pace, Clock.monotonic())
   loop {
     output = shared_state.change(Shared, (state, _) => state.take_output(ticket))
     connection.send(output.text)
     if output.is_last { return }
 
     line = next_line(edit connection, ticket) else continue
-    while allowance.try_take(pace, Clock.monotonic()) is :wait(delay) {
+    while run(ticket, line) is :wait(delay) {
       connection.flush()
       if tasks.sleep(delay) is not :woke { return }
     }
-
-    shared_state.change(Shared, (state, tx) => state.run(edit tx, ticket, line))
   }
 }
 
