@@ -394,3 +394,28 @@ test "an eleventh arrival in a row is refused, changes nothing, and holds up no 
     expect send("later", "rejoin main {codes[0]}").contains("Your clips: a1 ")
   })
 }
+
+test "a player whose line is waiting for the pace isn't cut off by the others' chat"
+    with scenarios {
+  with_server(() => {
+    rivals = ["bob", "cy", "di", "ed"]
+    seat(["ann", "bob", "cy", "di", "ed"])
+    _ = write_bytes("ann", "\n".repeat(41), 1ms)
+    _ = tasks.map(rivals, name => send(name, "say {"x".repeat(500)}\n".repeat(39)))
+    heard = receive("ann")
+    expect not heard.contains("You fell too far behind.")
+    expect heard.count("<") == 4 * 39
+  })
+}
+
+test "a player who's partway through a line that's too long still hears that it's their turn"
+    with scenarios {
+  with_server(() => {
+    _ = start_game()
+    _ = write_bytes("bob", "say {"x".repeat(600)}", 1s)
+    _ = send("ann", "pass")
+    expect receive("bob").contains("Your turn")
+    expect send("bob", "say this is still that line\nsay hi")
+      == "! That line is too long.\n<bob> hi\n"
+  })
+}
