@@ -1,7 +1,7 @@
 // These tests run the real main on a simulated network and clock. Each connection is named after
 // its player.
 import tasks
-import server/scenarios { checkpoint, close, send_sigterm, wait, write_bytes }
+import server/scenarios { checkpoint, close, send_sigterm, wait, write_bytes, write_bytes_until }
 
 fn with_server(scenario: fn()) {
   scenarios.run(main, settings: ["--listen", "127.0.0.1:8090", "--turn-time", "60s"], scenario)
@@ -417,5 +417,30 @@ test "a player who's partway through a line that's too long still hears that it'
     expect receive("bob").contains("Your turn")
     expect send("bob", "say this is still that line\nsay hi")
       == "! That line is too long.\n<bob> hi\n"
+  })
+}
+
+type Typing = blank_lines(Count) | commands(Count) | unfinished(hundreds_of_bytes: Count)
+type FewTypings = List<Typing> where it.size <= 4
+
+test "whatever a player is in the middle of sending, they hear the table at once" (
+  typed: FewTypings,
+) with scenarios {
+  with_server(() => {
+    seat(["ann", "bob"])
+    input = typed.map(typing => match typing {
+      :blank_lines(count) => "\n".repeat(count)
+      :commands(count) => "look\n".repeat(count)
+      :unfinished(hundreds) => "x".repeat(100 * hundreds)
+    })
+
+    (heard, _) = tasks.all(
+      () => write_bytes_until("ann", input.join(""), 50ms, reply => reply.contains("<bob> hi")),
+      () => {
+        _ = tasks.sleep(20ms)
+        send("bob", "say hi")
+      },
+    )
+    expect heard.contains("<bob> hi")
   })
 }
