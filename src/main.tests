@@ -444,3 +444,12 @@ test "whatever a player is in the middle of sending, they hear the table at once
     expect heard.contains("<bob> hi")
   })
 }
+
+test "a line that's too long is refused once, and no part of it is taken for a command"
+    with scenarios {
+  with_server(() => {
+    seat(["ann"])
+    line = " ".repeat(each(509, 512, 513, 1020, 1021, 1024, 100_000)) + "quit" + each("", "\r")
+    expect send("ann", "{line}\nsay hi") == "! That line is too long.\n<ann> hi\n"
+  })
+}

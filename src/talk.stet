@@ -1,6 +1,5 @@
 // Handles one connection: first at the door, until it has a seat, and then at its table.
 import net
-import rate_limit { Decision }
 import shared_state
 import tasks
 import server/listener { Connection }
@@ -78,40 +77,62 @@ fn rejoin(table_name: command.Name, code: Str) -> Seated {
   Seated { ticket }
 }
 
-fn run(ticket: Ticket, line: Str) -> Decision {
-  shared_state.change(Shared, (state, tx) => state.run(edit tx, ticket, line))
-}
+// Where a seated player's input has got to.
+type Input =
+  | next_line
+  | rest_of_long_line  // It's dropped, and then the line is refused.
+  | early_line(Text)   // It's waiting for the seat's pace.
 
+// Any wait for input or for the pace has to end when there's output, and come back here to send it.
+// Otherwise the outbox would fill up, through no fault of the player's.
 fn serve_at_table(edit connection: Connection, ticket: Ticket) {
   connection.read_timeout = options.idle_timeout
   connection.idle_timeout = forever  // A player may only listen. TCP keepalive drops a dead one.
-  loop {
+  var input = Input.next_line
+  while not tasks.is_canceled() {
     output = shared_state.change(Shared, (state, _) => state.take_output(ticket))
     connection.send(output.text)
     if output.is_last { return }
 
-    line = next_line(edit connection, ticket) else continue
-    while run(ticket, line) is :wait(delay) {
-      connection.flush()
-      if tasks.sleep(delay) is not :woke { return }
+    input = if input is :early_line(line) {
+      run_or_wait(edit connection, ticket, line)
+    } else {
+      read_on(edit connection, ticket, input)
     }
   }
 }
 
-// Returns none if there's output to send first, or if the line was refused for its size.
-fn next_line(edit connection: Connection, ticket: Ticket) -> Text? {
+fn read_on(edit connection: Connection, ticket: Ticket, input: Input) -> Input {
   connection.mark_idle()
-  line = connection.read_line_or(
+  changed = lobby.table_changed(ticket.table_name)
+  received = connection.read_line_or(
     max_line_size,
-    lobby.table_changed(ticket.table_name),
-    () => shared_state.read(Shared, state => state.has_output(ticket)),
+    changed,
+    () => has_output(ticket),
   ) catch :too_long {
-    connection.skip_line()
-    refuse(edit connection, "That line is too long.")
-    return none
+    connection.skip(max_line_size)
+    return :rest_of_long_line
   }
 
-  line?.utf8_lossy()
+  line = received else return input
+  if input is :rest_of_long_line {
+    refuse(edit connection, "That line is too long.")
+    return :next_line
+  }
+
+  run_or_wait(edit connection, ticket, line.utf8_lossy())
+}
+
+fn run_or_wait(edit connection: Connection, ticket: Ticket, line: Str) -> Input {
+  decision = shared_state.change(Shared, (state, tx) => state.run(edit tx, ticket, line))
+  :wait(delay) = decision else return :next_line
+  connection.flush()
+  _ = lobby.table_changed(ticket.table_name).wait_until(delay, () => has_output(ticket))
+  :early_line(line)
+}
+
+fn has_output(ticket: Ticket) -> Bool {
+  shared_state.read(Shared, state => state.has_output(ticket))
 }
 
 fn refuse(edit connection: Connection, reason: Str) { connection.send("! {reason}\n") }
