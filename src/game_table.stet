@@ -118,6 +118,9 @@ pub fn GameTable.leave(edit self, seat: Seat) {
 fn GameTable.free_empty_seats(edit self) { @players.retain(player => player.client is not none) }
 
 pub fn GameTable.run(edit self, seat: Seat, line: Str, now: MonotonicTime) {
+  // A line that starts a game does nothing more, so the proof of secrecy covers all that's sent.
+  claim if old @game is none and @game is not none { @has_begun(old self, seat, now) }
+
   if line.is_blank() { return }
   request = command.parse(line, seat) else return @refuse(seat, Refusal.bad_command.message)
   @obey(seat, request, now) catch failure {
@@ -129,6 +132,8 @@ pub fn GameTable.run(edit self, seat: Seat, line: Str, now: MonotonicTime) {
 }
 
 fn GameTable.obey(edit self, seat: Seat, request: Command, now: MonotonicTime) {
+  claim if old @game is none and @game is not none { succeeds and @has_begun(old self, seat, now) }
+
   match request {
     :start => @start(seat, now)
     :play(play) => @play(seat, play, now)
@@ -173,9 +178,8 @@ fn GameTable.start(edit self, seat: Seat, now: MonotonicTime) {
       and identical(begun.strengths, dealt)
   }
 
-  claim if old @game is not none {
-    fails Refusal(reason) and reason == :already_started and identical(self, old self)
-  }
+  claim if succeeds { @has_begun(old self, seat, now) } else { identical(self, old self) }
+  claim if old @game is not none { fails Refusal(reason) and reason == :already_started }
 
   if @game is not none { fail Refusal.already_started }
   players = PlayerCount.of(@players.size) else fail Refusal.too_few_players

@@ -65,6 +65,13 @@ spec fn GameTable.has_boasted(
   @has_announced(GameTable { ..before, game: after }, line)
 }
 
+// All that has happened is `begin_game` with a new game, which is where Twins.deal starts from.
+spec fn GameTable.has_begun(self, before: GameTable, seat: Seat, now: MonotonicTime) -> Bool {
+  @game is some(begun)
+    and not begun.is_over()
+    and identical(self, before.after_beginning(seat, Game(begun.players, begun.strengths), now))
+}
+
 // A seat's mail once a turn has begun. Only the seat to play gets a view, which is its own.
 spec fn mail_at_turn(
   mail: Mail,
@@ -111,9 +118,15 @@ spec fn GameTable.has_played(
     }
 }
 
-// A claim can't call `announce`, which edits, so this does it on a copy.
+// A claim can't call a method that edits, so these two make the edit on a copy.
 fn GameTable.after_announcing(self, lines: Str) -> GameTable? {
   var table = copy self
   table.announce(lines)
+  table
+}
+
+fn GameTable.after_beginning(self, seat: Seat, dealt: Game, now: MonotonicTime) -> GameTable {
+  var table = copy self
+  table.begin_game(seat, dealt, now)
   table
 }
