@@ -4,6 +4,7 @@ import rate_limit { Decision }
 import shared_state { SharedState, Table, Tx, Visitor }
 import tasks
 import ./command { Name }
+import ./game { Game }
 import ./game_table { ClientId, GameTable }
 import ./outbox { Outbox }
 import ./pace { Pace }
@@ -96,6 +97,8 @@ pub fn Lobby.leave(edit self, edit tx: Tx, ticket: Ticket) {
 pub fn Lobby.run(edit self, edit tx: Tx, ticket: Ticket, line: Str) -> Decision {
   // A connection only acts for its own seat.
   claim before GameTable.run(_, seat, _, _) { (old self).seat_of(ticket) == seat }
+  claim before Game.play(_, seat, _) { (old self).seat_of(ticket) == seat }
+  claim before Game.boast(_, seat, _, _) { (old self).seat_of(ticket) == seat }
 
   seat = @seat_of(ticket) else return :allowed
   edit room = @rooms.at_to_edit(ticket.table_name)
