@@ -6,6 +6,11 @@ SPEC.md is a short brief, so these were decided here. README.md has the rules in
 - **Does a clip open when its load equals its strength?** No, only when the load is greater.
 - **What becomes of what falls?** The clip that opened is out of the game. The rest goes back to its owners' hands, and a clip that only fell keeps its secret.
 - **When does a game end?** After a fixed number of rounds.
+- **Should one play be able to open several clips?** Today it opens one at most. The lowest takes all the new weight down with it, so the recount always saves those above. A chain reaction would need another rule, such as a jolt when something falls.
+- **Should a clip that has borne 16g count as known?** No clip is stronger, but it's shown as `16+`, and a boast of 16 isn't called true until it opens or the game ends.
+- **Should a game wait if everyone is cut off?** It doesn't, so their seat codes stop working, as they do if the server restarts. Keeping it would tie up a table that nobody may return to.
+- **Should the 20 seconds to rejoin count from the cut?** They count from the start of the turn, so a player who's cut off after thinking for longer loses that turn at once. Counting from the cut would be kinder, and would hold the others up for longer.
+- **Should a table be able to keep a stranger out?** Anyone who knows its name can sit there for as long as they like, and start a game before everyone has come. The only remedy is to meet at another table.
 
 ## Rules that must always hold
 1. A clip's load is exactly the weight of everything beneath it.
@@ -15,6 +20,7 @@ SPEC.md is a short brief, so these were decided here. README.md has the rules in
 5. Nobody plays out of turn or with my pieces, and a play that's refused changes nothing.
 6. Moving a branch loses nothing, and nothing is left hanging in mid-air.
 7. Every round pays me for each of my charms on the chain, and pays more for a deeper one.
+8. No rival gets around the limit on lines by connecting again, and nothing that I send holds up what I'm told.
 
 ## Other rules that a player would notice
 - A name, of a player or a table, is 1 to 16 ASCII letters and digits. Case is ignored everywhere but in chat.
@@ -26,6 +32,6 @@ SPEC.md is a short brief, so these were decided here. README.md has the rules in
 - Anyone may join a table between games, and any player there may start one. Nobody can join or watch a game that has begun.
 - A player who leaves a game keeps their pieces and goes on scoring. If they were cut off, each of their turns is passed 20 seconds after it began. If they quit, it's passed within a second, and they can't return. Empty seats are freed when the game ends.
 - Rejoining closes any other connection to that seat. A table and its game are gone once nobody is connected to it.
-- A line may have 512 bytes. Before a client has a seat, a longer line, a line that isn't a command or ten minutes of silence closes its connection.
+- A line may have 512 bytes. Before a client has a seat, a longer line, a line that isn't a command or ten minutes of silence closes its connection. Once it has a seat, only ten minutes of silence partway through a line does.
 - After a burst of 40 lines, a seat's lines are taken at five a second. A seat can be joined or rejoined ten times in a row, and after that, more than once a second is refused. Both limits stay with the seat, whoever takes it next.
 - A client that falls 64 KiB behind in reading is cut off.

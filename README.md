@@ -62,7 +62,7 @@ These hold for every call that returns. It isn't proved that nothing panics, but
 **Secrecy.** Take two tables whose games differ only in one clip's strength. From the deal on, and for as long as that clip is closed at both and the game goes on, every player but its owner is given exactly the same text to read. That holds whatever anyone types, refusals included, and whoever leaves, rejoins, tries to join or runs out of time.
 - Each strength is a random draw of its own, made anew for each game.
 - A seat code is 16 random bytes. Rejoining only takes over the seat that has that code, and nobody joins a game that has begun.
-- Each connection gets an id of its own, and only plays for, and is handed the text of, the seat that's found for that id.
+- Each connection gets an id of its own, and only plays for, boasts for and is handed the text of the seat that's found for that id.
 - The proof stops at the text that's queued for a seat. Finding a connection's table, writing to its socket, and keeping a seat code from other players are only tested. Nothing checks whether timing or a panic depends on a strength.
 - It covers the methods of a table that src/table_secrecy.stet lists, which today is all of them. It trusts the system's random numbers.
 
@@ -77,6 +77,7 @@ These hold for every call that returns. It isn't proved that nothing panics, but
 
 - **That the words are true.** In random games of 2 to 5 players, a scorekeeper who has only the text follows each play, fall, payment, proof and verdict, and is compared with the game. Pictures are read back into a plain model.
 - **Weights and earnings.** Random games are compared with that model.
+- **Floods.** In random runs of connections, a seat never gets ahead of its limits on lines and arrivals. A player hears the table at once, whatever they're in the middle of sending.
 - **The rest,** by examples: the reason given for a refusal, the order of turns, the number of rounds, parsing, wording, what each connection receives, the turn clock, and players who act at once. test/run.py plays 40 five-player games at once against the built server.
 
 ## The code

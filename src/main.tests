@@ -453,3 +453,14 @@ test "a line that's too long is refused once, and no part of it is taken for a c
     expect send("ann", "{line}\nsay hi") == "! That line is too long.\n<ann> hi\n"
   })
 }
+
+test "a line that's left unfinished for ten minutes ends a seated connection too" with scenarios {
+  with_server(() => {
+    seat(["ann"])
+    _ = write_bytes("ann", "x".repeat(each(1, 512, 513, 2000)), 1s)
+    wait(9m)
+    expect receive("ann") == ""
+    wait(1m)
+    expect receive("ann") == "You were silent for too long.\n"
+  })
+}
