@@ -132,8 +132,6 @@ pub fn GameTable.run(edit self, seat: Seat, line: Str, now: MonotonicTime) {
 }
 
 fn GameTable.obey(edit self, seat: Seat, request: Command, now: MonotonicTime) {
-  claim if old @game is none and @game is not none { succeeds and @has_begun(old self, seat, now) }
-
   match request {
     :start => @start(seat, now)
     :play(play) => @play(seat, play, now)
