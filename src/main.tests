@@ -464,3 +464,66 @@ test "a line that's left unfinished for ten minutes ends a seated connection too
     expect receive("ann") == "You were silent for too long.\n"
   })
 }
+
+// The lines that get each seat back, what ann was dealt, and when her turn began.
+data Den { ann: Text, bob: Text, clips: Text, began: scenarios.Checkpoint }
+
+// Runs a scenario from the start of a game between ann and bob at table den, with two-minute turns.
+fn with_game_at_den(scenario: fn(Den)) {
+  scenarios.run(main, settings: ["--listen", "127.0.0.1:8090"], () => {
+    ann = rest_of_line(send("ann", "join ann den"), "in a game, type: ")
+    bob = rest_of_line(send("bob", "join bob den"), "in a game, type: ")
+    began = checkpoint()
+    clips = rest_of_line(send("ann", "start"), "Your clips: ")
+    _ = receive("bob")
+    scenario(Den { ann, bob, clips, began })
+  })
+}
+
+fn time_since(start: scenarios.Checkpoint) -> Duration {
+  Duration.from_ms(checkpoint().at - start.at)
+}
+
+fn Den.wait_until(self, into_turn: Duration) { wait(into_turn - time_since(@began)) }
+
+// Returns what bob reads until ann's turn is passed, and how long after `start` that is.
+fn listen_for_pass(start: scenarios.Checkpoint) -> (Text, Duration) {
+  heard = write_bytes_until("bob", "", 5m, reply => reply.contains("ann passes."))
+  (heard.bytes().utf8_lossy(), time_since(start) - 100ms)  // A read ends with 100 ms of silence.
+}
+
+test "a player who's cut off partway through their turn has 20 seconds to return" with scenarios {
+  with_game_at_den(den => {
+    den.wait_until(30s)
+    close("ann")
+    (heard, passed_at) = listen_for_pass(den.began)
+    expect heard.starts_with("ann has left.\nann is away.\nann passes.\n")
+    expect 50s <= passed_at <= 51s
+  })
+}
+
+test "a player who returns in time has until the turn's usual end" with scenarios {
+  with_game_at_den(den => {
+    den.wait_until(30s)
+    close("ann")
+    den.wait_until(45s)
+    _ = send("ann", den.ann)
+    (heard, passed_at) = listen_for_pass(den.began)
+    expect heard.starts_with("ann has left.\nann is back.\nann is out of time.\nann passes.\n")
+    expect 120s <= passed_at <= 121s
+  })
+}
+
+test "being cut off again and again doesn't take a turn past its usual end" with scenarios {
+  with_game_at_den(den => {
+    den.wait_until(100s)
+    close("ann")
+    den.wait_until(110s)
+    _ = send("ann", den.ann)
+    den.wait_until(115s)
+    close("ann")
+    (heard, passed_at) = listen_for_pass(den.began)
+    expect heard.contains("ann is back.\nann has left.\nann is away.\nann passes.\n")
+    expect 120s <= passed_at <= 121s
+  })
+}
