@@ -21,7 +21,12 @@ data Client { id: ClientId, outbox: Outbox = Outbox {} }
 
 // A player who leaves during a game keeps their seat until it ends, with no client. A seat shows
 // its secrets, so it takes `seat_code` to return to it. Quitting gives that up.
-data Player { name: Name, client: Client?, seat_code: Text? }
+data Player {
+  name: Name,
+  client: Client?,
+  seat_code: Text?,
+  last_left: MonotonicTime = MonotonicTime.distant_past(),
+}
 
 pub type GameTable {
   name: Name,
@@ -109,8 +114,9 @@ fn Player.has_code(self, code: Str) -> Bool {
   @seat_code is some(own) and sha256.constant_time_eq(own, code)
 }
 
-pub fn GameTable.leave(edit self, seat: Seat) {
+pub fn GameTable.leave(edit self, seat: Seat, now: MonotonicTime) {
   @players[seat].client = none
+  @players[seat].last_left = now
   @announce("{@players[seat].name} has left.")
   if @game is none { @free_empty_seats() }
 }
@@ -253,16 +259,17 @@ fn turn_prompt(names: [Text], seen: Game, seat: Seat, turn_time: Duration) -> Te
   "\n{view}\nYour turn ({turn_time}): you may hook a clip, and then hang, move or pass."
 }
 
-fn Player.time_allowed(self, turn_time: Duration) -> Duration {
+fn Player.time_allowed(self, turn_began: MonotonicTime, turn_time: Duration) -> Duration {
   if @seat_code is none { return 0s }
-  if @client is none { min(turn_time, rejoin_time) } else { turn_time }
+  if @client is not none { return turn_time }
+  min(turn_time, max(@last_left, turn_began) - turn_began + rejoin_time)
 }
 
 // The seat to play, if its time is up.
 pub fn GameTable.late_seat(self, now: MonotonicTime) -> Seat? {
   seat = (try @game).seat_to_play()
-  allowed = @players[seat].time_allowed(@turn_time)
-  if now - (try @turn_began) >= allowed { seat } else { none }
+  began = try @turn_began
+  if now - began >= @players[seat].time_allowed(began, @turn_time) { seat } else { none }
 }
 
 pub fn GameTable.pass_if_late(edit self, now: MonotonicTime) {

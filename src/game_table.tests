@@ -278,7 +278,7 @@ fn GameTable.reply_to(edit self, act: Act, viewer: Seat) -> Text {
   {
     match act {
       :types(seat, line) => @hear(seat, line)
-      :leaves(seat) => if seat != viewer { @leave(seat) }
+      :leaves(seat) => if seat != viewer { @leave(seat, Clock.monotonic()) }
       :rejoins(code, id) => @rejoin(code, ClientId(id))
       :joins => @join("spy", ClientId(99))
       :dawdles => @pass_if_late((@turn_began else Clock.monotonic()) + 2m)

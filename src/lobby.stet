@@ -88,7 +88,7 @@ pub fn Lobby.rejoin(edit self, edit tx: Tx, table_name: Name, code: Str) -> Tick
 pub fn Lobby.leave(edit self, edit tx: Tx, ticket: Ticket) {
   seat = @seat_of(ticket) else return
   edit table = @rooms.at_to_edit(ticket.table_name).table
-  table.leave(seat)
+  table.leave(seat, Clock.monotonic())
   if table.is_deserted() { @rooms.remove(ticket.table_name) }
   tx.wake_all(table_changed(ticket.table_name))
 }

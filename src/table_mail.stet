@@ -7,13 +7,14 @@ spec fn Player.mail(self) -> Mail {
 }
 
 // All else that there is to a player.
-data Sitter { name: Name, seat_code: Text?, id: ClientId? }
+data Sitter { name: Name, seat_code: Text?, id: ClientId?, last_left: MonotonicTime }
 
 spec fn GameTable.sitters(self) -> [Sitter] {
   @players.map(player => Sitter {
     name: player.name,
     seat_code: player.seat_code,
     id: player.client?.id,
+    last_left: player.last_left,
   })
 }
 

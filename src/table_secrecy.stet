@@ -118,11 +118,11 @@ pub fn Twins.rejoin(edit self, code: Str, id: ClientId) -> (Refusal?, Refusal?) 
   (refusal_of(() => @a.rejoin(code, id)), refusal_of(() => @b.rejoin(code, id)))
 }
 
-pub fn Twins.leave(edit self, seat: Seat) {
+pub fn Twins.leave(edit self, seat: Seat, now: MonotonicTime) {
   proved require @look_alike()
 
-  @a.leave(seat)
-  @b.leave(seat)
+  @a.leave(seat, now)
+  @b.leave(seat, now)
 }
 
 // This is the text that goes to the seat's connection.
