@@ -527,3 +527,85 @@ test "being cut off again and again doesn't take a turn past its usual end" with
     expect 120s <= passed_at <= 121s
   })
 }
+
+const no_such_seat = "! No seat there has that code."
+
+fn cut_off_both() {
+  close("ann")
+  close("bob")
+}
+
+test "a game waits as it was, when everyone is cut off" with scenarios {
+  with_game_at_den(den => {
+    before = send("ann", "hook a1 on magnet\nlook").cut_text("or pass.\n").1 else panic("no view")
+    cut_off_both()
+    wait(4m)
+    back = send("ann", den.ann)
+    expect back.ends_with("ann is back.\n{before}")
+    expect back.contains("--- Round 1 of 8 ---\n[MAGNET]\n  `- ann's a1 ")
+    expect den.clips.ends_with(rest_of_line(back, "Your clips: "))
+    expect back.ends_with("Scores: ann 0, bob 0\nIt's ann's turn.\n")
+    expect send("ann", "hook a2 on a1").starts_with("! Only one more paperclip a turn.")
+    expect send("ann", "hang bead on a1").starts_with("ann hangs the bead on ann's a1.\n")
+  })
+}
+
+test "a waiting game keeps strangers out, and frees its table after five minutes" with scenarios {
+  with_game_at_den(den => {
+    cut_off_both()
+    wait(4m)
+    expect send("cy", "join cy den").ends_with(
+      "! That table's game is waiting for its players. Rejoin, or try another: join NAME TABLE\n"
+    )
+    expect send("cy", "rejoin den abc").starts_with(no_such_seat)
+    wait(65s)
+    expect send("ann", den.ann).contains(no_such_seat)
+    expect send("cy", "join cy den").contains("Here now: cy.\n")
+  })
+}
+
+test "the turn begins again when the first player returns to a waiting game" with scenarios {
+  with_game_at_den(den => {
+    den.wait_until(100s)
+    cut_off_both()
+    wait(3m)
+    returned = checkpoint()
+    _ = send("bob", den.bob)
+    (heard, passed_at) = listen_for_pass(returned)
+    expect heard.starts_with("ann is away.\nann passes.\n")
+    expect 20s <= passed_at <= 21s
+  })
+}
+
+test "a game waits for a player who was cut off, but not for those who quit" with scenarios {
+  with_game_at_den(den => {
+    close("ann")
+    _ = send("bob", "quit")
+    wait(1m)
+    expect send("bob", den.bob).contains(no_such_seat)
+    expect rest_of_line(send("ann", den.ann), "Your clips: ") == den.clips
+    _ = send("ann", "quit")
+    expect send("cy", "join cy den").contains("Here now: cy.\n")
+  })
+}
+
+// Starts a game, and cuts both its players off. Returns the line that gets the first seat back.
+fn desert_game(table: Str) -> Text {
+  rejoin = rest_of_line(send("one", "join one {table}"), "in a game, type: ")
+  _ = send("two", "join two {table}\nstart")
+  close("one")
+  close("two")
+  rejoin
+}
+
+test "at most 1,000 games wait, and no newcomer pushes one out" with scenarios {
+  set_time_limit(120s)
+  with_game_at_den(den => {
+    cut_off_both()
+    rejoins = List.filled_by(1000, i => desert_game("table{i}"))
+    expect send("last", rejoins[999]).contains(no_such_seat)
+    expect send("last but one", rejoins[998]).contains("one is back.\n")
+    expect rest_of_line(send("ann", den.ann), "Your clips: ") == den.clips
+    expect time_since(den.began) < 5m
+  })
+}
