@@ -1,11 +1,18 @@
 // These tests call the lobby as connections do, with its clock running, and compare it with a plain
-// model of who's there and when turns are passed.
+// model of who's there, when turns are passed and how long a game lasts.
 import random
 import ./scorekeeper { names }
 
 type TurnSeconds = Int where 1 <= it <= 120
 
-type Act = is_cut_off(Seat) | rejoins(Seat) | quits(Seat) | passes(Seat)
+type Act =
+  | is_cut_off(Seat)
+  | all_are_cut_off
+  | rejoins(Seat)
+  | quits(Seat)
+  | passes(Seat)
+  | stranger_knocks
+
 type Presence = here | cut_off(at: MonotonicTime) | quit
 
 data Model {
@@ -13,7 +20,13 @@ data Model {
   turn_began: MonotonicTime,
   seats: [Presence; 3] = [:here; 3],
   turns_taken: Int = 0,
+  last_left: MonotonicTime = MonotonicTime.distant_past(),
+  has_expired: Bool = false,
 }
+
+fn Model.is_deserted(self) -> Bool { not @seats.has(:here) }
+
+fn Model.is_gone(self) -> Bool { @has_expired or @seats.all(seat => seat is :quit) }
 
 fn Model.is_over(self) -> Bool { @turns_taken == 3 * 9 }
 
@@ -33,6 +46,16 @@ fn Model.pass(edit self, now: MonotonicTime) -> Text {
   @turns_taken += 1
   @turn_began = now
   line
+}
+
+// Returns the lines that the table hears.
+fn Model.tick(edit self, now: MonotonicTime) -> List<Text> {
+  if @is_deserted() {
+    @has_expired = now >= @last_left + 5m
+    return []
+  }
+
+  if @is_time_up(now) { [@pass(now)] } else { [] }
 }
 
 fn join(name: Str, table_name: Str) -> Ticket {
@@ -82,24 +105,40 @@ fn Party.act(edit self, edit model: Model, act: Act) {
     :is_cut_off(seat) if model.seats[seat] is :here => {
       leave(@tickets[seat])
       model.seats[seat] = :cut_off(now)
+      model.last_left = now
     }
+    :all_are_cut_off => for seat in 0..3 { @act(edit model, :is_cut_off(seat)) }
     :rejoins(seat) if model.seats[seat] is :quit => {
       expect rejoin("den", @codes[seat]) fails game_table.Refusal.no_such_seat
     }
     :rejoins(seat) => {
       replaced = replace(edit @tickets[seat], rejoin("den", @codes[seat]))
       leave(replaced)
+      if model.is_deserted() { model.turn_began = now }
       model.seats[seat] = :here
+
+      // ann's bead has earned a point in each round.
+      rounds = model.turns_taken / 3
+      view = receive(@tickets[seat])
+      expect view.contains("--- Round {rounds + 1} of 9 ---")
+      expect view.contains("Scores: ann {rounds}, bob 0, cy 0\n")
+      expect view.ends_with("It's {names[model.seat_to_play()]}'s turn.\n")
     }
     :quits(seat) if model.seats[seat] is :here => {
       send(@tickets[seat], "quit")
       leave(@tickets[seat])
       model.seats[seat] = :quit
+      model.last_left = now
     }
     :passes(seat) if model.seats[seat] is :here and seat == model.seat_to_play() => {
       send(@tickets[seat], "pass")
       line = model.pass(now)
       @expect_passes(model, [line])
+    }
+    :stranger_knocks => {
+      reason = if model.is_deserted() { "waiting for its players" } else { "the middle of a game" }
+      expect join("spy", "den") fails game_table.Refusal(given) and given.message.contains(reason)
+      expect rejoin("den", "abc") fails game_table.Refusal.no_such_seat
     }
     else => {}
   }
@@ -108,37 +147,54 @@ fn Party.act(edit self, edit model: Model, act: Act) {
 // The lobby looks at its clocks each second, and the players act halfway between.
 fn Party.wait_a_second(self, edit model: Model) {
   _ = tasks.sleep(500ms)
-  now = Clock.monotonic()
-  expected: List<Text> = if model.is_time_up(now) { [model.pass(now)] } else { [] }
+  expected = model.tick(Clock.monotonic())
   _ = tasks.sleep(500ms)
   @expect_passes(model, expected)
 }
 
-// The third player stays connected.
+fn Party.expect_table_is_free(self) {
+  for code in @codes {
+    expect rejoin("den", code) fails game_table.Refusal.no_such_seat
+  }
+
+  expect receive(join("di", "den")).contains("Here now: di.\n")
+}
+
 fn random_act(edit rng: random.Rng) -> Act {
-  seat = rng.below(2)
+  seat = rng.below(3)
   match rng.below(20) {
     0 => :quits(seat)
-    1..=3 => :passes(seat)
-    4..=11 => :is_cut_off(seat)
+    1..=2 => :passes(seat)
+    3..=4 => :stranger_knocks
+    5..=6 => :all_are_cut_off
+    7..=11 => :is_cut_off(seat)
     else => :rejoins(seat)
   }
 }
 
+// At an empty table, this often lands within a second or two of the end of the wait.
+fn random_seconds(model: Model, edit rng: random.Rng) -> Int {
+  if not model.is_deserted() or rng.below(3) > 0 { return rng.between(1, 25) }
+  max(1, (model.last_left + 5m - Clock.monotonic()).seconds() - rng.below(4))
+}
+
 fn come_and_go(turn_time: Duration, edit rng: random.Rng) {
   _ = tasks.sleep(500ms)
-  var party = start_game("den", 3), model = Model { turn_time, turn_began: Clock.monotonic() }
-  for _ in 0..40 {
+  var party = start_game("den", 3)
+  var model = Model { turn_time, turn_began: Clock.monotonic(), turns_taken: 1 }
+  for line in ["hook a1 on magnet", "hang bead on a1"] { send(party.tickets[0], line) }
+  for _ in 0..60 {
     party.act(edit model, random_act(edit rng))
-    for _ in 0..=rng.below(25) {
-      if not model.is_over() { party.wait_a_second(edit model) }
+    for _ in 0..random_seconds(model, edit rng) {
+      if not model.is_over() and not model.is_gone() { party.wait_a_second(edit model) }
     }
 
     if model.is_over() { return }
+    if model.is_gone() { return party.expect_table_is_free() }
   }
 }
 
-test "however players come and go, a turn is passed just when its time is up" (
+test "however players come and go, turns and games last just as long as they should" (
   turn_seconds: TurnSeconds,
   seed: u32,
 ) {
@@ -147,4 +203,26 @@ test "however players come and go, a turn is passed just when its time is up" (
   with Shared = new(turn_time) {
     tasks.cancel_when(() => come_and_go(turn_time, edit rng), watch_turn_clocks)
   }
+}
+
+// Returns a code for one of its seats.
+fn desert_game(table_name: Str) -> Text {
+  party = start_game(table_name, 2)
+  for ticket in party.tickets { leave(ticket) }
+  party.codes[0]
+}
+
+test "a game that's rejoined or runs out of time makes room for one more to wait"
+    with Shared = new(2m) {
+  tasks.cancel_when(() => {
+    oldest = desert_game("oldest")
+    _ = tasks.sleep(1m)
+    codes = List.filled_by(999, i => desert_game("table{i}"))
+    if each(true, false) { _ = rejoin("oldest", oldest) } else { _ = tasks.sleep(4m + 2s) }
+
+    (kept, dropped) = (desert_game("kept"), desert_game("dropped"))
+    expect rejoin("dropped", dropped) fails game_table.Refusal.no_such_seat
+    _ = rejoin("kept", kept)
+    for i, code in codes { _ = rejoin("table{i}", code) }
+  }, watch_turn_clocks)
 }
