@@ -8,7 +8,6 @@ SPEC.md is a short brief, so these were decided here. README.md has the rules in
 - **When does a game end?** After a fixed number of rounds.
 - **Should one play be able to open several clips?** Today it opens one at most. The lowest takes all the new weight down with it, so the recount always saves those above. A chain reaction would need another rule, such as a jolt when something falls.
 - **Should a clip that has borne 16g count as known?** No clip is stronger, but it's shown as `16+`, and a boast of 16 isn't called true until it opens or the game ends.
-- **Should a game wait if everyone is cut off?** It doesn't, so their seat codes stop working, as they do if the server restarts. Keeping it would tie up a table that nobody may return to.
 - **Should a table be able to keep a stranger out?** Anyone who knows its name can sit there for as long as they like, and start a game before everyone has come. The only remedy is to meet at another table.
 
 ## Rules that must always hold
@@ -21,6 +20,8 @@ SPEC.md is a short brief, so these were decided here. README.md has the rules in
 7. Every round pays me for each of my charms on the chain, and pays more for a deeper one.
 8. No rival gets around the limit on lines by connecting again, and nothing that I send holds up what I'm told.
 9. While a rival stays connected, no cutting off and rejoining makes my turn last longer than the turn time.
+10. A game that waited is exactly as we left it, and only a seat's own code gets anyone into it.
+11. A game that nobody returns to always frees its table.
 
 ## Other rules that a player would notice
 - A name, of a player or a table, is 1 to 16 ASCII letters and digits. Case is ignored everywhere but in chat.
@@ -31,7 +32,10 @@ SPEC.md is a short brief, so these were decided here. README.md has the rules in
 - A refusal begins with `!`, and chat with `<name>`. Chat that holds a control character is refused.
 - Anyone may join a table between games, and any player there may start one. Nobody can join or watch a game that has begun.
 - A player who leaves a game keeps their pieces and goes on scoring. If they were cut off, each of their turns is passed 20 seconds after it began or after they were last cut off, whichever is later, but never after its usual end. If they return in time, they have until that usual end. If they quit, their turn is passed within a second, and they can't return. Empty seats are freed when the game ends.
-- Rejoining closes any other connection to that seat. A table and its game are gone once nobody is connected to it.
+- Rejoining closes any other connection to that seat.
+- When a game's last connected player goes, and some seat's code still works, the game waits for five minutes, in which no turn is passed and no round is paid. The first to rejoin finds it as it was, and the current turn's time begins again in full. If everyone goes again, there's a new five minutes. If nobody returns in time, the table and its game are gone.
+- A `join` at a waiting table gets a refusal of its own. Neither that nor a wrong code makes the wait longer or shorter.
+- At most 1,000 games wait at once. While that many do, another that's deserted is gone at once. So is a deserted table between games, or one where everybody has quit.
 - A line may have 512 bytes. Before a client has a seat, a longer line, a line that isn't a command or ten minutes of silence closes its connection. Once it has a seat, only ten minutes of silence partway through a line does.
 - After a burst of 40 lines, a seat's lines are taken at five a second. A seat can be joined or rejoined ten times in a row, and after that, more than once a second is refused. Both limits stay with the seat, whoever takes it next.
 - A client that falls 64 KiB behind in reading is cut off.

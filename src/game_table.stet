@@ -40,6 +40,7 @@ pub table Refusal | message: Str {
   name_taken      | "Someone at that table has that name."
   table_full      | "That table is full. Try another: join NAME TABLE"
   table_busy      | "That table is in the middle of a game. Try another: join NAME TABLE"
+  table_waiting   | "That table's game is waiting for its players. Rejoin, or try another: join NAME TABLE"
   no_such_seat    | "No seat there has that code. To take a new one, type: join NAME"
   too_soon        | "That seat has changed hands too often. Try again in a second."
   bad_command     | "That isn't a command. For examples, type: help"
@@ -51,6 +52,11 @@ pub table Refusal | message: Str {
 pub fn GameTable.new(name: Name, turn_time: Duration) -> GameTable { GameTable { name, turn_time } }
 
 pub fn GameTable.is_deserted(self) -> Bool { @players.all(player => player.client is none) }
+
+// Everyone has left a game, and someone can still return. It stands still until they do.
+pub fn GameTable.is_waiting(self) -> Bool {
+  @game is not none and @is_deserted() and @players.any(player => player.seat_code is not none)
+}
 
 pub fn GameTable.seat_of(self, id: ClientId) -> Seat? {
   // A client only acts as, and reads as, the seat that it holds.
@@ -70,6 +76,7 @@ pub fn GameTable.join(edit self, name: Name, id: ClientId) {
   // Nobody joins a game that has begun.
   claim if succeeds { old @game is none }
 
+  if @is_waiting() { fail Refusal.table_waiting }
   if @game is not none { fail Refusal.table_busy }
   if @players.any(player => player.name == name) { fail Refusal.name_taken }
   if @players.size >= max_players { fail Refusal.table_full }
@@ -81,7 +88,7 @@ pub fn GameTable.join(edit self, name: Name, id: ClientId) {
 }
 
 // This replaces any client that the seat has, since a dead connection takes minutes to notice.
-pub fn GameTable.rejoin(edit self, code: Str, id: ClientId) {
+pub fn GameTable.rejoin(edit self, code: Str, id: ClientId, now: MonotonicTime) {
   // A seat only changes hands for its own code, and that code always works.
   claim succeeds == (old @players).any(player => player.seat_code == code)
   claim @players.size == old @players.size
@@ -93,12 +100,15 @@ pub fn GameTable.rejoin(edit self, code: Str, id: ClientId) {
   claim before GameTable.look(_, viewer) { (old self).seat_with_code(code) == viewer }
 
   claim if (old self).seat_with_code(code) is some(seat) {
-    @has_reseated(old self, seat, Sitter { ..(old self).sitters()[seat], id })
+    turn_began = if (old self).is_waiting() { now } else { old @turn_began }
+    sitter = Sitter { ..(old self).sitters()[seat], id }
+    @has_reseated(GameTable { ..old self, turn_began }, seat, sitter)
   } else {
     identical(self, old self)
   }
 
   seat = @seat_with_code(code) else fail Refusal.no_such_seat
+  if @is_waiting() { @turn_began = now }
   @players[seat].client = Client { id }
   @announce("{@players[seat].name} is back.")
   if @game is not none { @look(seat) }
@@ -267,6 +277,7 @@ fn Player.time_allowed(self, turn_began: MonotonicTime, turn_time: Duration) -> 
 
 // The seat to play, if its time is up.
 pub fn GameTable.late_seat(self, now: MonotonicTime) -> Seat? {
+  if @is_waiting() { return none }
   seat = (try @game).seat_to_play()
   began = try @turn_began
   if now - began >= @players[seat].time_allowed(began, @turn_time) { seat } else { none }

@@ -279,7 +279,7 @@ fn GameTable.reply_to(edit self, act: Act, viewer: Seat) -> Text {
     match act {
       :types(seat, line) => @hear(seat, line)
       :leaves(seat) => if seat != viewer { @leave(seat, Clock.monotonic()) }
-      :rejoins(code, id) => @rejoin(code, ClientId(id))
+      :rejoins(code, id) => @rejoin(code, ClientId(id), Clock.monotonic())
       :joins => @join("spy", ClientId(99))
       :dawdles => @pass_if_late((@turn_began else Clock.monotonic()) + 2m)
     }

@@ -10,22 +10,32 @@ import ./outbox { Outbox }
 import ./pace { Pace }
 import ./piece { Seat }
 
+const wait_time = 5m  // how long a game waits, once all its players have gone
+const max_waiting = 1000
 const any_table_changed = tasks.Notify.new()
 
 pub shared port Shared = SharedState<Lobby>
 
 data Room { table: GameTable, pace: Pace }
 
-// A table only lasts while someone is connected to it, so the listener's limit on connections
-// limits the tables too.
-pub type Lobby { turn_time: Duration, rooms: Table<Text, Room> = Table(), tickets_issued: Int = 0 }
+// A table only lasts while someone is connected to it or its game is waiting, so the listener's
+// limit on connections and `max_waiting` limit the tables too.
+pub type Lobby {
+  turn_time: Duration,
+  rooms: Table<Text, Room> = Table(),
+  waiting_since: Table<Text, MonotonicTime> = Table(),  // for each room that's deserted
+  tickets_issued: Int = 0,
+}
   // With the claims of `join` and `rejoin`, this means that no two connections get the same id.
   claim every method { @tickets_issued >= old @tickets_issued }
 
 // What a connection holds to find its seat.
 pub type Ticket { pub readonly table_name: Name, client: ClientId }
 
-fn Lobby.visit_rooms(edit self, edit visitor: Visitor) { @rooms.visit(edit visitor) }
+fn Lobby.visit_rooms(edit self, edit visitor: Visitor) {
+  @rooms.visit(edit visitor)
+  @waiting_since.visit(edit visitor)
+}
 
 pub fn new(turn_time: Duration) -> SharedState<Lobby> {
   shared_state.new(Lobby { turn_time }, Lobby.visit_rooms)
@@ -68,7 +78,7 @@ pub fn Lobby.join(edit self, edit tx: Tx, name: Name, table_name: Name) -> Ticke
 }
 
 pub fn Lobby.rejoin(edit self, edit tx: Tx, table_name: Name, code: Str) -> Ticket {
-  claim before GameTable.rejoin(_, given, id) {
+  claim before GameTable.rejoin(_, given, id, _) {
     given == code and Int(id) == old @tickets_issued + 1
   }
 
@@ -79,8 +89,9 @@ pub fn Lobby.rejoin(edit self, edit tx: Tx, table_name: Name, code: Str) -> Tick
 
   ticket = @issue_ticket(table_name)
   edit room = @rooms.get_to_edit(table_name) else fail game_table.Refusal.no_such_seat
-  room.table.rejoin(code, ticket.client)
+  room.table.rejoin(code, ticket.client, Clock.monotonic())
   room.count_arrival(ticket.client)
+  @waiting_since.remove(table_name)
   tx.wake_all(table_changed(table_name))
   ticket
 }
@@ -88,8 +99,14 @@ pub fn Lobby.rejoin(edit self, edit tx: Tx, table_name: Name, code: Str) -> Tick
 pub fn Lobby.leave(edit self, edit tx: Tx, ticket: Ticket) {
   seat = @seat_of(ticket) else return
   edit table = @rooms.at_to_edit(ticket.table_name).table
-  table.leave(seat, Clock.monotonic())
-  if table.is_deserted() { @rooms.remove(ticket.table_name) }
+  now = Clock.monotonic()
+  table.leave(seat, now)
+  if table.is_waiting() and @waiting_since.size() < max_waiting {
+    @waiting_since.put(ticket.table_name, now)
+  } else if table.is_deserted() {
+    @rooms.remove(ticket.table_name)
+  }
+
   tx.wake_all(table_changed(ticket.table_name))
 }
 
@@ -123,10 +140,12 @@ pub fn Lobby.take_output(edit self, ticket: Ticket) -> Outbox {
   @rooms.at_to_edit(ticket.table_name).table.take_output(seat)
 }
 
-// Passes for each player whose time is up, until the server stops.
-pub fn watch_turn_clocks() {
+// Frees each table that has waited too long, and passes for each player whose time is up, until the
+// server stops.
+pub fn watch_clocks() {
   while tasks.sleep(1s) is :woke {
     now = Clock.monotonic()
+    shared_state.change(Shared, (state, _) => state.free_abandoned_tables(now))
     for name in shared_state.read(Shared, state => state.late_tables(now)) {
       // A bug at one table mustn't end the server.
       tasks.isolated(() => {
@@ -135,6 +154,13 @@ pub fn watch_turn_clocks() {
         Log.line("couldn't pass a late turn: {why}")
       }
     }
+  }
+}
+
+fn Lobby.free_abandoned_tables(edit self, now: MonotonicTime) {
+  for name in @waiting_since.keys_where((_, since) => now - since >= wait_time) {
+    @waiting_since.remove(name)
+    @rooms.remove(name)
   }
 }
 

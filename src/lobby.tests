@@ -201,7 +201,7 @@ test "however players come and go, turns and games last just as long as they sho
   turn_time = Duration.from_seconds(turn_seconds)
   var rng = random.new(seed)
   with Shared = new(turn_time) {
-    tasks.cancel_when(() => come_and_go(turn_time, edit rng), watch_turn_clocks)
+    tasks.cancel_when(() => come_and_go(turn_time, edit rng), watch_clocks)
   }
 }
 
@@ -224,5 +224,5 @@ test "a game that's rejoined or runs out of time makes room for one more to wait
     expect rejoin("dropped", dropped) fails game_table.Refusal.no_such_seat
     _ = rejoin("kept", kept)
     for i, code in codes { _ = rejoin("table{i}", code) }
-  }, watch_turn_clocks)
+  }, watch_clocks)
 }

@@ -609,3 +609,19 @@ test "at most 1,000 games wait, and no newcomer pushes one out" with scenarios {
     expect time_since(den.began) < 5m
   })
 }
+
+test "when players and strangers come to a waiting game at once, just the players get in"
+    with scenarios {
+  with_game_at_den(den => {
+    cut_off_both()
+    wait(4m)
+    lines = [den.ann, "join cy den", den.bob, "rejoin den abc"]
+    replies = simulate(only: [], () => tasks.map_index(4, i => send("new{i}", lines[i])))
+    expect replies[0].contains("Your clips: a1 ") and replies[2].contains("Your clips: b1 ")
+    expect replies[1].contains("! That table") and replies[3].contains(no_such_seat)
+
+    // The wait has ended, so its five minutes no longer count.
+    wait(90s)
+    expect send("new0", "pass").contains("ann passes.\n")
+  })
+}

@@ -110,12 +110,13 @@ pub fn Twins.join(edit self, name: Name, id: ClientId) -> (Refusal?, Refusal?) f
   (refusal_of(() => @a.join(name, id)), refusal_of(() => @b.join(name, id)))
 }
 
-pub fn Twins.rejoin(edit self, code: Str, id: ClientId) -> (Refusal?, Refusal?) fails nothing {
+pub fn Twins.rejoin(edit self, code: Str, id: ClientId, now: MonotonicTime) -> (Refusal?, Refusal?)
+    fails nothing {
   proved require @look_alike()
   claim result.0 == result.1
 
   proof same_table_views(self)
-  (refusal_of(() => @a.rejoin(code, id)), refusal_of(() => @b.rejoin(code, id)))
+  (refusal_of(() => @a.rejoin(code, id, now)), refusal_of(() => @b.rejoin(code, id, now)))
 }
 
 pub fn Twins.leave(edit self, seat: Seat, now: MonotonicTime) {
@@ -140,6 +141,7 @@ pub proof fn twins_answer_alike(twins: Twins, id: ClientId, now: MonotonicTime) 
   claim twins.a.seat_of(id) == twins.b.seat_of(id)
   claim twins.a.has_output(twins.viewer) == twins.b.has_output(twins.viewer)
   claim twins.a.is_deserted() == twins.b.is_deserted()
+  claim twins.a.is_waiting() == twins.b.is_waiting()
   claim twins.a.late_seat(now) == twins.b.late_seat(now)
 }
 
