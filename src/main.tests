@@ -625,3 +625,26 @@ test "when players and strangers come to a waiting game at once, just the player
     expect send("new0", "pass").contains("ann passes.\n")
   })
 }
+
+test "a slip in a command gets an example of it, which only its player reads" with scenarios {
+  with_game_at_den(_ => {
+    slips = [
+      ("boast a1 17", "To claim a strength from 2 to 16, type something like: boast a1 12"),
+      ("hook a1", "To add a clip, type something like: hook a1 on magnet"),
+      ("hang key on ann's a1", "To add a charm, type something like: hang key on a1"),
+      ("move a1", "To move a branch or a charm, type something like: move a1 to magnet"),
+      ("say", "Chat can't be empty or hold control characters. Type something like: say hello"),
+      ("dance", "That isn't a command. For examples, type: help"),
+    ]
+
+    for (line, refusal) in slips { expect send("ann", line) == "! {refusal}\n" }
+    expect receive("bob") == ""
+    expect send("ann", "look").ends_with("It's ann's turn.\n")
+  })
+}
+
+test "a slip at the door is still told how to join" with scenarios {
+  with_server(() => {
+    expect send("ann", each("hook a1", "say")).contains("\n! Connect again, and type: join NAME")
+  })
+}
