@@ -30,6 +30,7 @@ SPEC.md is a short brief, so these were decided here. README.md has the rules in
 - A boast has to be from 2 to 16. It's a lie unless it's exact, even if it's too modest, and a lie costs no points.
 - `hook` and `hang` mean the same, and the `on` or `to` may be left out.
 - A refusal begins with `!`, and chat with `<name>`. Chat that holds a control character is refused.
+- If a seated player's line begins with the word `hook`, `hang`, `move`, `boast` or `say` and can't be understood, the refusal is one line with an example of that command, which names the player's own first clip if it needs one. For `boast` it also gives the range, and for `say` it says that chat can't be empty or hold control characters.
 - Anyone may join a table between games, and any player there may start one. Nobody can join or watch a game that has begun.
 - A player who leaves a game keeps their pieces and goes on scoring. If they were cut off, each of their turns is passed 20 seconds after it began or after they were last cut off, whichever is later, but never after its usual end. If they return in time, they have until that usual end. If they quit, their turn is passed within a second, and they can't return. Empty seats are freed when the game ends.
 - Rejoining closes any other connection to that seat.

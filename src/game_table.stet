@@ -138,7 +138,8 @@ pub fn GameTable.run(edit self, seat: Seat, line: Str, now: MonotonicTime) {
   claim if old @game is none and @game is not none { @has_begun(old self, seat, now) }
 
   if line.is_blank() { return }
-  request = command.parse(line, seat) else return @refuse(seat, Refusal.bad_command.message)
+  request = command.parse(line, seat)
+    else return @refuse(seat, help.hint_for(line, seat) else Refusal.bad_command.message)
   @obey(seat, request, now) catch failure {
     match failure {
       Refusal(reason) => @refuse(seat, reason.message)

@@ -1,6 +1,6 @@
 // What the server says to teach the game, so that a player needs nothing else.
 import ./game { min_players }
-import ./piece { Charm, clip_grams, clips_per_player, max_players }
+import ./piece { Charm, Clip, Seat, clip_grams, clips_per_player, max_players }
 import ./strengths { strongest, weakest }
 
 pub const commands = """
@@ -38,3 +38,19 @@ pub const rules = """
   After each round, every hanging charm earns its grams times the number of
   clips above it. The highest score after the last round wins.
   """
+
+// For a line that begins as a command does, but can't be understood. The clip in the example is the
+// player's own.
+pub fn hint_for(line: Str, seat: Seat) -> Text? {
+  own = Clip { owner: seat, number: 1 }.label()
+  lowered = line.lower_ascii()
+  match try lowered.words().first() {
+    "hook" => "To add a clip, type something like: hook {own} on magnet"
+    "hang" => "To add a charm, type something like: hang key on {own}"
+    "move" => "To move a branch or a charm, type something like: move {own} to magnet"
+    "boast" =>
+      "To claim a strength from {weakest} to {strongest}, type something like: boast {own} 12"
+    "say" => "Chat can't be empty or hold control characters. Type something like: say hello"
+    else => none
+  }
+}
