@@ -58,6 +58,10 @@ pub fn GameTable.is_waiting(self) -> Bool {
   @game is not none and @is_deserted() and @players.any(player => player.seat_code is not none)
 }
 
+pub spec fn GameTable.can_be_rejoined(self) -> Bool {
+  @game is not none and @players.any(player => player.seat_code is not none)
+}
+
 pub fn GameTable.seat_of(self, id: ClientId) -> Seat? {
   // A client only acts as, and reads as, the seat that it holds.
   claim if result is some(seat) { @players.get(seat)?.client?.id == id }
@@ -96,6 +100,12 @@ pub fn GameTable.rejoin(edit self, code: Str, id: ClientId, now: MonotonicTime) 
     @players[seat].client?.id == player.client?.id or player.seat_code == code
   }
 
+  // The game is as it was left, and a return buys no time while anyone else is connected.
+  claim identical(@game, old @game)
+  claim if (old @players).any(player => player.client is not none) {
+    @turn_began == old @turn_began
+  }
+
   // The view that's shown is that seat's.
   claim before GameTable.look(_, viewer) { (old self).seat_with_code(code) == viewer }
 
@@ -125,6 +135,11 @@ fn Player.has_code(self, code: Str) -> Bool {
 }
 
 pub fn GameTable.leave(edit self, seat: Seat, now: MonotonicTime) {
+  // Leaving a game changes neither the game, the turn's clock nor anyone's seat code.
+  claim if old @game is not none {
+    @has_reseated(old self, seat, Sitter { ..(old self).sitters()[seat], id: none, last_left: now })
+  }
+
   @players[seat].client = none
   @players[seat].last_left = now
   @announce("{@players[seat].name} has left.")
@@ -136,6 +151,9 @@ fn GameTable.free_empty_seats(edit self) { @players.retain(player => player.clie
 pub fn GameTable.run(edit self, seat: Seat, line: Str, now: MonotonicTime) {
   // A line that starts a game does nothing more, so the proof of secrecy covers all that's sent.
   claim if old @game is none and @game is not none { @has_begun(old self, seat, now) }
+
+  // The lobby relies on this, since it only looks for a deserted table when someone leaves.
+  claim if not (old self).is_deserted() { not @is_deserted() }
 
   if line.is_blank() { return }
   request = command.parse(line, seat)
@@ -219,6 +237,8 @@ fn GameTable.play(edit self, seat: Seat, play: Play, now: MonotonicTime) {
     }
   }
 
+  claim @is_deserted() == (old self).is_deserted()
+
   var after = @game else fail Refusal.no_game
   before = after.seen_by(none)
   outcome = after.play(seat, play)
@@ -278,6 +298,28 @@ fn Player.time_allowed(self, turn_began: MonotonicTime, turn_time: Duration) -> 
 
 // The seat to play, if its time is up.
 pub fn GameTable.late_seat(self, now: MonotonicTime) -> Seat? {
+  // While anyone is connected, no turn outlasts the turn time.
+  claim if @players.any(player => player.client is not none)
+      and @game is some(current)
+      and @turn_began is some(began)
+      and now >= began
+      and now - began >= @turn_time {
+    result == current.seat_to_play()
+  }
+
+  // It only ends sooner for a player who has quit, or has been away for 20 seconds of it.
+  claim if result is some(late) and @turn_began is some(began) and now - began < @turn_time {
+    player = @players[late]
+    player.seat_code is none
+      or (player.client is none and now - began >= 20s and now - player.last_left >= 20s)
+  }
+
+  // Nobody is late while all are away and one of them can still return.
+  claim if @players.all(player => player.client is none)
+      and @players.any(player => player.seat_code is not none) {
+    result is none
+  }
+
   if @is_waiting() { return none }
   seat = (try @game).seat_to_play()
   began = try @turn_began
@@ -292,6 +334,8 @@ pub fn GameTable.pass_if_late(edit self, now: MonotonicTime) {
   } else {
     identical(self, old self)
   }
+
+  claim @is_deserted() == (old self).is_deserted()
 
   seat = @late_seat(now) else return
   @announce(@players[seat].excuse())

@@ -26,8 +26,26 @@ pub type Lobby {
   waiting_since: Table<Text, MonotonicTime> = Table(),  // for each room that's deserted
   tickets_issued: Int = 0,
 }
+  claim @waiting_since.size() <= 1000
+
+  // No table is forgotten with nobody at it. A change that fails is dropped, so it doesn't count.
+  claim every method {
+    if succeeds and (old self).times_deserted_rooms() { @times_deserted_rooms() }
+  }
+
   // With the claims of `join` and `rejoin`, this means that no two connections get the same id.
   claim every method { @tickets_issued >= old @tickets_issued }
+
+// Every table that has nobody at it is on the clock, and only a waiting game is.
+spec fn Lobby.times_deserted_rooms(self) -> Bool {
+  every name: Text {
+    if @waiting_since.has(name) {
+      @rooms.get(name) is some(room) and room.table.is_waiting()
+    } else {
+      not (@rooms.get(name) is some(room) and room.table.is_deserted())
+    }
+  }
+}
 
 // What a connection holds to find its seat.
 pub type Ticket { pub readonly table_name: Name, client: ClientId }
@@ -35,6 +53,10 @@ pub type Ticket { pub readonly table_name: Name, client: ClientId }
 fn Lobby.visit_rooms(edit self, edit visitor: Visitor) {
   @rooms.visit(edit visitor)
   @waiting_since.visit(edit visitor)
+}
+
+pub proof fn new_lobby_times_deserted_rooms(turn_time: Duration) {
+  claim Lobby { turn_time }.times_deserted_rooms()
 }
 
 pub fn new(turn_time: Duration) -> SharedState<Lobby> {
@@ -97,6 +119,13 @@ pub fn Lobby.rejoin(edit self, edit tx: Tx, table_name: Name, code: Str) -> Tick
 }
 
 pub fn Lobby.leave(edit self, edit tx: Tx, ticket: Ticket) {
+  // While fewer than 1,000 wait, a game isn't lost if any seat's code still works.
+  claim if (old @rooms).get(ticket.table_name) is some(room)
+      and room.table.can_be_rejoined()
+      and old @waiting_since.size() < 1000 {
+    @rooms.has(ticket.table_name)
+  }
+
   seat = @seat_of(ticket) else return
   edit table = @rooms.at_to_edit(ticket.table_name).table
   now = Clock.monotonic()
@@ -159,6 +188,9 @@ pub fn watch_clocks() {
 
 fn Lobby.free_abandoned_tables(edit self, now: MonotonicTime) {
   for name in @waiting_since.keys_where((_, since) => now - since >= wait_time) {
+    invariant @waiting_since.size() <= 1000
+    invariant if (old self).times_deserted_rooms() { @times_deserted_rooms() }
+
     @waiting_since.remove(name)
     @rooms.remove(name)
   }

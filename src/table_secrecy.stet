@@ -141,6 +141,7 @@ pub proof fn twins_answer_alike(twins: Twins, id: ClientId, now: MonotonicTime) 
   claim twins.a.seat_of(id) == twins.b.seat_of(id)
   claim twins.a.has_output(twins.viewer) == twins.b.has_output(twins.viewer)
   claim twins.a.is_deserted() == twins.b.is_deserted()
+  claim twins.a.can_be_rejoined() == twins.b.can_be_rejoined()
   claim twins.a.is_waiting() == twins.b.is_waiting()
   claim twins.a.late_seat(now) == twins.b.late_seat(now)
 }
