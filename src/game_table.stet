@@ -214,6 +214,8 @@ fn GameTable.start(edit self, seat: Seat, now: MonotonicTime) {
   claim if succeeds { @has_begun(old self, seat, now) } else { identical(self, old self) }
   claim if old @game is not none { fails Refusal(reason) and reason == :already_started }
 
+  claim @is_deserted() == (old self).is_deserted()
+
   if @game is not none { fail Refusal.already_started }
   players = PlayerCount.of(@players.size) else fail Refusal.too_few_players
   @begin_game(seat, Game(players, Strengths.random()), now)

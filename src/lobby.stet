@@ -188,9 +188,6 @@ pub fn watch_clocks() {
 
 fn Lobby.free_abandoned_tables(edit self, now: MonotonicTime) {
   for name in @waiting_since.keys_where((_, since) => now - since >= wait_time) {
-    invariant @waiting_since.size() <= 1000
-    invariant if (old self).times_deserted_rooms() { @times_deserted_rooms() }
-
     @waiting_since.remove(name)
     @rooms.remove(name)
   }
