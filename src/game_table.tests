@@ -271,7 +271,7 @@ test "a player reads exactly the same, whatever strengths their rivals' closed c
 }
 
 // Anything that can happen at a table during a game.
-type Act = types(Seat, Text) | leaves(Seat) | rejoins(code: Text, id: Int) | joins | dawdles
+type Act = types(Seat, Text) | leaves(Seat) | rejoins(code: Text, id: Int) | joins | dawdles | waits
 
 // Returns what the viewer is sent, or the refusal if it comes at the door.
 fn GameTable.reply_to(edit self, act: Act, viewer: Seat) -> Text {
@@ -282,6 +282,11 @@ fn GameTable.reply_to(edit self, act: Act, viewer: Seat) -> Text {
       :rejoins(code, id) => @rejoin(code, ClientId(id), Clock.monotonic())
       :joins => @join("spy", ClientId(99))
       :dawdles => @pass_if_late((@turn_began else Clock.monotonic()) + 2m)
+      :waits => {
+        for seat in 0..@players.size { @leave(seat, Clock.monotonic()) }
+        @pass_if_late(Clock.monotonic() + 4m)
+        @rejoin(names[viewer], ClientId(viewer), Clock.monotonic())
+      }
     }
   } catch failure {
     return "{failure}"
@@ -299,11 +304,12 @@ fn random_act(current: Game, edit rng: random.Rng) -> Act {
     :types(seat, "hook {clip.label()} on {holder.label()}"),
     :types(seat, "move {clip.label()} to {holder.label()}"),
     :types(seat, "hang anchor on {holder.label()}"),
-    :types(seat, ["look", "start", "say hi", "help", "rules", "dance"][rng.below(6)]),
+    :types(seat, ["look", "start", "say hi", "help", "rules", "dance", "hook"][rng.below(7)]),
     :leaves(seat),
     :rejoins(names[rng.below(names.size)], rng.between(10, 1000)),
     :joins,
     :dawdles,
+    :waits,
   ]
 
   if rng.below(3) > 0 { return acts[rng.below(acts.size)] }

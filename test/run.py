@@ -1,5 +1,6 @@
 #!/usr/bin/env python3
-"""Plays whole games at many full tables at once, against the built server.
+"""Plays whole games at many full tables at once, against the built server, and then deserts
+more games than can wait.
 
 PROGRAM is its path, and PORT is a free port.
 """
@@ -12,6 +13,7 @@ import subprocess
 PORT = int(os.environ["PORT"])
 TABLES = 40
 PLAYERS = 5
+MAX_WAITING = 1000
 
 
 class Client:
@@ -82,9 +84,38 @@ async def play_table(number):
     return len(falls)
 
 
+async def knock(line):
+    """Returns the answer to a line at the door, and hangs up."""
+    reader, writer = await asyncio.open_connection("127.0.0.1", PORT)
+    writer.write(line.encode() + b"\n")
+    _welcome, answer = await reader.readline(), await reader.readline()
+    writer.close()
+    return answer.decode()
+
+
+async def desert_table(number):
+    """Starts a game and hangs up on it. Once the server has noticed, returns a line to rejoin it."""
+    clients = await fill_table(number)
+    clients[0].send("start")
+    await clients[0].read_until("Your turn")
+    for client in clients:
+        client.writer.close()
+    while "in the middle of a game" in await knock(f"join spy table{number:011}"):
+        await asyncio.sleep(0.001)
+    return re.search(r"rejoin \w+ \w+", "\n".join(clients[0].heard))[0]
+
+
+async def desert_too_many():
+    *kept, dropped = [await desert_table(TABLES + i) for i in range(MAX_WAITING + 1)]
+    assert (await knock(dropped)).startswith("! No seat there has that code.")
+    for rejoin in kept:
+        assert (await knock(rejoin)).endswith(" is back.\n")
+
+
 async def main():
     falls = await asyncio.wait_for(asyncio.gather(*map(play_table, range(TABLES))), 55)
     assert sum(falls) > 0
+    await asyncio.wait_for(desert_too_many(), 55)
 
 
 server = subprocess.Popen([os.environ["PROGRAM"], "--listen", f"127.0.0.1:{PORT}"], stdout=subprocess.PIPE)
