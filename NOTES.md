@@ -1,14 +1,8 @@
 # Notes
 
 ## Open questions
-SPEC.md is a short brief, so these were decided here. README.md has the rules in full.
-- **Which branches may a player move?** Only one whose top piece is theirs, though it carries everyone's pieces beneath. If any branch could be moved, you could always drop a rival's on your own weakest clip, and nobody would need to bluff.
-- **Does a clip open when its load equals its strength?** No, only when the load is greater.
-- **What becomes of what falls?** The clip that opened is out of the game. The rest goes back to its owners' hands, and a clip that only fell keeps its secret.
-- **When does a game end?** After a fixed number of rounds.
-- **Should one play be able to open several clips?** Today it opens one at most. The lowest takes all the new weight down with it, so the recount always saves those above. A chain reaction would need another rule, such as a jolt when something falls.
-- **Should a clip that has borne 16g count as known?** No clip is stronger, but it's shown as `16+`, and a boast of 16 isn't called true until it opens or the game ends.
-- **Should a table be able to keep a stranger out?** Anyone who knows its name can sit there for as long as they like, and start a game before everyone has come. The only remedy is to meet at another table.
+- **Should the server look harder for a network that drops silently?** A cut counts from when the server notices it, which takes minutes if nothing closes the connection. Until then the player counts as connected, so their turns run out as usual, and the game doesn't wait.
+- **Should one client be able to fill all 1,000 places for waiting games?** It takes a few seconds, and then other games are lost when they're deserted. A share for each address would stop that, but would be a new limit.
 
 ## Rules that must always hold
 1. A clip's load is exactly the weight of everything beneath it.
@@ -40,3 +34,13 @@ SPEC.md is a short brief, so these were decided here. README.md has the rules in
 - A line may have 512 bytes. Before a client has a seat, a longer line, a line that isn't a command or ten minutes of silence closes its connection. Once it has a seat, only ten minutes of silence partway through a line does.
 - After a burst of 40 lines, a seat's lines are taken at five a second. A seat can be joined or rejoined ten times in a row, and after that, more than once a second is refused. Both limits stay with the seat, whoever takes it next.
 - A client that falls 64 KiB behind in reading is cut off.
+
+### Decided by the owner
+- A player may only move a branch whose top piece is theirs, though it carries everyone's pieces beneath.
+- A clip opens only when its load is greater than its strength, and not when they're equal.
+- A clip that opened is out of the game. The rest of what falls goes back to its owners' hands, and a clip that only fell keeps its secret.
+- A game ends after a fixed number of rounds.
+- One play opens one clip at most. The lowest takes all the new weight down with it, so there are no chain reactions.
+- A clip that has borne 16g is shown as `16+`, and a boast of 16 isn't called true until it opens or the game ends.
+- A table can't keep a stranger out between games. Anyone who knows its name can sit there for as long as they like, and start a game before everyone has come.
+- A restart ends every game, including those that are waiting.

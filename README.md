@@ -66,6 +66,12 @@ These hold for every call that returns. It isn't proved that nothing panics, but
 - The proof stops at the text that's queued for a seat. Finding a connection's table, writing to its socket, and keeping a seat code from other players are only tested. Nothing checks whether timing or a panic depends on a strength.
 - It covers the methods of a table that src/table_secrecy.stet lists, which today is all of them. It trusts the system's random numbers.
 
+**Being cut off.**
+- Leaving a game and rejoining it change nothing in the game, and no turn is passed while it waits.
+- A game that some seat's code still opens is kept when its last player goes, unless 1,000 are waiting. No more than that ever wait.
+- Every table that has nobody at it is on the list of those that are waiting. Taking it off and freeing it after five minutes, and no sooner, is only tested.
+- While anyone else is connected, leaving and rejoining don't restart a turn's clock, and a turn counts as late once the turn time is up. It's only late sooner if its player has quit, or has been away for the last 20 seconds of it. That those players' turns are passed, and that any late turn is passed within a second, is only tested.
+
 **The other rules.**
 - Any strength or minimum that the game gives as known is true, and a clip keeps the strength that it was dealt. A verdict on a boast is never wrong, and a boast can't be changed. Putting those into words is only tested.
 - A play is accepted exactly when the rules allow it. So no seat plays out of turn or picks up another's piece, and the seat to play can always pass. A refused play changes nothing.
@@ -78,10 +84,12 @@ These hold for every call that returns. It isn't proved that nothing panics, but
 - **That the words are true.** In random games of 2 to 5 players, a scorekeeper who has only the text follows each play, fall, payment, proof and verdict, and is compared with the game. Pictures are read back into a plain model.
 - **Weights and earnings.** Random games are compared with that model.
 - **Floods.** In random runs of connections, a seat never gets ahead of its limits on lines and arrivals. A player hears the table at once, whatever they're in the middle of sending.
-- **The rest,** by examples: the reason given for a refusal, the order of turns, the number of rounds, parsing, wording, what each connection receives, the turn clock, and players who act at once. test/run.py plays 40 five-player games at once against the built server.
+- **Clocks.** Random runs of cuts, rejoins, quits and strangers are compared each second with a plain model of when a turn is passed and how long a game waits.
+- **Slips.** A random line that begins as a command does gets an example of that command, with the player's own piece.
+- **The rest,** by examples: the reason given for a refusal, the order of turns, the number of rounds, parsing, wording, what each connection receives, and players who act at once. test/run.py plays 40 five-player games at once against the built server, and then deserts 1,001 more.
 
 ## The code
 
-The rules are in src/piece, chain, strengths, boast and game. The words are in command, picture, narration and help. game_table joins those for one table, lobby holds the tables, pace limits each seat, and talk and outbox serve each connection.
+The rules are in src/piece, chain, strengths, boast and game. The words are in command, picture, narration and help. game_table joins those for one table, lobby holds the tables and times those that wait, pace limits each seat, and talk and outbox serve each connection.
 
 The server runs nothing in these files, which are for the proofs. lowest_first, play_rules and table_mail define the terms that claims use. Secrecy is proved of falls in hidden_strength, of a game in game_secrecy, and of what players read in table_secrecy.
