@@ -1,8 +1,7 @@
 # Notes
 
 ## Open questions
-- **Should the server look harder for a network that drops silently?** A cut counts from when the server notices it, which takes minutes if nothing closes the connection. Until then the player counts as connected, so their turns run out as usual, and the game doesn't wait.
-- **Should one client be able to fill all 1,000 places for waiting games?** It takes a few seconds, and then other games are lost when they're deserted. A share for each address would stop that, but would be a new limit.
+- **Where should a call be paid if the game's very last play settles it?** Its line follows the verdict, wherever that's given. So if the clip opens, it comes before the last round is paid. If the clip is only proved to bear more, it comes after the strengths, since the last play has always left that verdict to them. The scores are the same either way.
 
 ## Rules that must always hold
 1. A clip's load is exactly the weight of everything beneath it.
@@ -16,15 +15,23 @@
 9. While a rival stays connected, no cutting off and rejoining makes my turn last longer than the turn time.
 10. A game that waited is exactly as we left it, and only a seat's own code gets anyone into it.
 11. A game that nobody returns to always frees its table.
+12. By the end of a game, every call has been paid exactly once, by whoever was wrong to whoever was right.
+13. No call, refusal or payment tells anyone more of my clip's strength than they could already tell.
+14. My score changes only by falls, charms, boasts and calls, each just as the rules say.
 
 ## Other rules that a player would notice
 - A name, of a player or a table, is 1 to 16 ASCII letters and digits. Case is ignored everywhere but in chat.
 - The magnet and each clip can hold any number of pieces. A charm can't hang from the magnet.
 - A move has to go somewhere new, and not onto the branch itself.
-- A boast has to be from 2 to 16. It's a lie unless it's exact, even if it's too modest, and a lie costs no points.
+- A boast has to be from 2 to 16. It's a lie unless it's exact, even if it's too modest. A lie only costs points if it's called.
+- A boast's earnings are part of the total in "Round 1 pays". In the picture, the row of a clip that would earn now ends with `earns 2`, even for an owner who knows that it's a lie.
+- A call is refused for the first of these that applies: it isn't your turn, the clip is your own, it isn't on the chain, it has no boast, the boast is known to be a lie, or it has already been called.
+- While any calls are open, a player's view lists them just above the scores, in order of clip.
+- Each call's payment is told just after its verdict. At the game's end they come after the strengths and before the final scores, in order of clip.
+- A call stays open if its clip falls back to the hand, if either player is cut off or quits, and while the game waits. A game that nobody returns to has no ending, so its calls go with it.
 - `hook` and `hang` mean the same, and the `on` or `to` may be left out.
 - A refusal begins with `!`, and chat with `<name>`. Chat that holds a control character is refused.
-- If a seated player's line begins with the word `hook`, `hang`, `move`, `boast` or `say` and can't be understood, the refusal is one line with an example of that command, which names the player's own first clip if it needs one. For `boast` it also gives the range, and for `say` it says that chat can't be empty or hold control characters.
+- If a seated player's line begins with the word `hook`, `hang`, `move`, `boast`, `call` or `say` and can't be understood, the refusal is one line with an example of that command, which names the player's own first clip if it needs one, or for `call`, a rival's. For `boast` it also gives the range, and for `say` it says that chat can't be empty or hold control characters.
 - Anyone may join a table between games, and any player there may start one. Nobody can join or watch a game that has begun.
 - A player who leaves a game keeps their pieces and goes on scoring. If they were cut off, each of their turns is passed 20 seconds after it began or after they were last cut off, whichever is later, but never after its usual end. If they return in time, they have until that usual end. If they quit, their turn is passed within a second, and they can't return. Empty seats are freed when the game ends.
 - Rejoining closes any other connection to that seat.
@@ -44,3 +51,5 @@
 - A clip that has borne 16g is shown as `16+`, and a boast of 16 isn't called true until it opens or the game ends.
 - A table can't keep a stranger out between games. Anyone who knows its name can sit there for as long as they like, and start a game before everyone has come.
 - A restart ends every game, including those that are waiting.
+- A cut counts from when the server notices it, which takes minutes if a network drops silently. Until then the player counts as connected, so their turns run out as usual, and the game doesn't wait.
+- There's no share of the waiting places for each address, so one client can fill all 1,000.
