@@ -14,10 +14,11 @@ Each player connects with any line-by-line client, such as `nc 127.0.0.1 9000`, 
 - You have six **clips** of 1g each. The first player's are a1 to a6, the second's b1 to b6, and so on. Each has a random, secret **strength** from 2 to 16.
 - You have four **charms**: a bead (1g), a bell (2g), a key (3g) and an anchor (4g). They hang from clips, and nothing hangs from them.
 - **On your turn** you may hook one more paperclip onto the magnet or anyone's clip. Then hang a charm, or move a piece of yours with everything beneath it, or pass.
-- You may **boast** of each of your clips once, at any time, and you may lie.
+- You may **boast** of each of your clips once, at any time, and you may lie. Only an exact boast is true.
 - A clip's **load** is the weight of everything beneath it. If that's more than its strength, it **opens**, shows its strength and is out of the game. The lowest opens first and loads are recounted, which may save those above. All else that falls goes back to its owner's hand.
 - If your play opens a clip, your turn ends and you **lose its load in points**. They go to the clip's owner, unless that's you. So a weak clip with a good story is a trap.
 - After each round, every hanging charm **earns its grams times the number of clips above it**.
+- After each round, a **boast earns 2 points** if its clip is on the chain with something beneath it, and the table can't yet tell that it's a lie. The number boasted makes no difference. A round's last play counts before the round is paid, and the last round is paid as if the strengths weren't yet revealed.
 - The lead rotates each round. A game has 8 rounds, or 9 for three players and 10 for five, so that everyone leads equally often. Then all strengths are revealed, and the highest score wins. A tie is shared.
 
 | Type | To |
@@ -37,7 +38,7 @@ Each player connects with any line-by-line client, such as `nc 127.0.0.1 9000`, 
 Here bob is about to believe ann. `6+` means that her clip has been seen to bear 6g, and `?` would mean that it hasn't proved anything yet.
 
     [MAGNET]
-      `- ann's a1          load 6g    strength 6+ (boasted 14)
+      `- ann's a1          load 6g    strength 6+ (boasted 14)  earns 2
          |- ann's key      weighs 3g  earns 3
          `- bob's b1       load 2g    strength 9
             `- bob's bell  weighs 2g  earns 4

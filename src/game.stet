@@ -8,6 +8,7 @@ import ./strengths { Fall, Strength, Strengths }
 
 pub const min_players = 2
 const min_rounds = 8
+pub const boast_points = 2  // what a boast earns in a round
 
 pub type PlayerCount = Int where min_players <= it <= max_players
 
@@ -110,8 +111,17 @@ pub proof fn deeper_charms_earn_more(low: Chain, high: Chain, owner: Seat, kind:
   claim charm_earnings(low, owner, kind) > charm_earnings(high, owner, kind)
 }
 
-fn round_earnings(hanging: Chain, seat: Seat) -> Int {
-  Charm.all.sum(kind => charm_earnings(hanging, seat, kind))
+// What the boast about a clip earns in a round. It goes by the loads that the clip has borne, and
+// not by the verdict, so the last round is paid as if the strengths weren't yet revealed.
+pub fn Game.boast_earnings(self, clip: Clip) -> Int {
+  boasted = @boasts.get(clip) else return 0
+  is_exposed = boast.judge(boasted, :at_least(@strengths.proven_minimum(clip))) == :lie
+  if @chain.load(clip) > 0 and not is_exposed { boast_points } else { 0 }
+}
+
+fn Game.round_earnings(self, seat: Seat) -> Int {
+  Charm.all.sum(kind => charm_earnings(@chain, seat, kind))
+    + piece.clips_of(seat).sum(clip => @boast_earnings(clip))
 }
 
 // Whoever opens a clip loses its load in points. They go to its owner, if that's someone else.
@@ -211,23 +221,22 @@ pub fn Game.play(edit self, seat: Seat, play: Play) -> Outcome fails Refusal {
       and @turns_taken == old @turns_taken + if @has_added_clip { 0 } else { 1 }
   }
 
-  // The end of each round pays every player for each of their charms.
+  // The end of each round pays every player for each of their charms and boasts.
   claim if succeeds {
     (result.earnings is not none) == (@rounds_played() > (old self).rounds_played())
   }
 
   claim if succeeds and result.earnings is some(earnings) {
-    earnings.size == @players and every earner in 0..@players {
-      earnings[earner] == Charm.all.sum(kind => charm_earnings(@chain, earner, kind))
-    }
+    earnings.size == @players
+      and every earner in 0..@players { earnings[earner] == @due_for_round(earner) }
   }
 
   // A score only changes by that, and by what's paid for falls.
   claim if succeeds {
     every earner in 0..@players {
       for_falls = result.falls.sum(fall => payment(fall, seat, earner))
-      for_charms = if result.earnings is some(earnings) { earnings[earner] } else { 0 }
-      @scores[earner] == (old @scores)[earner] + for_falls + for_charms
+      for_round = if result.earnings is some(earnings) { earnings[earner] } else { 0 }
+      @scores[earner] == (old @scores)[earner] + for_falls + for_round
     }
   }
 
@@ -272,7 +281,7 @@ fn Game.end_turn(edit self) -> List<Int>? {
   claim if result is none { @scores == old @scores }
   claim if result is some(earnings) {
     earnings.size == @players and every seat in 0..@players {
-      earnings[seat] == Charm.all.sum(kind => charm_earnings(@chain, seat, kind))
+      earnings[seat] == @due_for_round(seat)
         and @scores[seat] == (old @scores)[seat] + earnings[seat]
     }
   }
@@ -281,14 +290,14 @@ fn Game.end_turn(edit self) -> List<Int>? {
   if @turns_taken >= rounds_for(@players) * @players { @strengths.reveal_all() }
   if @turns_taken % @players != 0 { return none }
 
-  earnings = List.filled_by(@players, seat => round_earnings(@chain, seat))
+  earnings = List.filled_by(@players, seat => @round_earnings(seat))
   for seat, points in earnings { @scores[seat] += points }
   earnings
 }
 
 // A player may boast at any time, but only once of each clip, so that a lie can't be taken back.
 pub fn Game.boast(edit self, seat: Seat, clip: Clip, boasted: Strength) fails Refusal {
-  // A boast is only talk, and only about one's own clip.
+  // Nothing else changes, and it's only about one's own clip.
   claim identical(self, Game { ..old self, boasts: @boasts })
   claim if succeeds { clip.owner == seat }
 

@@ -1,6 +1,6 @@
 import random
 import ./model { Model }
-import ./samples { a1, a2, b1, b2, deal_of, random_play }
+import ./samples { a1, a2, b1, b2, deal_of, random_boast, random_play }
 
 const ann = 0
 const bob = 1
@@ -88,6 +88,13 @@ test "a whole game agrees with the plain model" (
   var current = Game(players, Strengths(deal)), rng = random.new(seed)
   var plain = Model {}, scores = List.filled(players, 0), turns = 0
   while not current.is_over() {
+    boasted = Clip { owner: rng.below(players), number: rng.between(1, 6) }
+    if current.refusal_to_boast(boasted.owner, boasted) is none {
+      grams = random_boast(deal, boasted, edit rng)
+      current.boast(boasted.owner, boasted, grams)
+      plain.boasts[boasted] = grams
+    }
+
     seat = current.seat_to_play()
     play = random_play(current, edit rng)
     falls = current.play(seat, play).falls
@@ -120,4 +127,28 @@ test "a player boasts once of each closed clip of their own, even out of turn" {
   expect current.boast(bob, a1, 9) fails :not_yours
   _ = current.play(bob, :add(:charm(bob, :anchor), :clip(a1)))
   expect current.boast(ann, a1, 5) fails :has_opened
+}
+
+test "a boast that a clip has already outdone earns nothing, even once its load is lighter" {
+  (boasted, earned) = each((2, 0), (3, 2), (5, 2), (16, 2))
+  var current = opening()
+  _ = current.play(bob, :add(:clip(b1), :magnet))
+  _ = current.play(bob, :pass)
+  _ = current.play(bob, :add(:charm(bob, :bead), :clip(b1)))
+  current.boast(ann, a1, boasted)
+  expect current.play(ann, :pass).earnings == [3 + earned, 1]
+  _ = current.play(ann, :add(:clip(a2), :magnet))
+  _ = current.play(ann, :move(:charm(ann, :key), :clip(a2)))
+  expect current.boast_earnings(a1) == 0
+  expect current.play(bob, :move(:charm(bob, :bead), :clip(a1))).earnings == [3 + earned, 1]
+}
+
+test "the last round pays a lie that only the ending shows, but not one that its last play shows" {
+  (last_play, earnings) =
+    each((Play.pass, [5, 0]), (Play.add(:charm(ann, :bead), :clip(a1)), [4, 0]))
+  var current = opening()
+  current.boast(ann, a1, 3)
+  while current.turns_taken < 15 { _ = current.play(current.seat_to_play(), :pass) }
+  expect current.play(ann, last_play).earnings is some(paid) and paid[..] == earnings[..]
+  expect current.is_over()
 }

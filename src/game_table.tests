@@ -119,7 +119,7 @@ test "the example in README.md" {
   _ = table.after(ann, ["hook a1 on magnet", "boast a1 14", "hang key on a1"])
   expect table.after(bob, ["hook b1 on a1", "hang bell on b1"]).contains("""
     [MAGNET]
-      `- ann's a1          load 6g    strength 6+ (boasted 14)
+      `- ann's a1          load 6g    strength 6+ (boasted 14)  earns 2
          |- ann's key      weighs 3g  earns 3
          `- bob's b1       load 2g    strength 9
             `- bob's bell  weighs 2g  earns 4
@@ -132,6 +132,31 @@ test "the example in README.md" {
       Fell unopened, which proves: b1 bears 6g.
       So ann LIED in boasting that a1's strength is 14.
     """)
+}
+
+// ann hooks a1, boasts of it and hangs her bell on it. Then it's bob's turn.
+fn after_opening(
+  strength: Strength,
+  boasted: Strength = 14,
+  players: PlayerCount = 2,
+) -> GameTable {
+  var table = table_with(players, deal_of([(a1, strength)]))
+  _ = table.after(ann, ["hook a1 on magnet", "boast a1 {boasted}", "hang bell on a1"])
+  table
+}
+
+// Returns all that a seat hadn't read.
+fn GameTable.pass_to_end(edit self, listener: Seat) -> Text {
+  while @game?.seat_to_play() is some(seat) { @hear(seat, "pass") }
+  @take_output(listener).text
+}
+
+test "a boast earns 2 points a round, to the very end" {
+  var table = after_opening(7)
+  expect table.after(bob, ["look"]).contains("strength ? (boasted 14)  earns 2\n")
+  expect table.after(ann, ["look"]).contains("strength 7 (boasted 14)  earns 2\n")
+  expect table.after(bob, ["pass"]).contains("Round 1 pays ann 4, bob 0.\n")
+  expect table.pass_to_end(bob).contains("Final scores: ann 32, bob 0\n")
 }
 
 fn line_for(play: Play) -> Text {
@@ -186,6 +211,7 @@ test "all that a table is told in a whole game is true, and adds up to the score
     play = random_play(current, edit rng)
     table.hear(seat, "boast {boasted.label()} {grams}")
     table.hear(seat, line_for(play))
+    current.boast(seat, boasted, grams) catch _ {}
     falls = current.play(seat, play).falls
 
     notes.snaps = []

@@ -1,5 +1,5 @@
 // What the server says to teach the game, so that a player needs nothing else.
-import ./game { min_players }
+import ./game { boast_points, min_players }
 import ./piece { Charm, Clip, Seat, clip_grams, clips_per_player, max_players }
 import ./strengths { strongest, weakest }
 
@@ -13,7 +13,8 @@ pub const commands = """
     hang key on b2      add a charm, to any clip (ends your turn)
     move a1 to b2       move your piece and all beneath it (ends your turn)
     pass                end your turn
-    boast a1 12         claim a strength, {weakest} to {strongest}, for your clip (any time)
+    boast a1 12         claim a strength, {weakest} to {strongest}, for your clip (any time),
+                        which can earn {boast_points} points a round
     look                see the chain, your hand and the scores
     say TEXT            talk to the table
   Anywhere: help, rules, quit
@@ -36,7 +37,11 @@ pub const rules = """
   They go to the clip's owner, unless that's you.
 
   After each round, every hanging charm earns its grams times the number of
-  clips above it. The highest score after the last round wins.
+  clips above it. A boast earns {boast_points} points if its clip is on the chain with
+  something beneath it, and the table can't yet tell that it's a lie. Only an
+  exact boast is true, but the number makes no difference to what it earns.
+
+  The highest score after the last round wins.
   """
 
 // For a line that begins as a command does, but can't be understood. The clip in the example is the

@@ -4,7 +4,11 @@ import ./chain { Holder }
 import ./piece { Clip, Piece }
 import ./strengths { Deal }
 
-pub data Model { hooks: Map<Piece, Holder> = Map() }
+pub data Model {
+  hooks: Map<Piece, Holder> = Map(),
+  boasts: Map<Clip, Int> = Map(),
+  borne: Map<Clip, Int> = Map(),  // the most that each clip has been seen to bear
+}
 
 pub table grams(weighed: Piece) -> Int {
   :clip(_)           => 1
@@ -39,9 +43,12 @@ pub fn Model.settle(edit self, deal: Deal) -> Map<Clip, Int> {
 // A clip is only judged once everything beneath it has settled.
 fn Model.settle_branch(edit self, top: Piece, deal: Deal, edit opened: Map<Clip, Int>) {
   for held in @held_by(top) { @settle_branch(held, deal, edit opened) }
-  if top is :clip(clip) and @load(top) > deal[clip.owner][clip.number - 1] {
+  :clip(clip) = top else return
+  if @load(top) > deal[clip.owner][clip.number - 1] {
     opened[clip] = @load(top)
     @drop_branch(top)
+  } else {
+    @borne[clip] = max(@load(top), @borne.get(clip) else 0)
   }
 }
 
@@ -49,7 +56,15 @@ pub fn Model.clips_above(self, low: Piece) -> Int {
   if @hooks[low] is :clip(holder) { 1 + @clips_above(:clip(holder)) } else { 0 }
 }
 
+pub fn Model.has_outdone_boast(self, clip: Clip) -> Bool {
+  (@borne.get(clip) else 0) > @boasts[clip]
+}
+
 pub fn Model.earnings(self, seat: Int) -> Int {
+  earning = @boasts.keys().filter(clip => {
+    clip.owner == seat and @hooks.values().has(:clip(clip)) and not @has_outdone_boast(clip)
+  })
+
   charms = @hooks.keys().filter(held => held is :charm(owner, _) and owner == seat)
-  charms.sum(charm => grams(charm) * @clips_above(charm))
+  charms.sum(charm => grams(charm) * @clips_above(charm)) + 2 * earning.size
 }

@@ -47,7 +47,14 @@ fn rows_under(
         rows.push([title, "weighs {kind.grams}g", "earns {earnings}"])
       }
       :clip(clip) => {
-        rows.push([title, "load {current.chain.load(clip)}g", clip_note(current, viewer, clip)])
+        var row: List<Text> = [
+          title,
+          "load {current.chain.load(clip)}g",
+          clip_note(current, viewer, clip),
+        ]
+        earnings = current.boast_earnings(clip)
+        if earnings > 0 { row.push("earns {earnings}") }
+        rows.push(row)
 
         // allow(may-not-terminate): each call goes one clip deeper, and a chain has no loops.
         rows += rows_under(current, names, viewer, :clip(clip), "{indent}{stem_below}")

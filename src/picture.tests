@@ -93,6 +93,7 @@ test "a picture shows where each piece hangs, its true load, and only the viewer
     // Even its owner only sees a boast about a hanging clip judged by the loads that it has borne.
     remark = match current.boasts.get(clip) {
       some(grams) if grams < current.strengths.proven_minimum(clip) => "(boasted {grams}: a lie)"
+      some(grams) if plain.load(shown) > 0 => "(boasted {grams}) earns 2"
       some(grams) => "(boasted {grams})"
       none => ""
     }

@@ -46,3 +46,17 @@ fn as_played(start: Chain, play: Play) -> Chain {
 spec fn payment(fall: Fall, culprit: Seat, seat: Int) -> Int {
   if seat == culprit { -fall.load } else if seat == fall.clip.owner { fall.load } else { 0 }
 }
+
+// A boast earns if its clip is on the chain with something beneath it, and hasn't been seen to bear
+// more than was boasted.
+spec fn Game.is_earning(self, clip: Clip) -> Bool {
+  @chain.has(:clip(clip))
+    and @chain.pieces().any(held => @chain.is_beneath(held, clip))
+    and @boasts.get(clip) is some(boasted)
+    and boasted >= @strengths.proven_minimum(clip)
+}
+
+spec fn Game.due_for_round(self, seat: Seat) -> Int {
+  Charm.all.sum(kind => charm_earnings(@chain, seat, kind))
+    + piece.clips_of(seat).sum(clip => if @is_earning(clip) { 2 } else { 0 })
+}

@@ -44,3 +44,9 @@ pub fn random_play(current: Game, edit rng: random.Rng) -> Play {
   legal = plays.filter(play => current.refusal(seat, play) is none)
   rng.choice(legal) else panic("passing is always legal")
 }
+
+// The truth, a lie that's modest enough for a load to show it, or any number.
+pub fn random_boast(deal: Deal, clip: Clip, edit rng: random.Rng) -> Strength {
+  actual = deal[clip.owner][clip.number - 1]
+  [actual, rng.between(2, actual), rng.between(2, 16)][rng.below(3)]
+}
