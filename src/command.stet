@@ -24,6 +24,7 @@ pub type Command =
   | start
   | play(Play)
   | boast(Clip, Strength)
+  | call(Clip)
   | look
   | say(Text)
   | help
@@ -50,6 +51,7 @@ pub fn parse(line: Str, seat: Seat) -> Command? {
     ["pass"] => :play(:pass)
     ["boast", label, grams] =>
       :boast(try Clip.from_label(label), try Strength.of(try grams.to_int()))
+    ["call", label] => :call(try Clip.from_label(label))
     ["look"] => :look
     ["say", _, ..] => :say(try printable(line.trim()["say".size..].trim()))
     ["help"] => :help

@@ -26,3 +26,8 @@ test "a boast has to be a strength that a clip could have" {
   expect parse("boast a1 {grams}", 0) == :boast(a1, grams)
   expect parse("boast a1 {each("1", "17", "-3", "99999999999999999999", "lots")}", 0) is none
 }
+
+test "a call names one clip" {
+  expect parse(each("call b2", " CALL  B2 "), 0) == :call(b2)
+  expect parse(each("call", "call b7", "call key", "call b2 a1", "call b2 on a1"), 0) is none
+}

@@ -1,5 +1,5 @@
 // The rules of one game: whose turn it is, what they may do, and what it scores.
-part game_secrecy, play_rules
+part calls, game_secrecy, play_rules
 
 import ./boast { Verdict }
 import ./chain { Chain, Holder }
@@ -27,6 +27,10 @@ pub table Refusal | message: Str {
   loops           | "A branch can't hang from itself."
   same_place      | "It already hangs there."
   second_boast    | "You've already boasted of that clip, and have to stand by it."
+  own_clip        | "You can only call a rival's bluff."
+  no_boast        | "There's been no boast about that clip."
+  known_lie       | "That boast is already known to be a lie."
+  second_call     | "That boast has already been called."
 }
 
 // What the table sees come of a play. If it ended a round, `earnings` has each seat's.
@@ -38,6 +42,7 @@ pub type Game {
   pub readonly scores: List<Int>,
   pub readonly chain: Chain = Chain(),
   pub readonly boasts: Map<Clip, Strength> = Map(),
+  pub readonly open_calls: List<Call> = [],  // in the order that they were made
   pub readonly turns_taken: Size = 0,
   pub readonly has_added_clip: Bool = false,  // in this turn
 }

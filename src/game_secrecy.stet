@@ -10,6 +10,7 @@ pub spec fn Game.differs_only_in(self, other: Game, secret: Clip) -> Bool {
     and @scores == other.scores
     and identical(@chain, other.chain)
     and identical(@boasts, other.boasts)
+    and @open_calls == other.open_calls
     and @turns_taken == other.turns_taken
     and @has_added_clip == other.has_added_clip
 }

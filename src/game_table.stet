@@ -171,6 +171,7 @@ fn GameTable.obey(edit self, seat: Seat, request: Command, now: MonotonicTime) {
     :start => @start(seat, now)
     :play(play) => @play(seat, play, now)
     :boast(clip, boasted) => @boast(seat, clip, boasted)
+    :call(clip) => @call_bluff(seat, clip)
     :look => @look(seat)
     :say(text) => @announce("<{@players[seat].name}> {text}")
     :help => @tell(seat, help.commands)
@@ -270,6 +271,12 @@ fn GameTable.boast(edit self, seat: Seat, clip: Clip, boasted: Strength) {
   edit current = @game else fail Refusal.no_game
   current.boast(seat, clip, boasted)
   @announce(narration.boast_line(@names(), seat, clip, boasted))
+}
+
+fn GameTable.call_bluff(edit self, seat: Seat, clip: Clip) {
+  edit current = @game else fail Refusal.no_game
+  call = current.call_bluff(seat, clip)
+  @announce(narration.call_line(@names(), call))
 }
 
 fn GameTable.begin_turn(edit self, now: MonotonicTime) {

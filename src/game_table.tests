@@ -159,6 +159,61 @@ test "a boast earns 2 points a round, to the very end" {
   expect table.pass_to_end(bob).contains("Final scores: ann 32, bob 0\n")
 }
 
+// The sender reads just the reason, the others read nothing, and nothing changes.
+fn GameTable.expect_refusal(edit self, seat: Seat, line: Str, reason: Str) {
+  for listener in 0..@players.size { _ = @take_output(listener) }
+  before = copy self
+  expect @after(seat, [line]) == "! {reason}\n"
+  expect self == before
+}
+
+test "a call is announced, and leaves the turn and the scores as they were" {
+  var table = after_opening(7)
+  _ = table.take_output(ann)
+  expect table.after(bob, ["call a1"]) == "bob calls ann's bluff on a1, for 16 points.\n"
+  expect table.take_output(ann).text == "bob calls ann's bluff on a1, for 16 points.\n"
+  expect table.after(each(ann, bob), ["look"])
+    .ends_with("\nOpen calls: bob on a1 for 16\nScores: ann 0, bob 0\nIt's bob's turn.\n")
+}
+
+test "each illegal call is refused for its own reason" {
+  var table = table_with(2, deal_of([]))
+  _ = table.after(ann, ["hook a1 on magnet", "boast a1 14"])
+  table.expect_refusal(bob, "call a1", "It isn't your turn.")
+  table.expect_refusal(ann, "call a1", "You can only call a rival's bluff.")
+  _ = table.after(ann, ["boast a2 9", "pass"])
+  table.expect_refusal(bob, "call {each("a2", "e6")}", "That isn't on the chain.")
+  table.expect_refusal(
+    bob,
+    "call",
+    "To bet that a rival's boast is a lie, type something like: call a1",
+  )
+  expect table.after(bob, ["hook b1 on a1", "call a1"]).starts_with("bob calls ann's bluff")
+  table.expect_refusal(bob, "call a1", "That boast has already been called.")
+  _ = table.after(bob, ["pass", "pass"])
+  table.expect_refusal(ann, "call b1", "There's been no boast about that clip.")
+  _ = table.after(ann, ["hang anchor on b1"])
+  table.hear(bob, "boast b1 3")
+  table.expect_refusal(ann, "call b1", "That boast is already known to be a lie.")
+}
+
+// In round 2, bob calls a2. In round 3, ann calls b1, and then bob calls a1.
+fn with_three_calls(deal: strengths.Deal) -> GameTable {
+  var table = table_with(2, deal)
+  _ = table.after(ann, ["boast a1 9", "boast a2 2", "hook a2 on magnet", "pass"])
+  _ = table.after(bob, ["boast b1 9", "hook b1 on magnet", "pass", "call a2", "pass"])
+  _ = table.after(ann, ["hook a1 on a2", "pass", "call b1", "pass"])
+  table.hear(bob, "call a1")
+  table
+}
+
+test "open calls are listed in order of clip, with the stakes that they were made for" {
+  var table = with_three_calls(deal_of([]))
+  listed = "Open calls: bob on a1 for 12, bob on a2 for 14, ann on b1 for 12\nScores: "
+  expect table.after(ann, ["look"]).contains(listed)
+  expect table.after(bob, ["pass"]).contains("{listed}ann 4, bob 0\nYour turn")
+}
+
 fn line_for(play: Play) -> Text {
   (verb, played, holder) = match play {
     :add(added, to) => ("hook", added, to)
@@ -368,7 +423,7 @@ test "a guess at a rival's strength is refused in the same words, right or wrong
   }
 }
 
-const verbs: List<Text> = ["hook", "hang", "move", "boast", "say"]
+const verbs: List<Text> = ["hook", "hang", "move", "boast", "call", "say"]
 
 fn random_line(first_word: Str, edit rng: random.Rng) -> Text {
   words = ["a1", "b7", "key", "on", "magnet", "ann's", "12", "17", "say", "é", "\u{1b}[2J", "a\rb"]
@@ -403,6 +458,7 @@ test "a line that isn't understood gets an example that works, if it began as a 
     match command.parse(example, seat) {
       some(:play(:add(named, _) | :move(named, _))) => expect named.owner() == seat
       some(:boast(clip, _)) => expect clip.owner == seat and reply.contains("2 to 16")
+      some(:call(clip)) => expect clip.owner != seat and clip.owner < game.min_players
       else => expect command.parse(example, seat) is some(:say(_))
     }
   }

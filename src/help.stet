@@ -15,6 +15,7 @@ pub const commands = """
     pass                end your turn
     boast a1 12         claim a strength, {weakest} to {strongest}, for your clip (any time),
                         which can earn {boast_points} points a round
+    call b2             bet that a rival's boast is a lie (on your turn)
     look                see the chain, your hand and the scores
     say TEXT            talk to the table
   Anywhere: help, rules, quit
@@ -45,9 +46,10 @@ pub const rules = """
   """
 
 // For a line that begins as a command does, but can't be understood. The clip in the example is the
-// player's own.
+// player's own, or for a call, a rival's.
 pub fn hint_for(line: Str, seat: Seat) -> Text? {
   own = Clip { owner: seat, number: 1 }.label()
+  rivals = Clip { owner: if seat == 0 { 1 } else { 0 }, number: 1 }.label()
   lowered = line.lower_ascii()
   match try lowered.words().first() {
     "hook" => "To add a clip, type something like: hook {own} on magnet"
@@ -55,6 +57,7 @@ pub fn hint_for(line: Str, seat: Seat) -> Text? {
     "move" => "To move a branch or a charm, type something like: move {own} to magnet"
     "boast" =>
       "To claim a strength from {weakest} to {strongest}, type something like: boast {own} 12"
+    "call" => "To bet that a rival's boast is a lie, type something like: call {rivals}"
     "say" => "Chat can't be empty or hold control characters. Type something like: say hello"
     else => none
   }

@@ -77,7 +77,8 @@ test "a game needs two players, and takes no more once it has begun" with scenar
   with_server(() => {
     seat(["ann"])
     expect send("ann", "start") == "! A game needs at least two players.\n"
-    expect send("ann", each("pass", "look", "boast a1 9")).starts_with("! No game is being played.")
+    expect send("ann", each("pass", "look", "boast a1 9", "call b1"))
+      .starts_with("! No game is being played.")
     seat(["bob"])
     expect send("ann", "start").contains("Your turn")
     expect send("ann", "start") == "! The game has already started.\n"
@@ -633,6 +634,7 @@ test "a slip in a command gets an example of it, which only its player reads" wi
       ("hook a1", "To add a clip, type something like: hook a1 on magnet"),
       ("hang key on ann's a1", "To add a charm, type something like: hang key on a1"),
       ("move a1", "To move a branch or a charm, type something like: move a1 to magnet"),
+      ("call", "To bet that a rival's boast is a lie, type something like: call b1"),
       ("say", "Chat can't be empty or hold control characters. Type something like: say hello"),
       ("dance", "That isn't a command. For examples, type: help"),
     ]

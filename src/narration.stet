@@ -1,7 +1,7 @@
 // What the whole table is told, so it only draws on what's known to all. `names` has the players'
 // names, by seat.
 import ./chain { Holder }
-import ./game { Game, Outcome, Play }
+import ./game { Call, Game, Outcome, Play }
 import ./picture { by_player, piece_name }
 import ./piece { Clip, Seat }
 import ./strengths { Fall, Strength }
@@ -16,6 +16,11 @@ pub fn turn_line(names: [Text], current: Game) -> Text {
 
 pub fn boast_line(names: [Text], seat: Seat, clip: Clip, boasted: Strength) -> Text {
   "{names[seat]} boasts that {clip.label()}'s strength is {boasted}."
+}
+
+pub fn call_line(names: [Text], call: Call) -> Text {
+  bluff = "{names[call.clip.owner]}'s bluff on {call.clip.label()}"
+  "{names[call.caller]} calls {bluff}, for {call.stake} points."
 }
 
 // What the table is told of the play that led from `before` to `after`.

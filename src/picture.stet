@@ -1,7 +1,7 @@
 // Draws a game as one player sees it. `names` has the players' names, by seat.
 import unicode
 import ./chain { Holder }
-import ./game { Game }
+import ./game { Call, Game }
 import ./piece { Clip, Piece, Seat }
 import ./strengths
 
@@ -13,7 +13,16 @@ pub fn draw(current: Game, names: [Text], viewer: Seat) -> Text {
     unicode.format_table(rows, [])
   }
 
-  "[MAGNET]\n{hanging}{hand(current, viewer)}\nScores: {by_player(names, current.scores)}"
+  calls = calls_line(names, current.open_calls)
+  "[MAGNET]\n{hanging}{hand(current, viewer)}\n{calls}Scores: {by_player(names, current.scores)}"
+}
+
+fn calls_line(names: [Text], open_calls: [Call]) -> Text {
+  if open_calls.is_empty() { return "" }
+  items = open_calls
+    .sorted_by(call => call.clip.label())
+    .map(call => "{names[call.caller]} on {call.clip.label()} for {call.stake}")
+  "Open calls: {items.join(", ")}\n"
 }
 
 pub fn by_player(names: [Text], points: [Int]) -> Text {
