@@ -19,6 +19,8 @@ Each player connects with any line-by-line client, such as `nc 127.0.0.1 9000`, 
 - If your play opens a clip, your turn ends and you **lose its load in points**. They go to the clip's owner, unless that's you. So a weak clip with a good story is a trap.
 - After each round, every hanging charm **earns its grams times the number of clips above it**.
 - After each round, a **boast earns 2 points** if its clip is on the chain with something beneath it, and the table can't yet tell that it's a lie. The number boasted makes no difference. A round's last play counts before the round is paid, and the last round is paid as if the strengths weren't yet revealed.
+- On your turn, before or after hooking a clip, you may **call** a boast about a rival's clip on the chain, unless it's known to be a lie or has been called before. That bets that it's a lie, for a stake of **2 points for each round left**, counting this one. You may call several. A call doesn't end your turn or give it more time, doesn't stop the boast from earning, and can't be taken back.
+- A call is **settled** as soon as the table can tell: when its clip opens, or is proved to bear more than was boasted, or the game ends. Whoever was wrong pays the stake to whoever was right, on top of any payment for a fall. Until then it stays open, even if the clip falls back to the hand or either player leaves.
 - The lead rotates each round. A game has 8 rounds, or 9 for three players and 10 for five, so that everyone leads equally often. Then all strengths are revealed, and the highest score wins. A tie is shared.
 
 | Type | To |
@@ -30,7 +32,8 @@ Each player connects with any line-by-line client, such as `nc 127.0.0.1 9000`, 
 | `move a1 to b2`, `move key to b2` | move a branch, or a charm |
 | `pass` | end your turn |
 | `boast a1 12` | claim a strength |
-| `look` | see the chain, your hand and the scores |
+| `call b2` | bet that a rival's boast is a lie |
+| `look` | see the chain, your hand, the open calls and the scores |
 | `say trust me` | talk to the table |
 | `rejoin main CODE` | return to a game, with the code that you were given on joining |
 | `help`, `rules`, `quit` | see the commands, see the rules, or leave |
@@ -51,6 +54,10 @@ He types `hang anchor on b1`:
       bob pays ann 10 points.
       Fell unopened, which proves: b1 bears 6g.
       So ann LIED in boasting that a1's strength is 14.
+
+If he had typed `call a1` first, in this second round, the next line would be:
+
+    ann pays bob 14 points for the call on a1.
 
 ## What's proved
 

@@ -34,7 +34,7 @@ pub table Refusal | message: Str {
 }
 
 // What the table sees come of a play. If it ended a round, `earnings` has each seat's.
-pub data Outcome { falls: List<Fall>, earnings: List<Int>? }
+pub data Outcome { falls: List<Fall>, earnings: List<Int>?, settlements: List<Settlement> }
 
 pub type Game {
   pub readonly players: PlayerCount,
@@ -236,12 +236,13 @@ pub fn Game.play(edit self, seat: Seat, play: Play) -> Outcome fails Refusal {
       and every earner in 0..@players { earnings[earner] == @due_for_round(earner) }
   }
 
-  // A score only changes by that, and by what's paid for falls.
+  // A score only changes by that, and by what's paid for falls and calls.
   claim if succeeds {
     every earner in 0..@players {
       for_falls = result.falls.sum(fall => payment(fall, seat, earner))
       for_round = if result.earnings is some(earnings) { earnings[earner] } else { 0 }
-      @scores[earner] == (old @scores)[earner] + for_falls + for_round
+      for_calls = result.settlements.sum(settlement => settlement.gain_for(earner))
+      @scores[earner] == (old @scores)[earner] + for_falls + for_round + for_calls
     }
   }
 
@@ -267,7 +268,10 @@ pub fn Game.play(edit self, seat: Seat, play: Play) -> Outcome fails Refusal {
 
   // A turn only goes on after a new clip that brings nothing down.
   @has_added_clip = play is :add(:clip(_), _) and falls.is_empty()
-  Outcome { falls, earnings: if @has_added_clip { none } else { @end_turn() } }
+  earnings = if @has_added_clip { none } else { @end_turn() }
+
+  // This comes last, since the last turn's end reveals what settles the remaining calls.
+  Outcome { falls, earnings, settlements: @settle_calls() }
 }
 
 fn place(edit hanging: Chain, play: Play) {

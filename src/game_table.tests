@@ -1,6 +1,6 @@
 import random
 import ./piece { Piece }
-import ./samples { a1, b1, deal_of, random_play }
+import ./samples { a1, a2, b1, deal_of, random_play }
 import ./scorekeeper { Notes, Snap, names }
 
 const ann = 0
@@ -124,13 +124,16 @@ test "the example in README.md" {
          `- bob's b1       load 2g    strength 9
             `- bob's bell  weighs 2g  earns 4
     """)
-  expect table.after(bob, ["hang anchor on b1"]).starts_with("""
+  (calls, next_line) =
+    each(("", "It's ann's turn."), ("call a1", "ann pays bob 14 points for the call on a1."))
+  expect table.after(bob, [calls, "hang anchor on b1"]).starts_with("""
     bob hangs the anchor on bob's b1.
     SNAP! ann's a1 opens under 10g. Its strength was 7.
       What fell: ann's key, bob's b1, bob's bell, bob's anchor.
       bob pays ann 10 points.
       Fell unopened, which proves: b1 bears 6g.
       So ann LIED in boasting that a1's strength is 14.
+    {next_line}
     """)
 }
 
@@ -161,7 +164,10 @@ test "a boast earns 2 points a round, to the very end" {
 
 // The sender reads just the reason, the others read nothing, and nothing changes.
 fn GameTable.expect_refusal(edit self, seat: Seat, line: Str, reason: Str) {
-  for listener in 0..@players.size { _ = @take_output(listener) }
+  for listener in 0..@players.size {
+    if @has_output(listener) { _ = @take_output(listener) }
+  }
+
   before = copy self
   expect @after(seat, [line]) == "! {reason}\n"
   expect self == before
@@ -212,6 +218,113 @@ test "open calls are listed in order of clip, with the stakes that they were mad
   listed = "Open calls: bob on a1 for 12, bob on a2 for 14, ann on b1 for 12\nScores: "
   expect table.after(ann, ["look"]).contains(listed)
   expect table.after(bob, ["pass"]).contains("{listed}ann 4, bob 0\nYour turn")
+}
+
+test "the end of a game settles a call, and until then a lie reads just as the truth does" {
+  [lie, truth] = [7, 14].map(strength => {
+    var table = after_opening(strength)
+    for line in ["call a1", "look"] { table.hear(bob, line) }
+    table.pass_to_end(bob)
+  }) else panic("there are two")
+
+  expect lie.cut_text("The strengths were:").0 == truth.cut_text("The strengths were:").0
+  expect lie.contains("""
+    b6 16
+    ann pays bob 16 points for the call on a1.
+    Final scores: ann 16, bob 16
+    ann and bob share the win!
+    """)
+  expect truth.contains("""
+    b6 16
+    bob pays ann 16 points for the call on a1.
+    Final scores: ann 48, bob -16
+    ann wins!
+    """)
+}
+
+test "a clip that opens settles its call, on top of the fall" {
+  var table = after_opening(5)
+  expect table.after(bob, ["call a1", "hang anchor on a1"]).contains("""
+      bob pays ann 6 points.
+      So ann LIED in boasting that a1's strength is 14.
+    ann pays bob 16 points for the call on a1.
+    Round 1 pays ann 0, bob 0.
+    Scores: ann -10, bob 10
+    """)
+  rest = table.pass_to_end(bob)
+  expect rest.contains("Final scores: ann -10, bob 10\n") and not rest.contains("call")
+}
+
+test "a clip that bears more than was boasted settles its call at once, and keeps its secret" {
+  var table = after_opening(12, boasted: 3)
+  expect table.after(bob, ["call a1", "hang key on a1"]).contains("""
+      So ann LIED in boasting that a1's strength is 3.
+    ann pays bob 16 points for the call on a1.
+    Round 1 pays ann 2, bob 3.
+    Scores: ann -14, bob 19
+    """)
+  view = table.after(bob, ["look"])
+  expect view.contains("strength 5+ (boasted 3: a lie)\n") and not view.contains("Open calls")
+  table.expect_refusal(bob, "call a1", "That boast is already known to be a lie.")
+}
+
+test "a call stays open when its clip falls back to the hand" {
+  var table = table_with(2, deal_of([(a1, 3), (a2, 9)]))
+  _ = table.after(ann, ["hook a1 on magnet", "pass"])
+  _ = table.after(bob, ["pass", "pass"])
+  expect table.after(ann, ["hook a2 on a1", "boast a2 9", "pass"])
+    .contains("Round 2 pays ann 0, bob 0.\n")
+  table.hear(ann, "pass")
+  expect table.after(bob, ["call a2"]) == "bob calls ann's bluff on a2, for 12 points.\n"
+  expect table.after(bob, ["hang anchor on a2"]).contains("  bob pays ann 5 points.\n")
+  view = table.after(ann, ["look"])
+  expect view.contains("Your clips: a2 ") and view.contains("Open calls: bob on a2 for 12\n")
+  expect table.pass_to_end(bob)
+    .contains("bob pays ann 12 points for the call on a2.\nFinal scores: ann 17, bob -17\n")
+}
+
+test "a caller who quits still pays, and nobody else can call that boast" {
+  cy = 2
+  var table = after_opening(14, players: 3)
+  table.hear(bob, "pass")
+  expect table.after(cy, ["call a1"]) == "cy calls ann's bluff on a1, for 18 points.\n"
+  table.hear(cy, "quit")
+  table.leave(cy, Clock.monotonic())
+  table.pass_if_late(Clock.monotonic())
+  table.expect_refusal(bob, "call a1", "That boast has already been called.")
+  expect table.pass_to_end(bob).contains("Final scores: ann 54, bob 0, cy -18\n")
+}
+
+test "bearing 16g settles nothing about a boast of 16" {
+  var table = after_opening(16, boasted: 16)
+  _ = table.after(bob, ["call a1", "hang anchor on a1", "hang key on a1"])
+  _ = table.after(ann, ["hang anchor on a1", "hang key on a1"])
+  view = table.after(bob, ["look"])
+  expect view.contains("strength 16+ (boasted 16)  earns 2\n") and view.contains("Open calls")
+  expect table.after(bob, ["hang bead on a1"]).contains("""
+      So ann told the truth in boasting that a1's strength is 16.
+    bob pays ann 16 points for the call on a1.
+    """)
+}
+
+test "a call that the last play settles is paid after its verdict, and the rest in order of clip" {
+  (strength, before_round, after_strengths) = each(
+    (2, "is 2.\nbob pays ann 14 points for the call on a2.", ""),
+    (9, "a2 bears 4g.", "ann pays bob 14 points for the call on a2.\n"),
+  )
+  var table = with_three_calls(deal_of([(a2, strength), (b1, 9)]))
+  while table.game is some(current) and current.turns_taken < 15 {
+    table.hear(current.seat_to_play(), "pass")
+  }
+
+  ending = table.after(ann, ["hang key on a2"])
+  expect ending.contains("{before_round}\nRound 8 pays ") and ending.count("for the call") == 3
+  expect ending.contains("""
+    b6 16
+    ann pays bob 12 points for the call on a1.
+    {after_strengths}ann pays bob 12 points for the call on b1.
+    Final scores:
+    """)
 }
 
 fn line_for(play: Play) -> Text {

@@ -1,5 +1,5 @@
 // What the server says to teach the game, so that a player needs nothing else.
-import ./game { boast_points, min_players }
+import ./game { boast_points, min_players, stake_per_round }
 import ./piece { Charm, Clip, Seat, clip_grams, clips_per_player, max_players }
 import ./strengths { strongest, weakest }
 
@@ -15,7 +15,8 @@ pub const commands = """
     pass                end your turn
     boast a1 12         claim a strength, {weakest} to {strongest}, for your clip (any time),
                         which can earn {boast_points} points a round
-    call b2             bet that a rival's boast is a lie (on your turn)
+    call b2             bet that a rival's boast is a lie (on your turn),
+                        for {stake_per_round} points for each round left
     look                see the chain, your hand and the scores
     say TEXT            talk to the table
   Anywhere: help, rules, quit
@@ -41,6 +42,14 @@ pub const rules = """
   clips above it. A boast earns {boast_points} points if its clip is on the chain with
   something beneath it, and the table can't yet tell that it's a lie. Only an
   exact boast is true, but the number makes no difference to what it earns.
+
+  On your turn you may call a boast about a rival's clip on the chain, unless
+  it's known to be a lie or has been called before. You may call several, and
+  your turn goes on. A call bets that the boast is a lie, for {stake_per_round} points for each
+  round left, counting this one. It can't be taken back, and doesn't stop the
+  boast from earning. It's settled when the clip opens or bears more than was
+  boasted, or when the game ends. Then whoever was wrong pays the stake to
+  whoever was right, on top of any payment for a fall.
 
   The highest score after the last round wins.
   """

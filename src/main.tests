@@ -289,6 +289,9 @@ test "the help and the rules can be read with or without a seat" with scenarios 
     if each(true, false) { seat(["ann"]) }
     expect send("ann", "help").contains("hook a1 on magnet")
     expect send("ann", "rules").contains("bead 1g, bell 2g, key 3g, anchor 4g")
+    expect send("ann", "help").contains("call b2")
+    rules = send("ann", "rules")
+    expect rules.contains("A boast earns 2 points") and rules.contains("A call bets that")
   })
 }
 
@@ -648,5 +651,40 @@ test "a slip in a command gets an example of it, which only its player reads" wi
 test "a slip at the door is still told how to join" with scenarios {
   with_server(() => {
     expect send("ann", each("hook a1", "say")).contains("\n! Connect again, and type: join NAME")
+  })
+}
+
+test "a call buys no time, outlasts a wait, and ends with its game" with scenarios {
+  with_game_at_den(den => {
+    _ = send("ann", "hook a1 on magnet\nboast a1 14")
+    began = checkpoint()
+    _ = send("ann", "hang bell on a1")
+    wait(100s)
+    expect send("bob", "call a1").ends_with("bob calls ann's bluff on a1, for 16 points.\n")
+    _ = write_bytes_until("bob", "", 5m, reply => reply.contains("bob passes."))
+    expect 120s <= time_since(began) - 100ms <= 121s
+
+    cut_off_both()
+    wait(1m)
+    expect send("bob", den.bob).contains("\nOpen calls: bob on a1 for 16\nScores: ann 4, bob 0\n")
+    _ = send("ann", den.ann)
+    _ = send("bob", "pass")
+    for turn in 0..6 { _ = send(["ann", "bob"][turn % 2], "pass\npass") }
+    expect send("ann", "pass").count(" 16 points for the call on a1.\n") == 1
+
+    next_game = send("ann", "start\nhook a1 on magnet\nhang bell on a1\nlook")
+    expect not next_game.contains("boasted") and not next_game.contains("Open calls")
+    expect send("bob", "call a1").ends_with("! There's been no boast about that clip.\n")
+  })
+}
+
+test "when rivals call a boast at once, just one call is taken" with scenarios {
+  with_server(() => {
+    seat(["ann", "bob", "cy", "di"])
+    _ = send("ann", "start\nhook a1 on magnet\nboast a1 9\npass")
+    lines = "call a1\ncall a1\npass"
+    _ = simulate(only: [], () => tasks.map(["bob", "cy", "di"], name => send(name, lines)))
+    heard = send("ann", "look")
+    expect heard.count(" calls ann's bluff") == 1 and heard.contains("calls: bob on a1 for 16\n")
   })
 }

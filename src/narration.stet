@@ -51,11 +51,21 @@ fn outcome_lines(names: [Text], before: Game, after: Game, outcome: Outcome) -> 
   var lines = outcome.falls.flat_map(fall => fall_lines(names, before.seat_to_play(), fall))
   clips = after.seats().flat_map(seat => piece.clips_of(seat))
   lines += survivor_lines(before, after, clips)
-  lines += clips.filter_map(clip => verdict_line(names, before, after, clip))
+
+  // A call is paid after its verdict, which is either here or in the ending.
+  var last_payments = List<Text>()
+  for clip in clips {
+    payments = payment_lines(names, outcome, clip)
+    if verdict_line(names, before, after, clip) is some(verdict) {
+      lines += [verdict] + payments
+    } else {
+      last_payments += payments
+    }
+  }
 
   earnings = outcome.earnings else return lines
   lines.push("Round {after.rounds_played()} pays {by_player(names, earnings)}.")
-  if after.is_over() { return lines + ending_lines(names, after) }
+  if after.is_over() { return lines + ending_lines(names, after, last_payments) }
   lines + ["Scores: {by_player(names, after.scores)}", round_heading(after)]
 }
 
@@ -96,7 +106,14 @@ fn verdict_line(names: [Text], before: Game, after: Game, clip: Clip) -> Text? {
   "  So {names[clip.owner]} {finding} in boasting that {boasted}."
 }
 
-fn ending_lines(names: [Text], finished: Game) -> List<Text> {
+fn payment_lines(names: [Text], outcome: Outcome, clip: Clip) -> List<Text> {
+  outcome.settlements.filter(paid => paid.call.clip == clip).map(paid => {
+    amount = "{paid.call.stake} points"
+    "{names[paid.payer]} pays {names[paid.payee]} {amount} for the call on {clip.label()}."
+  })
+}
+
+fn ending_lines(names: [Text], finished: Game, payments: [Text]) -> List<Text> {
   var lines: List<Text> = ["The game is over. The strengths were:"]
   for owner, name in names {
     clips = piece.clips_of(owner).map(clip => revealed_clip(finished, clip))
@@ -104,7 +121,7 @@ fn ending_lines(names: [Text], finished: Game) -> List<Text> {
   }
 
   winners = finished.leaders().map(seat => names[seat])
-  lines + [
+  lines + payments + [
     "Final scores: {by_player(names, finished.scores)}",
     "{winners.join(" and ")} {if winners.size == 1 { "wins" } else { "share the win" }}!",
     "To play again, type: start",

@@ -60,3 +60,7 @@ spec fn Game.due_for_round(self, seat: Seat) -> Int {
   Charm.all.sum(kind => charm_earnings(@chain, seat, kind))
     + piece.clips_of(seat).sum(clip => if @is_earning(clip) { 2 } else { 0 })
 }
+
+spec fn Settlement.gain_for(self, seat: Int) -> Int {
+  (if seat == @payee { @call.stake } else { 0 }) - if seat == @payer { @call.stake } else { 0 }
+}
