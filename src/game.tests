@@ -1,6 +1,6 @@
 import random
-import ./model { Model }
-import ./samples { a1, a2, b1, b2, deal_of, random_boast, random_play }
+import ./model { Bet, Model }
+import ./samples { a1, a2, b1, b2, deal_of, random_boast, random_clip, random_play }
 
 const ann = 0
 const bob = 1
@@ -87,6 +87,7 @@ test "a whole game agrees with the plain model" (
 ) {
   var current = Game(players, Strengths(deal)), rng = random.new(seed)
   var plain = Model {}, scores = List.filled(players, 0), turns = 0
+  rounds = [8, 9, 8, 10][players - 2]
   while not current.is_over() {
     boasted = Clip { owner: rng.below(players), number: rng.between(1, 6) }
     if current.refusal_to_boast(boasted.owner, boasted) is none {
@@ -96,6 +97,16 @@ test "a whole game agrees with the plain model" (
     }
 
     seat = current.seat_to_play()
+    for _ in 0..rng.below(4) {
+      (caller, called) = (rng.below(players), random_clip(current, edit rng))
+      if caller == seat and plain.allows_call(caller, called) {
+        _ = current.call_bluff(caller, called)
+        plain.calls[called] = Bet { caller, stake: 2 * (rounds - turns / players) }
+      } else {
+        expect current.call_bluff(caller, called) fails _
+      }
+    }
+
     play = random_play(current, edit rng)
     falls = current.play(seat, play).falls
 
@@ -113,6 +124,13 @@ test "a whole game agrees with the plain model" (
       }
     }
 
+    shown = if turns == rounds * players { plain.calls.keys() } else { opened.keys() }
+    plain.pay_calls(deal, shown, edit scores)
+
+    expect Map.of(
+      current.open_calls,
+      call => (call.clip, Bet { caller: call.caller, stake: call.stake }),
+    ) == plain.calls.filter((_, bet) => not bet.is_paid)
     expect Map.of(falls, fall => (fall.clip, fall.load)) == opened
     expect Map.of(current.chain.pieces(), held => (held, current.chain.holder_of(held)))
       == plain.hooks

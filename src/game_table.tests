@@ -1,6 +1,6 @@
 import random
 import ./piece { Piece }
-import ./samples { a1, a2, b1, deal_of, random_play }
+import ./samples { a1, a2, b1, deal_of, random_boast, random_clip, random_play }
 import ./scorekeeper { Notes, Snap, names }
 
 const ann = 0
@@ -375,11 +375,14 @@ test "all that a table is told in a whole game is true, and adds up to the score
   while not current.is_over() {
     seat = current.seat_to_play()
     boasted = Clip { owner: seat, number: rng.between(1, 6) }
-    grams = if rng.below(2) == 0 { actual[boasted] } else { rng.between(2, 16) }
+    grams = random_boast(deal, boasted, edit rng)
+    called = random_clip(current, edit rng)
     play = random_play(current, edit rng)
     table.hear(seat, "boast {boasted.label()} {grams}")
+    table.hear(seat, "call {called.label()}")
     table.hear(seat, line_for(play))
     current.boast(seat, boasted, grams) catch _ {}
+    _ = current.call_bluff(seat, called) catch _ {}
     falls = current.play(seat, play).falls
 
     notes.snaps = []
@@ -398,6 +401,7 @@ test "all that a table is told in a whole game is true, and adds up to the score
     expect current.chain.clips()
       .all(clip => current.chain.load(clip) <= (notes.borne.get(clip) else 2))
     expect notes.was_honest.all((clip, was) => was == (notes.boasts[clip] == actual[clip]))
+    expect notes.calls.all((clip, bet) => bet.is_paid == notes.was_honest.has(clip))
   }
 
   expect notes.revealed == actual and notes.was_honest.size == notes.boasts.size
@@ -419,6 +423,7 @@ fn random_script(
     clip = Clip { owner: seat, number: rng.between(1, 6) }
     play = random_play(current, edit rng)
     script.push((seat, "boast {clip.label()} {rng.between(2, 16)}"))
+    script.push((seat, "call {random_clip(current, edit rng).label()}"))
     script.push((seat, line_for(play)))
     _ = current.play(seat, play)
   }
@@ -495,6 +500,8 @@ fn random_act(current: Game, edit rng: random.Rng) -> Act {
   holder = Clip { owner: rng.below(current.players), number: rng.between(1, 6) }
   acts: List<Act> = [
     :types(seat, "boast {clip.label()} {rng.between(2, 16)}"),
+    :types(seat, "call {clip.label()}"),
+    :types(current.seat_to_play(), "call {random_clip(current, edit rng).label()}"),
     :types(seat, "hook {clip.label()} on {holder.label()}"),
     :types(seat, "move {clip.label()} to {holder.label()}"),
     :types(seat, "hang anchor on {holder.label()}"),

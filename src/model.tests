@@ -4,10 +4,13 @@ import ./chain { Holder }
 import ./piece { Clip, Piece }
 import ./strengths { Deal }
 
+pub data Bet { caller: Int, stake: Int, is_paid: Bool = false }
+
 pub data Model {
   hooks: Map<Piece, Holder> = Map(),
   boasts: Map<Clip, Int> = Map(),
   borne: Map<Clip, Int> = Map(),  // the most that each clip has been seen to bear
+  calls: Map<Clip, Bet> = Map(),
 }
 
 pub table grams(weighed: Piece) -> Int {
@@ -67,4 +70,27 @@ pub fn Model.earnings(self, seat: Int) -> Int {
 
   charms = @hooks.keys().filter(held => held is :charm(owner, _) and owner == seat)
   charms.sum(charm => grams(charm) * @clips_above(charm)) + 2 * earning.size
+}
+
+// Whether a player may make this call, if it's their turn.
+pub fn Model.allows_call(self, caller: Int, clip: Clip) -> Bool {
+  clip.owner != caller
+    and @hooks.has(:clip(clip))
+    and @boasts.has(clip)
+    and not @has_outdone_boast(clip)
+    and not @calls.has(clip)
+}
+
+// Pays each call that has yet to be paid, if its clip is among those whose strengths have just been
+// shown, or has borne more than was boasted.
+pub fn Model.pay_calls(edit self, deal: Deal, shown: [Clip], edit scores: [Int]) {
+  for clip in @calls.keys() {
+    bet = copy @calls[clip]
+    if bet.is_paid or not (shown.has(clip) or @has_outdone_boast(clip)) { continue }
+    was_true = @boasts[clip] == deal[clip.owner][clip.number - 1]
+    winnings = if was_true { -bet.stake } else { bet.stake }
+    scores[bet.caller] += winnings
+    scores[clip.owner] -= winnings
+    @calls[clip].is_paid = true
+  }
 }

@@ -50,3 +50,9 @@ pub fn random_boast(deal: Deal, clip: Clip, edit rng: random.Rng) -> Strength {
   actual = deal[clip.owner][clip.number - 1]
   [actual, rng.between(2, actual), rng.between(2, 16)][rng.below(3)]
 }
+
+// Usually a clip that's on the chain, since only those can be called.
+pub fn random_clip(current: Game, edit rng: random.Rng) -> Clip {
+  any_clip = Clip { owner: rng.below(current.players), number: rng.between(1, 6) }
+  rng.choice(current.chain.clips() + [any_clip]) else panic("there's at least one")
+}

@@ -1,5 +1,6 @@
 // Someone at the table who writes down what's announced. They only have the text to go on, so their
 // notes can be held against what really happened.
+import ./model { Bet }
 import ./piece { Clip }
 
 pub const names: List<Text> = ["ann", "bob", "cy", "di", "ed"]
@@ -12,6 +13,7 @@ pub data Notes {
   borne: Map<Clip, Int> = Map(),  // the latest load that each clip was said to bear
   boasts: Map<Clip, Int> = Map(),
   was_honest: Map<Clip, Bool> = Map(),  // the verdicts on those boasts
+  calls: Map<Clip, Bet> = Map(),
   revealed: Map<Clip, Int> = Map(),
   winners: List<Int> = [],
   last_play: Text = "",
@@ -39,6 +41,24 @@ fn Notes.hear_line(edit self, line: Str) {
       @scores[seat_of(payer)] -= number(points)
       @scores[seat_of(payee)] += number(points)
     }
+    [caller, "calls", owner, "bluff", "on", label, "for", points, "points."] => {
+      clip = clip_of(owner.trim_suffix("'s"), label.trim_suffix(","))
+      expect @boasts.has(clip) and not @was_honest.has(clip) and not @calls.has(clip)
+      @calls[clip] = Bet { caller: seat_of(caller), stake: number(points) }
+    }
+    [payer, "pays", payee, points, "points", "for", "the", "call", "on", label] => @hear_call_paid(
+      labeled(label.trim_suffix(".")),
+      seat_of(payer),
+      seat_of(payee),
+      number(points),
+    )
+    ["Open", "calls:", ..] => {
+      open = @calls.keys().filter(clip => not @calls[clip].is_paid).sorted_by(clip => clip.label())
+      expect items.join(", ")
+        == open
+          .map(clip => "{names[@calls[clip].caller]} on {clip.label()} for {@calls[clip].stake}")
+          .join(", ")
+    }
     [loser, "loses", points, "points."] => @scores[seat_of(loser)] -= number(points)
     ["Round", _, "pays", ..] => for seat, points in by_seat(line.cut_text("pays ").1 else "") {
       @scores[seat] += points
@@ -62,6 +82,17 @@ fn Notes.hear_line(edit self, line: Str) {
       @winners = line.words().filter_map(word => names.find_where(name => name == word))
     else => {}
   }
+}
+
+// A call is paid once, after its verdict, by whoever that showed to be wrong.
+fn Notes.hear_call_paid(edit self, clip: Clip, payer: Int, payee: Int, points: Int) {
+  edit bet = @calls[clip]
+  expect not bet.is_paid and points == bet.stake
+  owner = Int(clip.owner)
+  expect (payer, payee) == if @was_honest[clip] { (bet.caller, owner) } else { (owner, bet.caller) }
+  bet.is_paid = true
+  @scores[payer] -= points
+  @scores[payee] += points
 }
 
 // Reads one clip from the ending, such as "a1 3 (boasted 12: a lie)".

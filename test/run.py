@@ -52,9 +52,16 @@ async def fill_table(number):
 
 
 async def play(client):
-    """Keeps adding to the low end of the chain, until the game ends."""
+    """Keeps adding to the low end of the chain, until the game ends. Boasts of every clip, and
+    calls every boast that it can."""
     while (lines := await client.read_until("Your turn", "To play again"))[-1].startswith("Your"):
-        *chain, clips, charms, _scores, _prompt = lines[lines.index("[MAGNET]"):]
+        view = [line for line in lines[lines.index("[MAGNET]"):] if not line.startswith("Open calls")]
+        *chain, clips, charms, _scores, _prompt = view
+        for clip in re.findall(r"(\w\d) strength \d+(?:,|$)", clips):
+            client.send(f"boast {clip} {random.randint(2, 16)}")
+        for owner, clip in re.findall(r"(\w+)'s (\w\d) .*boasted \d+\)", "\n".join(chain)):
+            if owner != client.name and not any(f"bluff on {clip}" in line for line in client.heard):
+                client.send(f"call {clip}")
         holder = random.choice(re.findall(r"'s (\w\d) ", "".join(chain))[-2:] or ["magnet"])
         if clip := re.search(r"[a-e][1-6]", clips):
             client.send(f"hook {clip[0]} on {holder}")
@@ -81,7 +88,19 @@ async def play_table(number):
     falls = re.findall(r"(\w\d) opens under (\d+)g. Its strength was (\d+)", told)
     for clip, load, strength in falls:
         assert int(load) > int(strength) == strengths[clip], told
+    check_calls(told, ending, strengths)
     return len(falls)
+
+
+def check_calls(told, ending, strengths):
+    """Every call was paid just once, by whoever was wrong to whoever was right."""
+    boasts = {clip: int(grams) for clip, grams in re.findall(r"boasts that (\w\d)'s strength is (\d+)", told)}
+    owed = []
+    for caller, owner, clip, stake in re.findall(r"(\w+) calls (\w+)'s bluff on (\w\d), for (\d+)", told):
+        payer, payee = (caller, owner) if boasts[clip] == strengths[clip] else (owner, caller)
+        owed.append(f"{payer} pays {payee} {stake} points for the call on {clip}.")
+    paid = [line for line in (told + ending).splitlines() if "for the call" in line]
+    assert owed and sorted(paid) == sorted(owed), told + ending
 
 
 async def knock(line):
