@@ -55,6 +55,12 @@ pub type Game {
   claim @strengths.can_bear(@chain)
   claim every clip in @strengths.opened { not @chain.has(:clip(clip)) }
 
+  // Each open call is on a rival's boast, and no boast has two.
+  claim every call in @open_calls { @boasts.has(call.clip) and call.caller != call.clip.owner }
+  claim every at, call in @open_calls {
+    every earlier in @open_calls[..at] { earlier.clip != call.clip }
+  }
+
   // A clip keeps the strength that it was dealt.
   claim every method {
     every clip: Clip { @strengths.actual(clip) == (old @strengths).actual(clip) }
@@ -119,12 +125,17 @@ pub proof fn deeper_charms_earn_more(low: Chain, high: Chain, owner: Seat, kind:
 // What the boast about a clip earns in a round. It goes by the loads that the clip has borne, and
 // not by the verdict, so the last round is paid as if the strengths weren't yet revealed.
 pub fn Game.boast_earnings(self, clip: Clip) -> Int {
+  claim result == if @is_earning(clip) { 2 } else { 0 }
+
   boasted = @boasts.get(clip) else return 0
+  if not @chain.has(:clip(clip)) or @chain.beneath(clip).is_empty() { return 0 }
   is_exposed = boast.judge(boasted, :at_least(@strengths.proven_minimum(clip))) == :lie
-  if @chain.load(clip) > 0 and not is_exposed { boast_points } else { 0 }
+  if is_exposed { 0 } else { boast_points }
 }
 
 fn Game.round_earnings(self, seat: Seat) -> Int {
+  claim result == @due_for_round(seat)
+
   Charm.all.sum(kind => charm_earnings(@chain, seat, kind))
     + piece.clips_of(seat).sum(clip => @boast_earnings(clip))
 }
@@ -236,7 +247,17 @@ pub fn Game.play(edit self, seat: Seat, play: Play) -> Outcome fails Refusal {
       and every earner in 0..@players { earnings[earner] == @due_for_round(earner) }
   }
 
-  // A score only changes by that, and by what's paid for falls and calls.
+  // Each call is either paid once and closed, if the table can now judge its boast, or left open.
+  claim if succeeds { result.settlements == @due_for_calls(old @open_calls) }
+  claim if succeeds { @open_calls == @left_open(old @open_calls) }
+
+  // No call outlasts the game, and a boast that could be judged can't be called again later.
+  claim if succeeds and @is_over() { @open_calls.is_empty() }
+  claim every clip: Clip {
+    if (old self).can_judge(clip) { @can_judge(clip) }
+  }
+
+  // A score only changes by the round's earnings, and by what's paid for falls and calls.
   claim if succeeds {
     every earner in 0..@players {
       for_falls = result.falls.sum(fall => payment(fall, seat, earner))

@@ -56,7 +56,29 @@ pub proof fn playing_keeps_secret(a: Game, b: Game, secret: Clip, seat: Seat, pl
       one.stage(),
       two.stage(),
     )
+    same_payments(one.game, two.game, secret, a.open_calls)
     prove one.outcome.earnings == two.outcome.earnings
+    prove one.outcome.settlements == two.outcome.settlements
+    prove one.outcome.falls == two.outcome.falls
+    prove one.outcome == two.outcome
+    prove every earner in 0..a.players { one.game.scores[earner] == two.game.scores[earner] }
+    prove one.game.scores == two.game.scores
+  }
+}
+
+// What a round pays, which calls are settled and who pays for them don't depend on the secret.
+proof fn same_payments(a: Game, b: Game, secret: Clip, calls: [Call]) {
+  require a.strengths.is_secret(secret) and a.strengths.differs_only_in(b.strengths, secret)
+  require identical(a.chain, b.chain) and identical(a.boasts, b.boasts)
+
+  claim every seat: Seat { a.due_for_round(seat) == b.due_for_round(seat) }
+  claim a.left_open(calls) == b.left_open(calls)
+  claim a.due_for_calls(calls) == b.due_for_calls(calls)
+
+  prove every clip: Clip { a.is_earning(clip) == b.is_earning(clip) }
+  prove every clip: Clip { a.can_judge(clip) == b.can_judge(clip) }
+  prove every call in calls {
+    if a.can_judge(call.clip) { a.fair_settlement(call) == b.fair_settlement(call) }
   }
 }
 
@@ -80,6 +102,23 @@ pub proof fn boasting_keeps_secret(
   claim if a.after_boast(seat, clip, boasted) is some(one)
       and b.after_boast(seat, clip, boasted) is some(two) {
     one.differs_only_in(two, secret)
+  }
+}
+
+pub data Called { game: Game, call: Call }
+
+pub fn Game.after_call(self, seat: Seat, clip: Clip) -> Called? {
+  var next = copy self
+  call = next.call_bluff(seat, clip) catch _ { return none }
+  Called { game: next, call }
+}
+
+pub proof fn calling_keeps_secret(a: Game, b: Game, secret: Clip, seat: Seat, clip: Clip) {
+  require a.differs_only_in(b, secret)
+
+  claim a.refusal_to_call(seat, clip) == b.refusal_to_call(seat, clip)
+  claim if a.after_call(seat, clip) is some(one) and b.after_call(seat, clip) is some(two) {
+    one.game.differs_only_in(two.game, secret) and one.call == two.call
   }
 }
 

@@ -274,6 +274,16 @@ fn GameTable.boast(edit self, seat: Seat, clip: Clip, boasted: Strength) {
 }
 
 fn GameTable.call_bluff(edit self, seat: Seat, clip: Clip) {
+  // The whole table hears of it, and the turn's clock runs on.
+  claim if fails { identical(self, old self) }
+  claim if old @game is some(before) {
+    if before.refusal_to_call(seat, clip) is some(reason) {
+      fails game.Refusal(given) and given == reason
+    } else {
+      succeeds and @has_called(old self, seat, clip)
+    }
+  }
+
   edit current = @game else fail Refusal.no_game
   call = current.call_bluff(seat, clip)
   @announce(narration.call_line(@names(), call))

@@ -145,6 +145,7 @@ pub fn Lobby.run(edit self, edit tx: Tx, ticket: Ticket, line: Str) -> Decision 
   claim before GameTable.run(_, seat, _, _) { (old self).seat_of(ticket) == seat }
   claim before Game.play(_, seat, _) { (old self).seat_of(ticket) == seat }
   claim before Game.boast(_, seat, _, _) { (old self).seat_of(ticket) == seat }
+  claim before Game.call_bluff(_, seat, _) { (old self).seat_of(ticket) == seat }
 
   seat = @seat_of(ticket) else return :allowed
   edit room = @rooms.at_to_edit(ticket.table_name)

@@ -1,4 +1,4 @@
-// The terms that Game.play's claims use. They're written from the rules in README.md, apart from
+// The terms that a game's claims use. They're written from the rules in README.md, apart from
 // the code that they judge.
 part of game
 
@@ -59,6 +59,39 @@ spec fn Game.is_earning(self, clip: Clip) -> Bool {
 spec fn Game.due_for_round(self, seat: Seat) -> Int {
   Charm.all.sum(kind => charm_earnings(@chain, seat, kind))
     + piece.clips_of(seat).sum(clip => if @is_earning(clip) { 2 } else { 0 })
+}
+
+// The table can tell whether the boast about a clip was true.
+spec fn Game.can_judge(self, clip: Clip) -> Bool {
+  @boasts.get(clip) is some(boasted)
+    and (@strengths.opened.has(clip) or @is_over() or @strengths.proven_minimum(clip) > boasted)
+}
+
+spec fn Game.allows_call(self, seat: Seat, clip: Clip) -> Bool {
+  not @is_over()
+    and seat == @seat_to_play()
+    and clip.owner != seat
+    and @chain.has(:clip(clip))
+    and @boasts.has(clip)
+    and not @can_judge(clip)
+    and every call in @open_calls { call.clip != clip }
+}
+
+// Whoever was wrong about the clip's real strength pays whoever was right.
+spec fn Game.fair_settlement(self, call: Call) -> Settlement {
+  if @boasts.get(call.clip) == @strengths.actual(call.clip) {
+    Settlement { call, payer: call.caller, payee: call.clip.owner }
+  } else {
+    Settlement { call, payer: call.clip.owner, payee: call.caller }
+  }
+}
+
+spec fn Game.due_for_calls(self, calls: [Call]) -> [Settlement] {
+  calls.filter(call => @can_judge(call.clip)).map(call => @fair_settlement(call))
+}
+
+spec fn Game.left_open(self, calls: [Call]) -> [Call] {
+  calls.filter(call => not @can_judge(call.clip))
 }
 
 spec fn Settlement.gain_for(self, seat: Int) -> Int {

@@ -166,6 +166,9 @@ pub fn Strengths.settle(edit self, edit hanging: Chain) -> List<Fall> {
 
   claim @deal == old @deal and @is_revealed == old @is_revealed
 
+  // What a clip has proved stays proved.
+  claim every clip: Clip { @proven_minimum(clip) >= (old self).proven_minimum(clip) }
+
   // For the proof of secrecy, this says all that it does, a step at a time.
   claim has_settled(old self, old hanging, self, hanging, result)
 
@@ -174,6 +177,7 @@ pub fn Strengths.settle(edit self, edit hanging: Chain) -> List<Fall> {
     invariant is_remainder(hanging, old hanging, falls)
     invariant every at, fall in falls { is_next_fall(@deal, old hanging, falls[..at], fall) }
     invariant @deal == old @deal
+    invariant every other: Clip { @proven_minimum(other) >= (old self).proven_minimum(other) }
     invariant is_reached(old self, old hanging, self, hanging, falls)
 
     spec earlier = falls
@@ -250,6 +254,10 @@ fn Strengths.note_loads(edit self, hanging: Chain, clips: [Clip]) {
 fn with_loads(take most_held: Map<Clip, Int>, hanging: Chain, clips: [Clip]) -> Map<Clip, Int> {
   claim every clip, grams in result {
     most_held.get(clip) == grams or (clips.has(clip) and grams == hanging.load(clip))
+  }
+
+  claim every clip: Clip {
+    (result.get(clip) else weakest) >= (most_held.get(clip) else weakest)
   }
 
   var raised = most_held

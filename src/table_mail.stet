@@ -66,6 +66,13 @@ spec fn GameTable.has_boasted(
   @has_announced(GameTable { ..before, game: after }, line)
 }
 
+spec fn GameTable.has_called(self, before: GameTable, seat: Seat, clip: Clip) -> Bool {
+  current = before.game else return false
+  called = current.after_call(seat, clip) else return false
+  line = narration.call_line(before.names(), called.call)
+  @has_announced(GameTable { ..before, game: called.game }, line)
+}
+
 // All that has happened is `begin_game` with a new game, which is where Twins.deal starts from.
 spec fn GameTable.has_begun(self, before: GameTable, seat: Seat, now: MonotonicTime) -> Bool {
   @game is some(begun)

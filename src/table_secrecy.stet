@@ -70,6 +70,12 @@ pub fn Twins.run(edit self, seat: Seat, line: Str, now: MonotonicTime) {
     game.boasting_keeps_secret(one, two, @secret, seat, clip, boasted)
   }
 
+  proof if command.parse(line, seat) is some(:call(clip))
+      and @a.game is some(one)
+      and @b.game is some(two) {
+    game.calling_keeps_secret(one, two, @secret, seat, clip)
+  }
+
   @a.run(seat, line, now)
   @b.run(seat, line, now)
   proof if command.parse(line, seat) is some(:play(play)) {
@@ -82,6 +88,7 @@ pub fn Twins.run(edit self, seat: Seat, line: Str, now: MonotonicTime) {
   prove if command.parse(line, seat) is some(:say(_)) { @look_alike() }
   prove if command.parse(line, seat) is some(:help | :rules) { @look_alike() }
   prove if command.parse(line, seat) is some(:boast(_, _)) { @look_alike() }
+  prove if command.parse(line, seat) is some(:call(_)) { @look_alike() }
 }
 
 pub fn Twins.pass_if_late(edit self, now: MonotonicTime) {
