@@ -67,12 +67,18 @@ These hold for every call that returns. It isn't proved that nothing panics, but
 
 **Lowest first.** Once a piece is played, each clip that opens is overloaded by what's still beneath it, and no deeper clip is. That goes on until none is overloaded. Just those clips and what was beneath them leave the chain, and a clip that has opened never hangs again. The order of clips at the same depth is only tested.
 
-**Secrecy.** Take two tables whose games differ only in one clip's strength. From the deal on, and for as long as that clip is closed at both and the game goes on, every player but its owner is given exactly the same text to read. That holds whatever anyone types, refusals included, and whoever leaves, rejoins, tries to join or runs out of time.
+**Secrecy.** Take two tables whose games differ only in one clip's strength. From the deal on, and for as long as that clip is closed at both and the game goes on, every player but its owner is given exactly the same text to read. That holds whatever anyone types, including calls, their payments and refusals, and whoever leaves, rejoins, tries to join or runs out of time.
 - Each strength is a random draw of its own, made anew for each game.
 - A seat code is 16 random bytes. Rejoining only takes over the seat that has that code, and nobody joins a game that has begun.
-- Each connection gets an id of its own, and only plays for, boasts for and is handed the text of the seat that's found for that id.
+- Each connection gets an id of its own, and only plays, boasts and calls for, and is handed the text of, the seat that's found for that id.
 - The proof stops at the text that's queued for a seat. Finding a connection's table, writing to its socket, and keeping a seat code from other players are only tested. Nothing checks whether timing or a panic depends on a strength.
 - It covers the methods of a table that src/table_secrecy.stet lists, which today is all of them. It trusts the system's random numbers.
+
+**Calls.**
+- A call is accepted exactly when the rules allow it, for 2 points for each round left, and a boast can only be called once. Making one changes no score, no other call, and neither the turn nor its clock. A refused one changes nothing.
+- Each play pays and closes just those calls whose clips have opened or have been proved to bear more than was boasted, and the last play pays all the rest. So by the end of a game, every call has been paid exactly once.
+- Whoever was wrong about the clip's real strength pays the stake to whoever was right.
+- The number of rounds in a game, putting calls into words, and that every load a clip bears goes on its record are only tested.
 
 **Being cut off.**
 - Leaving a game and rejoining it change nothing in the game, and no turn is passed while it waits.
@@ -85,19 +91,20 @@ These hold for every call that returns. It isn't proved that nothing panics, but
 - A play is accepted exactly when the rules allow it. So no seat plays out of turn or picks up another's piece, and the seat to play can always pass. A refused play changes nothing.
 - A played piece hangs where its player said, and every other from what it did before, unless it's listed as having opened or fallen. Nothing ever hangs from a clip that isn't on the chain.
 - A turn ends with any play but a new clip that brings nothing down.
-- A score changes only by what's paid for falls, and at the end of each round, by what that player's charms earn. A charm earns more when it's deeper, but the amount is only tested.
+- A score changes only by what's paid for falls and calls, and at the end of each round, by what that player's charms and boasts earn. A charm earns more when it's deeper, but the amount is only tested.
+- A boast earns 2 points for a round just when, after that round's last play, its clip is on the chain with something beneath it, and hasn't been proved to bear more than was boasted. That goes for the last round too.
 
 ## What's only tested
 
-- **That the words are true.** In random games of 2 to 5 players, a scorekeeper who has only the text follows each play, fall, payment, proof and verdict, and is compared with the game. Pictures are read back into a plain model.
-- **Weights and earnings.** Random games are compared with that model.
+- **That the words are true.** In random games of 2 to 5 players, a scorekeeper who has only the text follows each play, fall, call, payment, proof and verdict, and is compared with the game. Pictures are read back into a plain model.
+- **Weights and earnings.** Random games, with boasts and calls, are compared with that model.
 - **Floods.** In random runs of connections, a seat never gets ahead of its limits on lines and arrivals. A player hears the table at once, whatever they're in the middle of sending.
 - **Clocks.** Random runs of cuts, rejoins, quits and strangers are compared each second with a plain model of when a turn is passed and how long a game waits.
-- **Slips.** A random line that begins as a command does gets an example of that command, with the player's own piece.
-- **The rest,** by examples: the reason given for a refusal, the order of turns, the number of rounds, parsing, wording, what each connection receives, and players who act at once. test/run.py plays 40 five-player games at once against the built server, and then deserts 1,001 more.
+- **Slips.** A random line that begins as a command does gets an example of that command, with the player's own piece, or a rival's for a call.
+- **The rest,** by examples: the reason given for a refusal, the order of turns, the number of rounds, parsing, wording, what each connection receives, and players who act at once. test/run.py plays 40 five-player games at once against the built server, full of boasts and calls, and then deserts 1,001 more.
 
 ## The code
 
-The rules are in src/piece, chain, strengths, boast and game. The words are in command, picture, narration and help. game_table joins those for one table, lobby holds the tables and times those that wait, pace limits each seat, and talk and outbox serve each connection.
+The rules are in src/piece, chain, strengths, boast, calls and game. The words are in command, picture, narration and help. game_table joins those for one table, lobby holds the tables and times those that wait, pace limits each seat, and talk and outbox serve each connection.
 
 The server runs nothing in these files, which are for the proofs. lowest_first, play_rules and table_mail define the terms that claims use. Secrecy is proved of falls in hidden_strength, of a game in game_secrecy, and of what players read in table_secrecy.
