@@ -101,7 +101,7 @@ These hold for every call that returns. It isn't proved that nothing panics, but
 - **Floods.** In random runs of connections, a seat never gets ahead of its limits on lines and arrivals. A player hears the table at once, whatever they're in the middle of sending.
 - **Clocks.** Random runs of cuts, rejoins, quits and strangers are compared each second with a plain model of when a turn is passed and how long a game waits.
 - **Slips.** A random line that begins as a command does gets an example of that command, with the player's own piece, or a rival's for a call.
-- **The rest,** by examples: the reason given for a refusal, the order of turns, the number of rounds, parsing, wording, what each connection receives, and players who act at once. test/run.py plays 40 five-player games at once against the built server, full of boasts and calls, and then deserts 1,001 more.
+- **The rest,** by examples: the reason given for a refusal, the order of turns, the number of rounds, parsing, wording, what each connection receives, and players who act at once. test/run.py plays 40 five-player games at once against the built server, full of boasts and calls, then one in which all 30 clips are called, and then deserts 1,001 more.
 
 ## The code
 

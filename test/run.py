@@ -81,19 +81,24 @@ async def play_table(number):
     assert not [line for client in clients for line in client.heard if line.startswith("!")]
 
     told, ending = "\n".join(clients[0].heard).split("The game is over")
-    strengths = {clip: int(grams) for clip, grams in re.findall(r" ([a-e][1-6]) (\d+)", ending)}
+    strengths = revealed_strengths(ending)
     assert len(strengths) == 6 * PLAYERS
     proofs = re.findall(r"(\w\d) bears (\d+)g", told)
     assert proofs and all(strengths[clip] >= int(grams) for clip, grams in proofs), told
     falls = re.findall(r"(\w\d) opens under (\d+)g. Its strength was (\d+)", told)
     for clip, load, strength in falls:
         assert int(load) > int(strength) == strengths[clip], told
-    check_calls(told, ending, strengths)
+    check_calls(told, ending)
     return len(falls)
 
 
-def check_calls(told, ending, strengths):
+def revealed_strengths(ending):
+    return {clip: int(grams) for clip, grams in re.findall(r" ([a-e][1-6]) (\d+)", ending)}
+
+
+def check_calls(told, ending):
     """Every call was paid just once, by whoever was wrong to whoever was right."""
+    strengths = revealed_strengths(ending)
     boasts = {clip: int(grams) for clip, grams in re.findall(r"boasts that (\w\d)'s strength is (\d+)", told)}
     owed = []
     for caller, owner, clip, stake in re.findall(r"(\w+) calls (\w+)'s bluff on (\w\d), for (\d+)", told):
@@ -101,6 +106,32 @@ def check_calls(told, ending, strengths):
         owed.append(f"{payer} pays {payee} {stake} points for the call on {clip}.")
     paid = [line for line in (told + ending).splitlines() if "for the call" in line]
     assert owed and sorted(paid) == sorted(owed), told + ending
+
+
+async def call_every_clip():
+    """Plays the game with the most calls there can be: all 30 clips are hooked, boasted of and called."""
+    clients = await fill_table(TABLES + MAX_WAITING + 1)
+    clients[0].send("start")
+    uncalled = []
+    for turn in range(10 * PLAYERS):
+        rounds_played = turn // PLAYERS
+        seat = (rounds_played + turn) % PLAYERS
+        client, letter = clients[seat], "abcde"[seat]
+        await client.read_until("Your turn")
+        for clip in [clip for clip in uncalled if clip[0] != letter]:
+            client.send(f"call {clip}")
+            uncalled.remove(clip)
+        if rounds_played < 6:
+            clip = f"{letter}{rounds_played + 1}"
+            client.send(f"hook {clip} on magnet\nboast {clip} 9")
+            uncalled.append(clip)
+        client.send("pass")
+
+    await clients[0].read_until("To play again")
+    told, ending = "\n".join(clients[0].heard).split("The game is over")
+    assert re.findall(r"Open calls: .*", told)[-1].count(" for ") == 6 * PLAYERS
+    assert re.findall(r"for the call on (\w\d)", ending) == list(revealed_strengths(ending))
+    check_calls(told, ending)
 
 
 async def knock(line):
@@ -134,6 +165,7 @@ async def desert_too_many():
 async def main():
     falls = await asyncio.wait_for(asyncio.gather(*map(play_table, range(TABLES))), 55)
     assert sum(falls) > 0
+    await asyncio.wait_for(call_every_clip(), 55)
     await asyncio.wait_for(desert_too_many(), 55)
 
 
