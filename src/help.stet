@@ -17,7 +17,7 @@ pub const commands = """
                         which can earn {boast_points} points a round
     call b2             bet that a rival's boast is a lie (on your turn),
                         for {stake_per_round} points for each round left
-    look                see the chain, your hand and the scores
+    look                see the chain, your hand, the open calls and the scores
     say TEXT            talk to the table
   Anywhere: help, rules, quit
   """
@@ -42,14 +42,18 @@ pub const rules = """
   clips above it. A boast earns {boast_points} points if its clip is on the chain with
   something beneath it, and the table can't yet tell that it's a lie. Only an
   exact boast is true, but the number makes no difference to what it earns.
+  The last round is paid before the strengths are revealed.
 
   On your turn you may call a boast about a rival's clip on the chain, unless
   it's known to be a lie or has been called before. You may call several, and
-  your turn goes on. A call bets that the boast is a lie, for {stake_per_round} points for each
-  round left, counting this one. It can't be taken back, and doesn't stop the
-  boast from earning. It's settled when the clip opens or bears more than was
-  boasted, or when the game ends. Then whoever was wrong pays the stake to
-  whoever was right, on top of any payment for a fall.
+  your turn goes on, with no more time. A call bets that the boast is a lie, for
+  {stake_per_round} points for each round left, counting this one. It can't be taken back, and
+  doesn't stop the boast from earning.
+
+  A call is settled when the clip opens or bears more than was boasted, or when
+  the game ends. Then whoever was wrong pays the stake to whoever was right, on
+  top of any payment for a fall. Until then it stays open, even if the clip
+  falls back to the hand or either player leaves.
 
   The highest score after the last round wins.
   """
