@@ -1,7 +1,7 @@
 # Notes
 
 ## Open questions
-- **Where should a call be paid if the game's very last play settles it?** Its line follows the verdict, wherever that's given. So if the clip opens, it comes before the last round is paid. If the clip is only proved to bear more, it comes after the strengths, since the last play has always left that verdict to them. The scores are the same either way.
+- **How should a forecast treat a call that's still open?** If all pass, the ending settles it by the clip's real strength. So exact figures would tell a rival whether the boast is true, which rules 3 and 13 forbid, and they outrank the ticket. A forecast therefore counts the calls on the asker's own clips, leaves out those on anyone else's, and names both on its second line. So while a call is open, two players can read different figures. The other choice is to leave every open call out, which gives everyone the same figures, but tells an owner less than they know.
 
 ## Rules that must always hold
 1. A clip's load is exactly the weight of everything beneath it.
@@ -18,6 +18,8 @@
 12. By the end of a game, every call has been paid exactly once, by whoever was wrong to whoever was right.
 13. No call, refusal or payment tells anyone more of my clip's strength than they could already tell.
 14. My score changes only by falls, charms, boasts and calls, each just as the rules say.
+15. A forecast never misleads me about how the game would end if we all passed. Its figures are those final scores, but for the open calls that it says it leaves out.
+16. Asking for a forecast changes nothing in the game, and gives nobody more time.
 
 ## Other rules that a player would notice
 - A name, of a player or a table, is 1 to 16 ASCII letters and digits. Case is ignored everywhere but in chat.
@@ -29,6 +31,7 @@
 - While any calls are open, a player's view lists them just above the scores, in order of clip.
 - Each call's payment is told just after its verdict. At the game's end they come after the strengths and before the final scores, in order of clip.
 - A call stays open if its clip falls back to the hand, if either player is cut off or quits, and while the game waits. A game that nobody returns to has no ending, so its calls go with it.
+- A forecast has a second line just when some call is open. It lists the calls that are left out and then those that are counted, each in order of clip. A call on a rival's boast of 16 is left out even if the clip has borne 16g, since that boast isn't called true yet.
 - `hook` and `hang` mean the same, and the `on` or `to` may be left out.
 - A refusal begins with `!`, and chat with `<name>`. Chat that holds a control character is refused.
 - If a seated player's line begins with the word `hook`, `hang`, `move`, `boast`, `call` or `say` and can't be understood, the refusal is one line with an example of that command, which names the player's own first clip if it needs one, or for `call`, a rival's. For `boast` it also gives the range, and for `say` it says that chat can't be empty or hold control characters.
@@ -53,3 +56,4 @@
 - A restart ends every game, including those that are waiting.
 - A cut counts from when the server notices it, which takes minutes if a network drops silently. Until then the player counts as connected, so their turns run out as usual, and the game doesn't wait.
 - There's no share of the waiting places for each address, so one client can fill all 1,000.
+- If the game's very last play settles a call, its line follows the verdict, wherever that's given. So if the clip opens, it comes before the last round is paid. If the clip is only proved to bear more, it comes after the strengths.
