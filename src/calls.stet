@@ -25,8 +25,7 @@ pub fn Game.call_bluff(edit self, seat: Seat, clip: Clip) -> Call fails Refusal 
   }
 
   if @refusal_to_call(seat, clip) is some(reason) { fail reason }
-  rounds_left = rounds_for(@players) - @rounds_played()
-  call = Call { clip, caller: seat, stake: stake_per_round * rounds_left }
+  call = Call { clip, caller: seat, stake: stake_per_round * @rounds_left() }
   @open_calls.push(call)
   call
 }

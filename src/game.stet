@@ -1,5 +1,5 @@
 // The rules of one game: whose turn it is, what they may do, and what it scores.
-part calls, game_secrecy, play_rules
+part calls, forecast, game_secrecy, play_rules
 
 import ./boast { Verdict }
 import ./chain { Chain, Holder }
@@ -93,6 +93,9 @@ pub fn Game.seen_by(self, viewer: Seat?) -> Game {
 pub fn Game.is_over(self) -> Bool { @strengths.is_revealed }
 
 pub fn Game.rounds_played(self) -> Int { @turns_taken / @players }
+
+// This counts the current round, which hasn't been paid yet.
+fn Game.rounds_left(self) -> Int { rounds_for(@players) - @rounds_played() }
 
 pub fn Game.seat_to_play(self) -> Seat { (@rounds_played() + @turns_taken) % @players }
 

@@ -107,6 +107,10 @@ test "a whole game agrees with the plain model" (
       }
     }
 
+    asker = rng.below(players)
+    expect current.forecast(asker).scores
+      == plain.forecast(deal, scores, rounds - turns / players, asker)
+
     play = random_play(current, edit rng)
     falls = current.play(seat, play).falls
 
@@ -169,4 +173,14 @@ test "the last round pays a lie that only the ending shows, but not one that its
   while current.turns_taken < 15 { _ = current.play(current.seat_to_play(), :pass) }
   expect current.play(ann, last_play).earnings is some(paid) and paid[..] == earnings[..]
   expect current.is_over()
+}
+
+test "a forecast counts a call for its clip's owner, and leaves it out for a rival" {
+  (boasted, for_ann) = each((5, [56, -16]), (9, [24, 16]))
+  var current = opening()
+  current.boast(ann, a1, boasted)
+  call = current.call_bluff(bob, a1)
+  expect current.forecast(ann)
+    == Forecast { scores: copy for_ann[..], counted: [call], left_out: [] }
+  expect current.forecast(bob) == Forecast { scores: [40, 0], counted: [], left_out: [call] }
 }

@@ -81,6 +81,18 @@ pub fn Model.allows_call(self, caller: Int, clip: Clip) -> Bool {
     and not @calls.has(clip)
 }
 
+// The scores once everyone has passed for these rounds, and the calls on the asker's clips are
+// paid.
+pub fn Model.forecast(self, deal: Deal, scores: [Int], rounds: Int, asker: Int) -> List<Int> {
+  var ending = copy self, final = copy scores
+  for _ in 0..rounds {
+    for seat in 0..final.size { final[seat] += @earnings(seat) }
+  }
+
+  ending.pay_calls(deal, @calls.keys().filter(clip => clip.owner == asker), edit final)
+  final
+}
+
 // Pays each call that has yet to be paid, if its clip is among those whose strengths have just been
 // shown, or has borne more than was boasted.
 pub fn Model.pay_calls(edit self, deal: Deal, shown: [Clip], edit scores: [Int]) {
