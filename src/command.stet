@@ -26,6 +26,7 @@ pub type Command =
   | boast(Clip, Strength)
   | call(Clip)
   | look
+  | forecast
   | say(Text)
   | help
   | rules
@@ -53,6 +54,7 @@ pub fn parse(line: Str, seat: Seat) -> Command? {
       :boast(try Clip.from_label(label), try Strength.of(try grams.to_int()))
     ["call", label] => :call(try Clip.from_label(label))
     ["look"] => :look
+    ["forecast"] => :forecast
     ["say", _, ..] => :say(try printable(line.trim()["say".size..].trim()))
     ["help"] => :help
     ["rules"] => :rules

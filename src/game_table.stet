@@ -173,6 +173,7 @@ fn GameTable.obey(edit self, seat: Seat, request: Command, now: MonotonicTime) {
     :boast(clip, boasted) => @boast(seat, clip, boasted)
     :call(clip) => @call_bluff(seat, clip)
     :look => @look(seat)
+    :forecast => @forecast(seat)
     :say(text) => @announce("<{@players[seat].name}> {text}")
     :help => @tell(seat, help.commands)
     :rules => @tell(seat, help.rules)
@@ -195,6 +196,11 @@ fn GameTable.look(edit self, seat: Seat) {
 fn overview(names: [Text], seen: Game, seat: Seat) -> Text {
   view = picture.draw(seen, names, seat)
   "{narration.round_heading(seen)}\n{view}\n{narration.turn_line(names, seen)}"
+}
+
+fn GameTable.forecast(edit self, seat: Seat) {
+  current = @game else fail Refusal.no_game
+  @tell(seat, picture.forecast(current.seen_by(seat), @names(), seat))
 }
 
 fn GameTable.quit(edit self, seat: Seat) {

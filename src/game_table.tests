@@ -162,15 +162,19 @@ test "a boast earns 2 points a round, to the very end" {
   expect table.pass_to_end(bob).contains("Final scores: ann 32, bob 0\n")
 }
 
-// The sender reads just the reason, the others read nothing, and nothing changes.
-fn GameTable.expect_refusal(edit self, seat: Seat, line: Str, reason: Str) {
+// The sender reads just the reply, the others read nothing, and nothing changes.
+fn GameTable.expect_reply(edit self, seat: Seat, line: Str, reply: Str) {
   for listener in 0..@players.size {
     if @has_output(listener) { _ = @take_output(listener) }
   }
 
   before = copy self
-  expect @after(seat, [line]) == "! {reason}\n"
+  expect @after(seat, [line]) == "{reply}\n"
   expect self == before
+}
+
+fn GameTable.expect_refusal(edit self, seat: Seat, line: Str, reason: Str) {
+  @expect_reply(seat, line, "! {reason}")
 }
 
 test "a call is announced, and leaves the turn and the scores as they were" {
@@ -325,6 +329,98 @@ test "a call that the last play settles is paid after its verdict, and the rest 
     {after_strengths}ann pays bob 12 points for the call on b1.
     Final scores:
     """)
+}
+
+// Both ann and bob are given these figures, on one line.
+fn GameTable.expect_forecast(edit self, figures: Str) {
+  for seat in [ann, bob] { @expect_reply(seat, "forecast", "On course for: {figures}") }
+}
+
+test "a forecast is the same on every turn that's passed, and gives the final scores" {
+  var table = table_with(2, deal_of([(a1, 7)]))
+  _ = table.after(ann, ["hook a1 on magnet", "hang bell on a1"])
+  table.expect_forecast("ann 16, bob 0")
+  table.hear(ann, "boast a1 7")
+  while table.game?.seat_to_play() is some(seat) {
+    table.expect_forecast("ann 32, bob 0")
+    table.hear(seat, "pass")
+  }
+
+  expect table.take_output(ann).text.contains("Final scores: ann 32, bob 0\n")
+}
+
+test "a forecast follows each play, and a fall" {
+  (strength, scores, figures) =
+    each((12, "ann 3, bob 4", "ann 24, bob 88"), (7, "ann 13, bob -6", "ann 13, bob -6"))
+  var table = table_with(2, deal_of([(a1, strength), (b1, 9)]))
+  _ = table.after(ann, ["hook a1 on magnet", "hang key on a1"])
+  table.hear(bob, "hook b1 on a1")
+  table.expect_forecast("ann 24, bob 0")
+  expect table.after(bob, ["hang bell on b1"]).contains("Scores: ann 3, bob 4\n")
+  table.expect_forecast("ann 24, bob 32")
+  expect table.after(bob, ["hang anchor on b1", "look"]).contains("Scores: {scores}\n")
+  table.expect_forecast(figures)
+}
+
+test "a forecast counts a settled call once, and nothing for a boast that's known to be a lie" {
+  var table = after_opening(12, boasted: 3)
+  expect table.after(bob, ["call a1", "hang key on a1"]).contains("Scores: ann -14, bob 19\n")
+  table.expect_forecast("ann 0, bob 40")
+}
+
+test "a forecast lists a player who has quit, and counts nine rounds for three" {
+  cy = 2
+  var table = table_with(3, deal_of([(a1, 12)]))
+  _ = table.after(ann, ["hook a1 on magnet", "pass"])
+  table.hear(bob, "pass")
+  _ = table.after(cy, ["hang key on a1", "quit"])
+  table.leave(cy, Clock.monotonic())
+  table.expect_forecast("ann 0, bob 0, cy 27")
+}
+
+test "a forecast tells a rival that it leaves out an open call, and not who would win it" {
+  (strength, final) = each((7, "ann 16, bob 16"), (14, "ann 48, bob -16"))
+  var table = after_opening(strength)
+  table.hear(bob, "call a1")
+  table.expect_reply(
+    bob,
+    "forecast",
+    """
+      On course for: ann 32, bob 0
+      Calls left out, since they depend on a rival's secret: bob on a1 for 16.
+      """,
+  )
+  table.expect_reply(
+    ann,
+    "forecast",
+    """
+      On course for: {final}
+      Calls counted, since you know your own clips: bob on a1 for 16.
+      """,
+  )
+  expect table.pass_to_end(bob).contains("Final scores: {final}\n")
+}
+
+test "a forecast names all the open calls on one line, in order of clip" {
+  var table = with_three_calls(deal_of([(a1, 9)]))
+  left_out = "Calls left out, since they depend on a rival's secret: ann on b1 for 12."
+  counted = "Calls counted, since you know your own clips: bob on a1 for 12, bob on a2 for 14."
+  table.expect_reply(ann, "forecast", "On course for: ann 12, bob 2\n{left_out} {counted}")
+}
+
+test "a forecast leaves out a call on a rival's boast of 16, even once the clip has borne 16g" {
+  var table = after_opening(16, boasted: 16)
+  _ = table.after(bob, ["call a1", "hang anchor on a1", "hang key on a1"])
+  _ = table.after(ann, ["hang anchor on a1", "hang key on a1"])
+  table.expect_reply(
+    bob,
+    "forecast",
+    """
+      On course for: ann 78, bob 53
+      Calls left out, since they depend on a rival's secret: bob on a1 for 16.
+      """,
+  )
+  expect table.pass_to_end(bob).contains("Final scores: ann 94, bob 37\n")
 }
 
 fn line_for(play: Play) -> Text {

@@ -688,3 +688,51 @@ test "when rivals call a boast at once, just one call is taken" with scenarios {
     expect heard.count(" calls ann's bluff") == 1 and heard.contains("calls: bob on a1 for 16\n")
   })
 }
+
+test "a forecast is only read by whoever asked, and is refused as a look is" with scenarios {
+  with_server(() => {
+    expect send("one", "forecast") == send("two", "look")
+    expect write_bytes("three", "forecast\n", 1s).is_closed()
+    seat(["ann", "bob"])
+    no_game = send("ann", "look")
+    expect no_game.starts_with("! No game") and send("ann", "forecast") == no_game
+
+    _ = send("ann", "start")
+    _ = receive("bob")
+    expect send("bob", "FORECAST") == "On course for: ann 0, bob 0\n"
+    for more in ["now", "a1 magnet", "a1 on magnet"] {
+      expect send("bob", "forecast {more}") == send("bob", "look {more}")
+    }
+
+    expect receive("ann") == ""
+    _ = send("ann", "pass")
+    for turn in 0..7 { _ = send(["bob", "ann"][turn % 2], "pass\npass") }
+    expect send("ann", "pass").contains("The game is over.")
+    expect send("ann", "forecast") == no_game
+  })
+}
+
+test "a forecast buys no time" with scenarios {
+  with_game_at_den(_ => {
+    began = checkpoint()
+    _ = send("ann", "pass")
+    wait(100s)
+    expect send("bob", "forecast").ends_with("\nOn course for: ann 0, bob 0\n")
+    _ = write_bytes_until("bob", "", 5m, reply => reply.contains("bob passes."))
+    expect 120s <= time_since(began) - 100ms <= 121s
+  })
+}
+
+test "when everyone asks for a forecast as turns are passed, each reads just their own"
+    with scenarios {
+  with_server(() => {
+    seat(["ann", "bob", "cy"])
+    _ = send("ann", "start\nhook a1 on magnet\nhang bell on a1")
+    lines = "forecast\npass\nforecast\npass\nforecast"
+    replies = simulate(only: [], () => tasks.map(["ann", "bob", "cy"], name => send(name, lines)))
+    for reply in replies {
+      expect reply.count("On course") == 3
+      expect reply.count("On course for: ann 18, bob 0, cy 0\n") == 3
+    }
+  })
+}

@@ -1,7 +1,7 @@
 // Draws a game as one player sees it. `names` has the players' names, by seat.
 import unicode
 import ./chain { Holder }
-import ./game { Call, Game }
+import ./game { Call, Forecast, Game }
 import ./piece { Clip, Piece, Seat }
 import ./strengths
 
@@ -18,11 +18,30 @@ pub fn draw(current: Game, names: [Text], viewer: Seat) -> Text {
 }
 
 fn calls_line(names: [Text], open_calls: [Call]) -> Text {
-  if open_calls.is_empty() { return "" }
-  items = open_calls
+  if open_calls.is_empty() { "" } else { "Open calls: {by_clip(names, open_calls)}\n" }
+}
+
+// While any calls are open, a second line says which of them the figures count.
+pub fn forecast(current: Game, names: [Text], viewer: Seat) -> Text {
+  Forecast { scores, counted, left_out } = current.forecast(viewer)
+  var notes = List<Text>()
+  if not left_out.is_empty() {
+    notes.push("Calls left out, since they depend on a rival's secret: {by_clip(names, left_out)}.")
+  }
+
+  if not counted.is_empty() {
+    notes.push("Calls counted, since you know your own clips: {by_clip(names, counted)}.")
+  }
+
+  figures = "On course for: {by_player(names, scores)}"
+  if notes.is_empty() { figures } else { "{figures}\n{notes.join(" ")}" }
+}
+
+fn by_clip(names: [Text], calls: [Call]) -> Text {
+  calls
     .sorted_by(call => call.clip.label())
     .map(call => "{names[call.caller]} on {call.clip.label()} for {call.stake}")
-  "Open calls: {items.join(", ")}\n"
+    .join(", ")
 }
 
 pub fn by_player(names: [Text], points: [Int]) -> Text {
