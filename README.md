@@ -34,6 +34,7 @@ Each player connects with any line-by-line client, such as `nc 127.0.0.1 9000`, 
 | `boast a1 12` | claim a strength |
 | `call b2` | bet that a rival's boast is a lie |
 | `look` | see the chain, your hand, the open calls and the scores |
+| `forecast` | see the final scores if every turn from here is passed |
 | `say trust me` | talk to the table |
 | `rejoin main CODE` | return to a game, with the code that you were given on joining |
 | `help`, `rules`, `quit` | see the commands, see the rules, or leave |
@@ -58,6 +59,11 @@ He types `hang anchor on b1`:
 If he had typed `call a1` first, in this second round, the next line would be:
 
     ann pays bob 14 points for the call on a1.
+
+To see who's really ahead, type `forecast` at any time in a game. Only you read the answer. It adds what each player would earn in every round that's left, counting this one. An open call is counted if it's on your own clip. One on a rival's clip is left out, since who wins it is their secret, and a second line says so. Had bob typed `forecast` just after that call, he'd have read:
+
+    On course for: ann 40, bob 32
+    Calls left out, since they depend on a rival's secret: bob on a1 for 14.
 
 ## What's proved
 

@@ -126,7 +126,16 @@ test "the example in README.md" {
     """)
   (calls, next_line) =
     each(("", "It's ann's turn."), ("call a1", "ann pays bob 14 points for the call on a1."))
-  expect table.after(bob, [calls, "hang anchor on b1"]).starts_with("""
+  table.hear(bob, calls)
+  if calls != "" {
+    expect table.after(bob, ["forecast"]) == """
+      On course for: ann 40, bob 32
+      Calls left out, since they depend on a rival's secret: bob on a1 for 14.
+
+      """
+  }
+
+  expect table.after(bob, ["hang anchor on b1"]).starts_with("""
     bob hangs the anchor on bob's b1.
     SNAP! ann's a1 opens under 10g. Its strength was 7.
       What fell: ann's key, bob's b1, bob's bell, bob's anchor.

@@ -18,6 +18,7 @@ pub const commands = """
     call b2             bet that a rival's boast is a lie (on your turn),
                         for {stake_per_round} points for each round left
     look                see the chain, your hand, the open calls and the scores
+    forecast            see the final scores if every turn from here is passed
     say TEXT            talk to the table
   Anywhere: help, rules, quit
   """

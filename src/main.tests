@@ -290,6 +290,7 @@ test "the help and the rules can be read with or without a seat" with scenarios 
     expect send("ann", "help").contains("hook a1 on magnet")
     expect send("ann", "rules").contains("bead 1g, bell 2g, key 3g, anchor 4g")
     expect send("ann", "help").contains("call b2")
+    expect send("ann", "help").contains("  forecast  ")
     rules = send("ann", "rules")
     expect rules.contains("A boast earns 2 points") and rules.contains("A call bets that")
   })
