@@ -516,6 +516,42 @@ test "all that a table is told in a whole game is true, and adds up to the score
       .map(seat => Int(seat))
 }
 
+// The final scores that a forecast's words promise, given what the ending says of each call that
+// they leave out. None of those may be on the reader's own clip.
+fn promised_scores(forecast: Str, reader: Seat, ending: Str) -> List<Int> {
+  figures = forecast.cut('\n').0.strip_prefix("On course for: ") else panic("not a forecast")
+  var scores = scorekeeper.by_seat(figures)
+  left_out = forecast.cut_text("a rival's secret: ").1 else return scores
+  for item in left_out.cut('.').0.split_text(", ") {
+    [caller, "on", label, "for", stake] = item.words().list() else panic("not a call")
+    owner = Clip.from_label(label)?.owner else panic("not a clip")
+    expect owner != reader
+    has_won = ending.contains("{names[owner]} pays {caller} {stake} points for the call on {label}")
+    winnings = (stake.to_int() else panic("not a stake")) * if has_won { 1 } else { -1 }
+    scores[names.find_where(name => name == caller) else panic("no such name")] += winnings
+    scores[owner] -= winnings
+  }
+
+  scores
+}
+
+test "every forecast comes true if all pass, but for the calls that it says it leaves out" (
+  players: PlayerCount,
+  deal: strengths.Deal,
+  seed: u32,
+) {
+  var rng = random.new(seed), table = table_with(players, deal)
+  script = random_script(players, deal, edit rng).0
+  for (seat, line) in script.first_items(rng.between(0, script.size)) { table.hear(seat, line) }
+  forecasts = List.filled_by(players, seat => table.after(seat, ["forecast"]))
+  ending = table.pass_to_end(ann)
+  final = (ending.cut_text("Final scores: ").1 else panic("no ending")).cut('\n').0
+  for seat, forecast in forecasts {
+    expect promised_scores(forecast, seat, ending) == scorekeeper.by_seat(final)
+    expect forecast.lines().size == if ending.contains("for the call") { 2 } else { 1 }
+  }
+}
+
 // Plays all but the last turn of a game at random. Returns who typed what, and where that led.
 fn random_script(
   players: PlayerCount,
@@ -571,7 +607,9 @@ test "a player reads exactly the same, whatever strengths their rivals' closed c
   }
 
   expect table.game?.chain == played.chain
-  expect table.after(viewer, ["look"]) == other.after(viewer, ["look"])
+  for line in ["look", "forecast"] {
+    expect table.after(viewer, [line]) == other.after(viewer, [line])
+  }
 }
 
 // Anything that can happen at a table during a game.
@@ -611,6 +649,7 @@ fn random_act(current: Game, edit rng: random.Rng) -> Act {
     :types(seat, "move {clip.label()} to {holder.label()}"),
     :types(seat, "hang anchor on {holder.label()}"),
     :types(seat, ["look", "start", "say hi", "help", "rules", "dance", "hook"][rng.below(7)]),
+    :types(seat, "forecast"),
     :leaves(seat),
     :rejoins(names[rng.below(names.size)], rng.between(10, 1000)),
     :joins,

@@ -107,7 +107,7 @@ fn Notes.hear_revealed(edit self, name: Str, item: Str) {
 }
 
 // Reads "ann 3, bob -4".
-fn by_seat(text: Str) -> List<Int> {
+pub fn by_seat(text: Str) -> List<Int> {
   var points = List<Int>()
   for item in text.split_text(", ") {
     [name, amount] = item.words().list() else panic("not a score")

@@ -125,6 +125,9 @@ async def call_every_clip():
             clip = f"{letter}{rounds_played + 1}"
             client.send(f"hook {clip} on magnet\nboast {clip} 9")
             uncalled.append(clip)
+        if turn == 10 * PLAYERS - 1:
+            client.send("forecast")
+            forecast = (await client.read_until("Calls left out"))[-2:]
         client.send("pass")
 
     await clients[0].read_until("To play again")
@@ -132,6 +135,19 @@ async def call_every_clip():
     assert re.findall(r"Open calls: .*", told)[-1].count(" for ") == 6 * PLAYERS
     assert re.findall(r"for the call on (\w\d)", ending) == list(revealed_strengths(ending))
     check_calls(told, ending)
+    check_forecast(*forecast, ending)
+
+
+def check_forecast(figures, note, ending):
+    """A forecast of 30 calls counts its reader's six, and with the rest gives the final scores."""
+    left_out, counted = (re.findall(r" on (\w\d) for", part) for part in note.split("Calls counted"))
+    assert len(counted) == 6 and sorted(left_out + counted) == list(revealed_strengths(ending))
+    scores = {name: int(points) for name, points in re.findall(r"(\w+) (-?\d+)", figures)}
+    for payer, payee, stake, clip in re.findall(r"(\w+) pays (\w+) (\d+) points for the call on (\w\d)", ending):
+        if clip in left_out:
+            scores[payer] -= int(stake)
+            scores[payee] += int(stake)
+    assert f"Final scores: {', '.join(f'{name} {points}' for name, points in scores.items())}\n" in ending
 
 
 async def knock(line):
