@@ -155,6 +155,12 @@ pub fn GameTable.run(edit self, seat: Seat, line: Str, now: MonotonicTime) {
   // The lobby relies on this, since it only looks for a deserted table when someone leaves.
   claim if not (old self).is_deserted() { not @is_deserted() }
 
+  // Asking for a forecast changes neither the game, the turn's clock nor what anyone else reads.
+  claim if command.parse(line, seat) is some(:forecast) {
+    @only_heard_since(old self)
+      and every at, player in old @players { at == seat or @players[at].mail() == player.mail() }
+  }
+
   if line.is_blank() { return }
   request = command.parse(line, seat)
     else return @refuse(seat, help.hint_for(line, seat) else Refusal.bad_command.message)
@@ -199,6 +205,13 @@ fn overview(names: [Text], seen: Game, seat: Seat) -> Text {
 }
 
 fn GameTable.forecast(edit self, seat: Seat) {
+  // Only that seat reads it, and it's written from their view.
+  claim if old @game is some(current) {
+    succeeds and @has_told(old self, seat, picture.forecast(current.seen_by(seat), @names(), seat))
+  } else {
+    fails and identical(self, old self)
+  }
+
   current = @game else fail Refusal.no_game
   @tell(seat, picture.forecast(current.seen_by(seat), @names(), seat))
 }

@@ -85,6 +85,7 @@ pub fn Twins.run(edit self, seat: Seat, line: Str, now: MonotonicTime) {
   // The search is much shorter if these commands are taken one at a time.
   prove if command.parse(line, seat) is none { @look_alike() }
   prove if command.parse(line, seat) is some(:look) { @look_alike() }
+  prove if command.parse(line, seat) is some(:forecast) { @look_alike() }
   prove if command.parse(line, seat) is some(:say(_)) { @look_alike() }
   prove if command.parse(line, seat) is some(:help | :rules) { @look_alike() }
   prove if command.parse(line, seat) is some(:boast(_, _)) { @look_alike() }
