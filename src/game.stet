@@ -55,6 +55,9 @@ pub type Game {
   claim @strengths.can_bear(@chain)
   claim every clip in @strengths.opened { not @chain.has(:clip(clip)) }
 
+  // The table has seen each clip bear the load that it has now.
+  claim @strengths.has_noted(@chain)
+
   // Each open call is on a rival's boast, and no boast has two.
   claim every call in @open_calls { @boasts.has(call.clip) and call.caller != call.clip.owner }
   claim every at, call in @open_calls {
@@ -196,6 +199,13 @@ pub fn Game.play(edit self, seat: Seat, play: Play) -> Outcome fails Refusal {
   // The game can't get stuck, since whoever's turn it is can always end it.
   claim if play is :pass and seat == (old self).seat_to_play() and not (old self).is_over() {
     succeeds and @turns_taken == old @turns_taken + 1
+  }
+
+  // A pass brings nothing down, moves nothing and proves nothing new.
+  claim if succeeds and play is :pass {
+    result.falls.is_empty() and identical(@chain, old @chain) and every clip: Clip {
+      @strengths.proven_minimum(clip) == (old @strengths).proven_minimum(clip)
+    }
   }
 
   // A play that the rules allow is never refused, and no other is accepted.

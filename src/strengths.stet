@@ -116,6 +116,13 @@ pub spec fn Strengths.can_bear(self, hanging: Chain) -> Bool {
   every clip: Clip { not is_overloaded(@deal, hanging, clip) }
 }
 
+// Each clip on the chain has proved that it bears the load that it has now.
+pub spec fn Strengths.has_noted(self, hanging: Chain) -> Bool {
+  every clip: Clip {
+    if hanging.has(:clip(clip)) { hanging.load(clip) <= @proven_minimum(clip) }
+  }
+}
+
 spec fn is_lowest_overloaded(deal: Deal, hanging: Chain, clip: Clip) -> Bool {
   is_overloaded(deal, hanging, clip) and every other: Clip {
     if is_overloaded(deal, hanging, other) {
@@ -169,6 +176,12 @@ pub fn Strengths.settle(edit self, edit hanging: Chain) -> List<Fall> {
   // What a clip has proved stays proved.
   claim every clip: Clip { @proven_minimum(clip) >= (old self).proven_minimum(clip) }
 
+  // The loads that are left go on record, so settling the same chain again proves nothing new.
+  claim @has_noted(hanging)
+  claim if (old self).can_bear(old hanging) and (old self).has_noted(old hanging) {
+    every clip: Clip { @proven_minimum(clip) == (old self).proven_minimum(clip) }
+  }
+
   // For the proof of secrecy, this says all that it does, a step at a time.
   claim has_settled(old self, old hanging, self, hanging, result)
 
@@ -177,6 +190,7 @@ pub fn Strengths.settle(edit self, edit hanging: Chain) -> List<Fall> {
     invariant is_remainder(hanging, old hanging, falls)
     invariant every at, fall in falls { is_next_fall(@deal, old hanging, falls[..at], fall) }
     invariant @deal == old @deal
+    invariant if falls.is_empty() { identical(@most_held, old @most_held) }
     invariant every other: Clip { @proven_minimum(other) >= (old self).proven_minimum(other) }
     invariant is_reached(old self, old hanging, self, hanging, falls)
 
@@ -258,6 +272,12 @@ fn with_loads(take most_held: Map<Clip, Int>, hanging: Chain, clips: [Clip]) -> 
 
   claim every clip: Clip {
     (result.get(clip) else weakest) >= (most_held.get(clip) else weakest)
+  }
+
+  claim every clip: Clip {
+    held = most_held.get(clip) else weakest
+    (result.get(clip) else weakest)
+      == if clips.has(clip) { max(held, hanging.load(clip)) } else { held }
   }
 
   var raised = most_held
