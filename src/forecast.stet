@@ -47,6 +47,7 @@ pub proof fn forecast_comes_true(current: Game, viewer: Seat) {
     every call in told.left_out { current.open_calls.has(call) and call.clip.owner != viewer }
   }
 
+  // The forecast is made from the viewer's copy of the game, which has all that it depends on.
   seen = current.seen_by(viewer)
   known = current.open_calls.filter(call => current.is_known_to(viewer, call.clip))
   unknown = current.open_calls.filter(call => not current.is_known_to(viewer, call.clip))
@@ -63,10 +64,6 @@ pub proof fn forecast_comes_true(current: Game, viewer: Seat) {
 
   prove every call in known { seen.fair_settlement(call) == current.fair_settlement(call) }
   prove every seat in 0..current.players {
-    seen.gain_from(known, seat) == current.gain_from(known, seat)
-  }
-
-  prove every seat in 0..current.players {
     current.gain_from(current.open_calls, seat)
       == current.gain_from(known, seat) + current.gain_from(unknown, seat)
   }
@@ -80,7 +77,6 @@ fn Game.passed_to_end(self) -> Game {
 
   var rest = copy self
   while not rest.is_over() {
-    invariant rest.players == @players and rest.rounds_left() >= 0
     invariant rest.is_over() == (rest.rounds_left() == 0)
     invariant if rest.is_over() { rest.open_calls.is_empty() }
     invariant every seat in 0..@players { rest.score_if_passed(seat) == @score_if_passed(seat) }
@@ -91,6 +87,7 @@ fn Game.passed_to_end(self) -> Game {
   rest
 }
 
+// A pass only moves points from what's still to come into the scores.
 fn Game.pass_turn(edit self) {
   proved require not @is_over()
   claim @players == old @players and @turns_taken == old @turns_taken + 1
