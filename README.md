@@ -73,7 +73,7 @@ These hold for every call that returns. It isn't proved that nothing panics, but
 
 **Lowest first.** Once a piece is played, each clip that opens is overloaded by what's still beneath it, and no deeper clip is. That goes on until none is overloaded. Just those clips and what was beneath them leave the chain, and a clip that has opened never hangs again. The order of clips at the same depth is only tested.
 
-**Secrecy.** Take two tables whose games differ only in one clip's strength. From the deal on, and for as long as that clip is closed at both and the game goes on, every player but its owner is given exactly the same text to read. That holds whatever anyone types, including calls, their payments and refusals, and whoever leaves, rejoins, tries to join or runs out of time.
+**Secrecy.** Take two tables whose games differ only in one clip's strength. From the deal on, and for as long as that clip is closed at both and the game goes on, every player but its owner is given exactly the same text to read. That holds whatever anyone types, including forecasts, calls, their payments and refusals, and whoever leaves, rejoins, tries to join or runs out of time.
 - Each strength is a random draw of its own, made anew for each game.
 - A seat code is 16 random bytes. Rejoining only takes over the seat that has that code, and nobody joins a game that has begun.
 - Each connection gets an id of its own, and only plays, boasts and calls for, and is handed the text of, the seat that's found for that id.
@@ -84,7 +84,12 @@ These hold for every call that returns. It isn't proved that nothing panics, but
 - A call is accepted exactly when the rules allow it, for 2 points for each round left, and a boast can only be called once. Making one changes no score, no other call, and neither the turn nor its clock. A refused one changes nothing.
 - Each play pays and closes just those calls whose clips have opened or have been proved to bear more than was boasted, and the last play pays all the rest. So by the end of a game, every call has been paid exactly once.
 - Whoever was wrong about the clip's real strength pays the stake to whoever was right.
-- The number of rounds in a game, putting calls into words, and that every load a clip bears goes on its record are only tested.
+- The number of rounds in a game, putting calls into words, and that a clip's load goes on its record when it falls unopened are only tested.
+
+**Forecasts.**
+- A forecast's figures are the final scores that passing every turn would really give, apart from the payments for the calls that it lists as left out. Those are only ever open calls on a rival's clip, so with none of those, it's exact.
+- Asking for one changes neither the game, the turn's clock nor any seat, and nobody else is sent anything.
+- Putting the figures and the calls into words is only tested.
 
 **Being cut off.**
 - Leaving a game and rejoining it change nothing in the game, and no turn is passed while it waits.
@@ -104,13 +109,14 @@ These hold for every call that returns. It isn't proved that nothing panics, but
 
 - **That the words are true.** In random games of 2 to 5 players, a scorekeeper who has only the text follows each play, fall, call, payment, proof and verdict, and is compared with the game. Pictures are read back into a plain model.
 - **Weights and earnings.** Random games, with boasts and calls, are compared with that model.
+- **The words of a forecast.** At a random point in a random game, each player's forecast is read back from its text, and compared with the ending once all have passed.
 - **Floods.** In random runs of connections, a seat never gets ahead of its limits on lines and arrivals. A player hears the table at once, whatever they're in the middle of sending.
 - **Clocks.** Random runs of cuts, rejoins, quits and strangers are compared each second with a plain model of when a turn is passed and how long a game waits.
 - **Slips.** A random line that begins as a command does gets an example of that command, with the player's own piece, or a rival's for a call.
-- **The rest,** by examples: the reason given for a refusal, the order of turns, the number of rounds, parsing, wording, what each connection receives, and players who act at once. test/run.py plays 40 five-player games at once against the built server, full of boasts and calls, then one in which all 30 clips are called, and then deserts 1,001 more.
+- **The rest,** by examples: the reason given for a refusal, the order of turns, the number of rounds, parsing, wording, what each connection receives, and players who act at once. test/run.py plays 40 five-player games at once against the built server, full of boasts and calls, then one in which all 30 clips are called and a forecast names every call, and then deserts 1,001 more.
 
 ## The code
 
-The rules are in src/piece, chain, strengths, boast, calls and game. The words are in command, picture, narration and help. game_table joins those for one table, lobby holds the tables and times those that wait, pace limits each seat, and talk and outbox serve each connection.
+The rules are in src/piece, chain, strengths, boast, calls, forecast and game. The words are in command, picture, narration and help. game_table joins those for one table, lobby holds the tables and times those that wait, pace limits each seat, and talk and outbox serve each connection.
 
 The server runs nothing in these files, which are for the proofs. lowest_first, play_rules and table_mail define the terms that claims use. Secrecy is proved of falls in hidden_strength, of a game in game_secrecy, and of what players read in table_secrecy.
