@@ -67,43 +67,49 @@ To see who's really ahead, type `forecast` at any time in a game. Only you read 
 
 ## What's proved
 
-These hold for every call that returns. It isn't proved that nothing panics, but a panic in a command leaves the game as it was, and only ends that connection.
+The rules below are proved, but they rely on a few things that are only tested:
+- Turning a typed line into the right action, and putting the result into words. Secrecy is the exception: it's proved from the line that's typed to the text that's written.
+- Whose turn it is, when a round ends, and how many rounds a game has.
+- Which pieces each player has, what they weigh, and how much a charm earns.
+- That a clip which falls unopened counts as having been seen to bear its load. Boasts and calls are judged by that.
 
-**Loads.** A clip's load is exactly the weight of everything beneath it. What each piece weighs is only tested.
+A command could also hit an internal error (a panic), since no proof rules that out. That leaves the game as it was, and only ends that connection.
+
+**Loads.** A clip's load is exactly the weight of everything beneath it.
 
 **Lowest first.** Once a piece is played, each clip that opens is overloaded by what's still beneath it, and no deeper clip is. That goes on until none is overloaded. Just those clips and what was beneath them leave the chain, and a clip that has opened never hangs again. The order of clips at the same depth is only tested.
 
 **Secrecy.** Take two tables whose games differ only in one clip's strength. From the deal on, and for as long as that clip is closed at both and the game goes on, every player but its owner is given exactly the same text to read. That holds whatever anyone types, including forecasts, calls, their payments and refusals, and whoever leaves, rejoins, tries to join or runs out of time.
 - Each strength is a random draw of its own, made anew for each game.
 - A seat code is 16 random bytes. Rejoining only takes over the seat that has that code, and nobody joins a game that has begun.
-- Each connection gets an id of its own, and only plays, boasts and calls for, and is handed the text of, the seat that's found for that id.
-- The proof stops at the text that's queued for a seat. Finding a connection's table, writing to its socket, and keeping a seat code from other players are only tested. Nothing checks whether timing or a panic depends on a strength.
-- It covers the methods of a table that src/table_secrecy.stet lists, which today is all of them. It trusts the system's random numbers.
+- At its table, a connection only plays, boasts and calls for its own seat, and is only handed that seat's text.
+- Finding a connection's table, sending it the text, and keeping a seat code from other players are only tested. Nothing checks whether timing or a panic depends on a strength.
+- The proof covers the actions at a table that src/table_secrecy.stet lists, which today is all of them. It trusts the system's random numbers.
 
 **Calls.**
 - A call is accepted exactly when the rules allow it, for 2 points for each round left, and a boast can only be called once. Making one changes no score, no other call, and neither the turn nor its clock. A refused one changes nothing.
-- Each play pays and closes just those calls whose clips have opened or have been proved to bear more than was boasted, and the last play pays all the rest. So by the end of a game, every call has been paid exactly once.
+- Each play pays and closes just those calls whose clips have opened or have been seen to bear more than was boasted, and the last play pays all the rest. So by the end of a game, every call has been paid exactly once.
 - Whoever was wrong about the clip's real strength pays the stake to whoever was right.
-- The number of rounds in a game, putting calls into words, and that a clip's load goes on its record when it falls unopened are only tested.
 
 **Forecasts.**
 - A forecast's figures are the final scores that passing every turn would really give, apart from the payments for the calls that it lists as left out. Those are only ever open calls on a rival's clip, so with none of those, it's exact.
 - Asking for one changes neither the game, the turn's clock nor any seat, and nobody else is sent anything.
-- Putting the figures and the calls into words is only tested.
 
 **Being cut off.**
 - Leaving a game and rejoining it change nothing in the game, and no turn is passed while it waits.
 - A game that some seat's code still opens is kept when its last player goes, unless 1,000 are waiting. No more than that ever wait.
 - Every table that has nobody at it is on the list of those that are waiting. Taking it off and freeing it after five minutes, and no sooner, is only tested.
-- While anyone else is connected, leaving and rejoining don't restart a turn's clock, and a turn counts as late once the turn time is up. It's only late sooner if its player has quit, or has been away for the last 20 seconds of it. That those players' turns are passed, and that any late turn is passed within a second, is only tested.
+- While anyone else is connected, leaving and rejoining don't restart a turn's clock. It isn't proved that chat, `look`, `help` and `rules` don't.
+- While anyone is connected, a turn is due to be passed once the turn time is up. It's never due sooner, unless its player has quit, or has been away for the last 20 seconds of it.
+- That those players' turns do end sooner, and that a turn is passed within a second of being due, is only tested.
 
 **The other rules.**
-- Any strength or minimum that the game gives as known is true, and a clip keeps the strength that it was dealt. A verdict on a boast is never wrong, and a boast can't be changed. Putting those into words is only tested.
+- Any strength that the game gives as known is true, as is any minimum such as `6+`, and a clip keeps the strength that it was dealt. A verdict on a boast is never wrong, and a boast can't be changed.
 - A play is accepted exactly when the rules allow it. So no seat plays out of turn or picks up another's piece, and the seat to play can always pass. A refused play changes nothing.
 - A played piece hangs where its player said, and every other from what it did before, unless it's listed as having opened or fallen. Nothing ever hangs from a clip that isn't on the chain.
 - A turn ends with any play but a new clip that brings nothing down.
-- A score changes only by what's paid for falls and calls, and at the end of each round, by what that player's charms and boasts earn. A charm earns more when it's deeper, but the amount is only tested.
-- A boast earns 2 points for a round just when, after that round's last play, its clip is on the chain with something beneath it, and hasn't been proved to bear more than was boasted. That goes for the last round too.
+- A score changes only by what's paid for falls and calls, and at the end of each round, by what that player's charms and boasts earn. A charm earns more when it's deeper.
+- A boast earns 2 points for a round just when, after that round's last play, its clip is on the chain with something beneath it, and hasn't been seen to bear more than was boasted. That goes for the last round too.
 
 ## What's only tested
 
