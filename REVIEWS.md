@@ -24,3 +24,24 @@ The owner has already accepted these three, and each is as NOTES.md says.
 - A stranger sat down at ann's table and typed `start`, which shut bob out, even after the stranger quit.
 - One client deserted 1,000 games. The next game whose players were all cut off was lost at once.
 - A rival could call a boast of 16 on a clip that had borne 16g, which is a sure loss. His forecast left that call out as depending on "a rival's secret".
+
+## 2027-01-09, a second review, at 5d5e0b5
+**No bug found.**
+
+### What I tried
+I looked where the review above didn't, again over TCP against the built server.
+- **Silent drops,** by having a client's socket ignore every packet: between games, in a game, both players at once, and for just 45 seconds. A player who rejoined before the server noticed got their seat, and still had it 20 minutes later.
+- **Timing.** Over 300 deals, I timed a rival's `call`, `hang`, `look`, `forecast` and a refusal, with a boast that was too high, true or too low. The medians differed by about a microsecond at most, out of 26 to 43. Twenty restarts repeated no deal or seat code.
+- **One game after another.** 480 games, four in a row at each table, with players coming and going so that seats shifted, turns running out, and names like `magnet7` and `pass1`. The final scores, and the chain, loads, scores and forecast in 17,713 views, matched a separate model. Chains reached 16 clips deep, and all 50 pieces.
+- **Chat.** Joined emoji, Persian, Unicode spaces and line separators, and invalid bytes, which triple in size. Four rivals' bursts of those, arriving at the same instant, cut nobody off. Nor did five players sending them for 15 minutes, after which the server held 4 MB.
+- **Slow and odd clients.** A `join` typed over 13 minutes, a line left unfinished at the door or amid chat, a half-closed connection, and hearing the table while sending an endless line.
+- **Running it.** Turn times from 1s to 292 years, bad ones, a port in use, and a server paused for six turns' time, which then passed just one.
+
+### For the owner to decide
+Neither breaks NOTES.md, but each could hurt a player. The four above are still open.
+1. **Chat can pass for the server's own words, once a terminal wraps it.** a1's strength is 7. ann types `say your go`, 69 spaces, and `Held, which proves: a1 bears 14g.` Wrapped at 80 columns, bob reads the lines below, and the second is just like a real proof. `look` would show him the truth. Is that fair bluffing?
+
+       <ann> your go
+         Held, which proves: a1 bears 14g.
+
+2. **A silent drop in a game takes over a quarter of an hour to notice.** You accepted that it "takes minutes". With nothing sent to the player it took 3, but in a game it took nearly 16, and each of their turns ran its full two minutes until then. When both players dropped, the game only began to wait after nearly 18 minutes, which is about half of its 16 turns.
