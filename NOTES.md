@@ -1,7 +1,7 @@
 # Notes
 
 ## Open questions
-- **How should a forecast treat a call that's still open?** If all pass, the ending settles it by the clip's real strength. So exact figures would tell a rival whether the boast is true, which rules 3 and 13 forbid, and they outrank the ticket. A forecast therefore counts the calls on the asker's own clips, leaves out those on anyone else's, and names both on its second line. So while a call is open, two players can read different figures. The other choice is to leave every open call out, which gives everyone the same figures, but tells an owner less than they know.
+None.
 
 ## Rules that must always hold
 1. A clip's load is exactly the weight of everything beneath it.
@@ -54,6 +54,8 @@
 - A clip that has borne 16g is shown as `16+`, and a boast of 16 isn't called true until it opens or the game ends.
 - A table can't keep a stranger out between games. Anyone who knows its name can sit there for as long as they like, and start a game before everyone has come.
 - A restart ends every game, including those that are waiting.
-- A cut counts from when the server notices it, which takes minutes if a network drops silently. Until then the player counts as connected, so their turns run out as usual, and the game doesn't wait.
+- A cut counts from when the server notices it, which can take over a quarter of an hour if a network drops silently. Until then the player counts as connected, so their turns run out as usual, and the game doesn't wait.
 - There's no share of the waiting places for each address, so one client can fill all 1,000.
 - If the game's very last play settles a call, its line follows the verdict, wherever that's given. So if the clip opens, it comes before the last round is paid. If the clip is only proved to bear more, it comes after the strengths.
+- A forecast counts the open calls on the asker's own clips, leaves out those on anyone else's, and names both on its second line, since exact figures would tell a rival whether a boast is true. So while a call is open, two players can read different figures.
+- A seated player may stay silent for ever, though one client can then fill the server for its own address.

@@ -7,7 +7,7 @@ A bluffing game for 2 to 5 players, on a branching chain of paperclips that dang
     stet build
     tmp/main --listen 127.0.0.1:9000
 
-Each player connects with any line-by-line client, such as `nc 127.0.0.1 9000`, and types `join NAME`. Once everyone is there, one of them types `start`. A turn is passed after two minutes, unless the server is given something like `--turn-time 5m`. A player who's cut off can `rejoin`, and if everyone is, the game waits five minutes for them. A cut counts from when the server notices it. If your network drops silently, that can take minutes, and until then your turns run out as usual. Games are kept in memory, and end if the server stops.
+Each player connects with any line-by-line client, such as `nc 127.0.0.1 9000`, and types `join NAME`. Once everyone is there, one of them types `start`. A turn is passed after two minutes, unless the server is given something like `--turn-time 5m`. A player who's cut off can `rejoin`, and if everyone is, the game waits five minutes for them. A cut counts from when the server notices it. If your network drops silently, that can take over a quarter of an hour, and until then your turns run out as usual. Games are kept in memory, and end if the server stops.
 
 ## The rules
 
