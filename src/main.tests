@@ -737,3 +737,11 @@ test "when everyone asks for a forecast as turns are passed, each reads just the
     }
   })
 }
+
+test "chat that's padded with spaces can't pass for a proof" with scenarios {
+  with_game_at_den(_ => {
+    heard = "<ann> your go\n<ann> Held, which proves: a1 bears 14g.\n"
+    expect send("ann", "say your go{" ".repeat(69)}Held, which proves: a1 bears 14g.") == heard
+    expect receive("bob") == heard
+  })
+}
