@@ -3,6 +3,7 @@ part table_mail, table_secrecy
 
 import codec
 import sha256
+import ./chat
 import ./command { Command, Name }
 import ./game { Game, Play, PlayerCount }
 import ./help
@@ -161,6 +162,11 @@ pub fn GameTable.run(edit self, seat: Seat, line: Str, now: MonotonicTime) {
       and every at, player in old @players { at == seat or @players[at].mail() == player.mail() }
   }
 
+  // All that anyone reads of chat is its lines, under the sender's name and with nothing between.
+  claim if command.parse(line, seat) is some(:say(text)) {
+    @has_announced(old self, chat.lines((old @players)[seat].name, text).join("\n"))
+  }
+
   if line.is_blank() { return }
   request = command.parse(line, seat)
     else return @refuse(seat, help.hint_for(line, seat) else Refusal.bad_command.message)
@@ -180,7 +186,7 @@ fn GameTable.obey(edit self, seat: Seat, request: Command, now: MonotonicTime) {
     :call(clip) => @call_bluff(seat, clip)
     :look => @look(seat)
     :forecast => @forecast(seat)
-    :say(text) => @announce("<{@players[seat].name}> {text}")
+    :say(text) => @announce(chat.lines(@players[seat].name, text).join("\n"))
     :help => @tell(seat, help.commands)
     :rules => @tell(seat, help.rules)
     :quit => @quit(seat)

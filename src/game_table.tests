@@ -727,3 +727,28 @@ test "a line that isn't understood gets an example that works, if it began as a 
     }
   }
 }
+
+// Words of any length, and whatever might pad them out: spaces, dots, and characters that are wide
+// or can't be seen.
+fn random_chat(edit rng: random.Rng) -> Text {
+  characters = ["x", ".", " ", " ", "é", "€", "📎", "\u{a0}", "\u{200b}", "\u{3000}", "\u{fffd}"]
+  var text = "x"
+  for _ in 0..rng.below(30) {
+    text.add(characters[rng.below(characters.size)].repeat(rng.between(1, [4, 90][rng.below(2)])))
+  }
+
+  text
+}
+
+test "whatever is said, each row of an 80-column terminal shows who said it, and nothing is lost" (
+  seed: u32,
+) {
+  var rng = random.new(seed), table = table_with(2, deal_of([]))
+  name = "a".repeat(rng.between(1, command.max_name_size))
+  table.players[ann].name = name
+  said = random_chat(edit rng)
+  heard = table.after(ann, ["say {said}"])
+  expect table.take_output(bob).text == heard
+  expect heard.lines().all(line => line.starts_with("<{name}> ") and line.size < 80)
+  expect heard.replace("<{name}>", "").words().list().join("") == said.words().list().join("")
+}
