@@ -1,7 +1,7 @@
 # Notes
 
 ## Open questions
-None.
+- **Is it all right that a client may now fall 448 KiB behind, and not 64?** Four rivals' largest bursts of chat come to about 380 KB, and over a real network that cut off a player who kept reading. The price is that the server sets aside 896 KiB for each connection, so it takes about 580 for each GiB of memory, and not 4,000. Refusing chat that isn't valid UTF-8 would bring the bursts down to about 135 KB.
 
 ## Rules that must always hold
 1. A clip's load is exactly the weight of everything beneath it.
@@ -20,6 +20,7 @@ None.
 14. My score changes only by falls, charms, boasts and calls, each just as the rules say.
 15. A forecast never misleads me about how the game would end if we all passed. Its figures are those final scores, but for the open calls that it says it leaves out.
 16. Asking for a forecast changes nothing in the game, and gives nobody more time.
+17. Every line of chat shows who said it, and none wraps at 80 columns.
 
 ## Other rules that a player would notice
 - A name, of a player or a table, is 1 to 16 ASCII letters and digits. Case is ignored everywhere but in chat.
@@ -34,6 +35,8 @@ None.
 - A forecast has a second line just when some call is open. It lists the calls that are left out and then those that are counted, each in order of clip. A call on a rival's boast of 16 is left out even if the clip has borne 16g, since that boast isn't called true yet.
 - `hook` and `hang` mean the same, and the `on` or `to` may be left out.
 - A refusal begins with `!`, and chat with `<name>`. Chat that holds a control character is refused.
+- Chat is sent in lines of at most 79 bytes, counting the `<name> ` that begins each. A line takes as many whole words as fit, and the spaces at a break are dropped. Only a plain space ends a word. A word too long for any line starts a new one, and is split between code points, and more words may follow its last part.
+- A message's lines arrive together, and count as one line against its sender's limit.
 - If a seated player's line begins with the word `hook`, `hang`, `move`, `boast`, `call` or `say` and can't be understood, the refusal is one line with an example of that command, which names the player's own first clip if it needs one, or for `call`, a rival's. For `boast` it also gives the range, and for `say` it says that chat can't be empty or hold control characters.
 - Anyone may join a table between games, and any player there may start one. Nobody can join or watch a game that has begun.
 - A player who leaves a game keeps their pieces and goes on scoring. If they were cut off, each of their turns is passed 20 seconds after it began or after they were last cut off, whichever is later, but never after its usual end. If they return in time, they have until that usual end. If they quit, their turn is passed within a second, and they can't return. Empty seats are freed when the game ends.
@@ -43,7 +46,7 @@ None.
 - At most 1,000 games wait at once. While that many do, another that's deserted is gone at once. So is a deserted table between games, or one where everybody has quit.
 - A line may have 512 bytes. Before a client has a seat, a longer line, a line that isn't a command or ten minutes of silence closes its connection. Once it has a seat, only ten minutes of silence partway through a line does.
 - After a burst of 40 lines, a seat's lines are taken at five a second. A seat can be joined or rejoined ten times in a row, and after that, more than once a second is refused. Both limits stay with the seat, whoever takes it next.
-- A client that falls 64 KiB behind in reading is cut off.
+- A client is cut off if it falls 448 KiB behind in reading, or takes nothing that's waiting for it for a minute. Rivals' largest bursts of chat fit in that, so they cut off nobody who keeps reading.
 
 ### Decided by the owner
 - A player may only move a branch whose top piece is theirs, though it carries everyone's pieces beneath.

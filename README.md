@@ -39,6 +39,8 @@ Each player connects with any line-by-line client, such as `nc 127.0.0.1 9000`, 
 | `rejoin main CODE` | return to a game, with the code that you were given on joining |
 | `help`, `rules`, `quit` | see the commands, see the rules, or leave |
 
+Every line of chat begins with its speaker's name, as in `<ann> trust me`, and long chat is sent in lines of at most 79 bytes. So on a terminal of 80 columns or more, chat can't pass for the server's words. A narrower one isn't protected.
+
 Here bob is about to believe ann. `6+` means that her clip has been seen to bear 6g, and `?` would mean that it hasn't proved anything yet.
 
     [MAGNET]
@@ -123,6 +125,6 @@ A command could also hit an internal error (a panic), since no proof rules that 
 
 ## The code
 
-The rules are in src/piece, chain, strengths, boast, calls, forecast and game. The words are in command, picture, narration and help. game_table joins those for one table, lobby holds the tables and times those that wait, pace limits each seat, and talk and outbox serve each connection.
+The rules are in src/piece, chain, strengths, boast, calls, forecast and game. The words are in command, chat, picture, narration and help. game_table joins those for one table, lobby holds the tables and times those that wait, pace limits each seat, and talk and outbox serve each connection.
 
 The server runs nothing in these files, which are for the proofs. lowest_first, play_rules and table_mail define the terms that claims use. Secrecy is proved of falls in hidden_strength, of a game in game_secrecy, and of what players read in table_secrecy.

@@ -303,12 +303,13 @@ test "a line that's too long doesn't cost a player their seat" with scenarios {
   })
 }
 
-test "a flood of chat is slowed to five lines a second, and others are still heard" with scenarios {
+test "a flood of chat is slowed to five messages a second, and others are still heard"
+    with scenarios {
   with_server(() => {
     seat(["ann", "bob"])
-    _ = send("ann", "say {"x".repeat(100)}\n".repeat(500))
+    _ = send("ann", "say {"x".repeat(99)}!\n".repeat(500))
     wait(2s)
-    expect 50 <= receive("bob").count("<ann>") <= 52
+    expect 50 <= receive("bob").count("x!\n") <= 52
     expect send("bob", "say stop").contains("<bob> stop\n")
   })
 }
@@ -331,7 +332,7 @@ test "at the door, quitting, a long line or ten minutes of silence ends a connec
 test "connecting again doesn't buy a new burst of chat, with which to cut a rival off"
     with scenarios {
   with_server(() => {
-    chat = "say {"x".repeat(500)}\n".repeat(39)
+    chat = "say {"x".repeat(499)}!\n".repeat(39)
     visit = if each(true, false) {
       "{start_game().0}\n{chat}"
     } else {
@@ -344,7 +345,7 @@ test "connecting again doesn't buy a new burst of chat, with which to cut a riva
     for i in 0..10 { _ = write_bytes("visit{i}", visit, 1ms) }
     heard = receive("bob")
     expect not heard.contains("You fell too far behind.")
-    expect 40 <= heard.count("<ann>") <= 40 + (checkpoint().at - since.at) / 200
+    expect 40 <= heard.count("x!\n") <= 40 + (checkpoint().at - since.at) / 200
   })
 }
 
@@ -406,10 +407,10 @@ test "a player whose line is waiting for the pace isn't cut off by the others' c
     rivals = ["bob", "cy", "di", "ed"]
     seat(["ann", "bob", "cy", "di", "ed"])
     _ = write_bytes("ann", "\n".repeat(41), 1ms)
-    _ = tasks.map(rivals, name => send(name, "say {"x".repeat(500)}\n".repeat(39)))
+    _ = tasks.map(rivals, name => send(name, "say {"x".repeat(499)}!\n".repeat(39)))
     heard = receive("ann")
     expect not heard.contains("You fell too far behind.")
-    expect heard.count("<") == 4 * 39
+    expect heard.count("x!\n") == 4 * 39
   })
 }
 
@@ -743,5 +744,37 @@ test "chat that's padded with spaces can't pass for a proof" with scenarios {
     heard = "<ann> your go\n<ann> Held, which proves: a1 bears 14g.\n"
     expect send("ann", "say your go{" ".repeat(69)}Held, which proves: a1 bears 14g.") == heard
     expect receive("bob") == heard
+  })
+}
+
+test "the largest bursts of chat cut off no reader, and each message's lines arrive together"
+    with scenarios {
+  with_server(() => {
+    names = ["a", "b", "c", "d", "e"].map(letter => letter.repeat(16))
+    for name in names { _ = send(name, "join {name}") }
+    for name in names { _ = receive(name) }
+
+    // Each invalid byte becomes three, so each word is just too long for a line, and takes two.
+    word = List.filled(21, u8(0xff))
+    message = concat(["say ", List.filled(23, word).join(" "), "\n"])
+    burst = List.filled(40, message).join("")
+    replies = simulate(only: [], () => tasks.map(names, name => {
+      write_bytes(name, if name == names[0] { [] } else { burst }, 1s).bytes().utf8_lossy()
+    }))
+
+    for reply in replies {
+      heard = reply.lines()
+      expect heard.size == 4 * 40 * 46
+      expect heard.chunks(46).all(lines => lines.all(line => line[..19] == lines[0][..19]))
+    }
+  })
+}
+
+test "a player who stops reading is cut off, and the one who's talking isn't" with scenarios {
+  with_server(() => {
+    seat(["ann", "bob"])
+    flood = "say {"x".repeat(508)}\n".repeat(600)
+    heard = write_bytes_until("ann", flood, 2m, reply => reply.contains("bob has left."))
+    expect heard.contains("bob has left.") and not heard.is_closed()
   })
 }

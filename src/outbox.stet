@@ -1,7 +1,9 @@
 // What a client has yet to be sent. Only its own task writes to its socket, so a slow reader
 // doesn't hold up the table.
 
-pub const max_size = 64 << 10  // A client that falls further behind than this is disconnected.
+// A client that falls further behind than this is disconnected. Four rivals can each say 40 things
+// at once, of up to 2,400 bytes when they're put into lines, so this leaves over 64 KiB to spare.
+pub const max_size = 448 << 10
 
 // If `is_last` is set, the connection ends after `text`.
 pub data Outbox { text: Text = "", is_last: Bool = false }
@@ -33,7 +35,7 @@ pub fn Outbox.close(edit self, last_line: Str) {
 
 test "an outbox that isn't emptied is closed, and stops growing" {
   var outbox = Outbox {}
-  for _ in 0..100 { outbox.add("x".repeat(1023)) }
+  for _ in 0..500 { outbox.add("x".repeat(1023)) }
   expect outbox.is_last
-  expect outbox.text == "{"x".repeat(1023)}\n".repeat(64) + "You fell too far behind.\n"
+  expect outbox.text == "{"x".repeat(1023)}\n".repeat(448) + "You fell too far behind.\n"
 }

@@ -21,7 +21,7 @@ pub const options: listener.Options = listener.Options {
   shutdown_timeout: 4s,
   files_per_connection: 0,
   memory_per_connection: 2 * outbox.max_size,
-  limits: tasks.Limits { cpu: :per_slice(10s), memory: 4 << 20 },
+  limits: tasks.Limits { cpu: :per_slice(10s), memory: 8 << 20 },  // A change copies 5 outboxes.
 }
 
 // However the connection ends, even in a panic, this is dropped, and the player leaves the table.

@@ -1,6 +1,6 @@
 #!/usr/bin/env python3
-"""Plays whole games at many full tables at once, against the built server, and then deserts
-more games than can wait.
+"""Plays whole games at many full tables at once, against the built server, and tries its limits
+on floods and on games that wait.
 
 PROGRAM is its path, and PORT is a free port.
 """
@@ -8,6 +8,7 @@ import asyncio
 import os
 import random
 import re
+import socket
 import subprocess
 
 PORT = int(os.environ["PORT"])
@@ -18,11 +19,12 @@ MAX_WAITING = 1000
 
 class Client:
     @classmethod
-    async def join(cls, name, table):
+    async def join(cls, name, table, sock=None):
         client = cls()
         client.name = name
         client.heard = []
-        client.reader, client.writer = await asyncio.open_connection("127.0.0.1", PORT)
+        sock = sock or socket.create_connection(("127.0.0.1", PORT))
+        client.reader, client.writer = await asyncio.open_connection(sock=sock)
         client.send(f"join {name} {table}")
         await client.read_until(f"{name} sits down")
         return client
@@ -47,7 +49,8 @@ async def fill_table(number):
     chat = "x" * (512 - len("say "))
     clients[0].send(f"say {chat}")
     for client in clients:
-        assert (await client.read_until("<"))[-1] == f"<{clients[0].name}> {chat}"
+        heard = [(await client.read_until("<"))[-1] for _ in range(9)]
+        assert heard == [f"<{clients[0].name}> {chat[at:at + 60]}" for at in range(0, len(chat), 60)]
     return clients
 
 
@@ -178,7 +181,28 @@ async def desert_too_many():
         assert (await knock(rejoin)).endswith(" is back.\n")
 
 
+def narrow_socket():
+    """Connects as over a real network, where far less can be on its way than on loopback."""
+    sock = socket.socket()
+    sock.setsockopt(socket.IPPROTO_TCP, socket.TCP_MAXSEG, 1460)
+    sock.setsockopt(socket.SOL_SOCKET, socket.SO_RCVBUF, 4096)
+    sock.connect(("127.0.0.1", PORT))
+    return sock
+
+
+async def outlast_bursts():
+    """Four rivals send their largest bursts of chat at once, and nobody is cut off."""
+    reader = await Client.join("a" * 16, "bursts", narrow_socket())
+    rivals = [await Client.join(letter * 16, "bursts") for letter in "bcde"]
+    for rival in rivals:
+        rival.writer.write((b"say " + b" ".join([b"\xff" * 21] * 23) + b"\n") * 40)
+    for client in rivals + [reader]:
+        for _ in range(4 * 40 * 46):
+            assert len((await client.read_until("<"))[-1].encode()) < 80
+
+
 async def main():
+    await asyncio.wait_for(outlast_bursts(), 55)
     falls = await asyncio.wait_for(asyncio.gather(*map(play_table, range(TABLES))), 55)
     assert sum(falls) > 0
     await asyncio.wait_for(call_every_clip(), 55)
