@@ -778,3 +778,32 @@ test "a player who stops reading is cut off, and the one who's talking isn't" wi
     expect heard.contains("bob has left.") and not heard.is_closed()
   })
 }
+
+test "blank lines don't keep the turn of a player who has hung up" with scenarios {
+  with_game_at_den(_ => {
+    _ = send("ann", "pass")
+    _ = write_bytes("bob", "\n".repeat(20_000), 1ms)
+    close("bob")
+    hung_up = checkpoint()
+    expect write_bytes_until("ann", "", 5s, reply => reply.contains("bob has left."))
+      .contains("bob has left.")
+    _ = write_bytes_until("ann", "", 5m, reply => reply.contains("bob passes."))
+    expect 20s <= time_since(hung_up) - 100ms <= 21s
+  })
+}
+
+test "blank lines don't keep the name of a player who has hung up" with scenarios {
+  with_server(() => {
+    seat(["cy"])
+    _ = write_bytes("cy", "  \n".repeat(20_000), 1ms)
+    close("cy")
+    wait(5s)
+    expect send("other", "join cy").contains("Here now: cy.\n")
+  })
+}
+
+test "blank lines don't hold up the command that follows them" with scenarios {
+  with_game_at_den(_ => {
+    expect send("ann", "\n".repeat(20_000) + "look").starts_with("--- Round 1 of 8 ---\n")
+  })
+}
