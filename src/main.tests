@@ -807,3 +807,41 @@ test "blank lines don't hold up the command that follows them" with scenarios {
     expect send("ann", "\n".repeat(20_000) + "look").starts_with("--- Round 1 of 8 ---\n")
   })
 }
+
+// A run of the same line. Some are blank, and the rest get each kind of answer.
+type Line = empty | spaces | other_blank | slip | refused | look | chat | too_long
+data Run { line: Line, tens: Count }
+type FewRuns = List<Run> where it.size <= 4
+
+table typed(line: Line) -> Text {
+  :empty       => "\n"
+  :spaces      => "   \r\n"
+  :other_blank => "\t\u{a0}\u{200b}\n"
+  :slip        => "dance\n"
+  :refused     => "start\n"
+  :look        => "look\n"
+  :chat        => "say hi\n"
+  :too_long    => "{" ".repeat(513)}\n"
+}
+
+test "whatever lines a player leaves unanswered, the table hears within 5s that they've hung up" (
+  runs: FewRuns,
+) with scenarios {
+  with_game_at_den(_ => {
+    _ = write_bytes("bob", runs.map(run => typed(run.line).repeat(10 * run.tens)).join(""), 1ms)
+    close("bob")
+    hung_up = checkpoint()
+    heard = write_bytes_until("ann", "", 5s, reply => reply.contains("bob has left."))
+    expect heard.bytes().utf8_lossy().contains("bob has left.") and time_since(hung_up) <= 5s
+  })
+}
+
+test "blank lines get no answer, and leave a seat its whole burst" (before: Count, between: Count)
+    with scenarios {
+  with_server(() => {
+    seat(["ann"])
+    blank = typed(each(:empty, :spaces, :other_blank))
+    burst = blank.repeat(before) + "say hi\n{blank.repeat(between)}".repeat(41)
+    expect send("ann", burst) == "<ann> hi\n".repeat(40)
+  })
+}
