@@ -46,6 +46,7 @@
 - At most 1,000 games wait at once. While that many do, another that's deserted is gone at once. So is a deserted table between games, or one where everybody has quit.
 - A line may have 512 bytes. Before a client has a seat, a longer line, a line that isn't a command or ten minutes of silence closes its connection. Once it has a seat, only ten minutes of silence partway through a line does.
 - After a burst of 40 lines, a seat's lines are taken at five a second. A seat can be joined or rejoined ten times in a row, and after that, more than once a second is refused. Both limits stay with the seat, whoever takes it next.
+- A blank line, which is empty or only white space, is ignored at once, and uses none of the seat's limit. One of over 512 bytes is still too long.
 - A client is cut off if it falls 448 KiB behind in reading, or takes nothing that's waiting for it for a minute. Rivals' largest bursts of chat fit in that, so they cut off nobody who keeps reading.
 
 ### Decided by the owner

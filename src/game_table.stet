@@ -167,7 +167,6 @@ pub fn GameTable.run(edit self, seat: Seat, line: Str, now: MonotonicTime) {
     @has_announced(old self, chat.lines((old @players)[seat].name, text).join("\n"))
   }
 
-  if line.is_blank() { return }
   request = command.parse(line, seat)
     else return @refuse(seat, help.hint_for(line, seat) else Refusal.bad_command.message)
   @obey(seat, request, now) catch failure {

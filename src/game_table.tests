@@ -126,8 +126,8 @@ test "the example in README.md" {
     """)
   (calls, next_line) =
     each(("", "It's ann's turn."), ("call a1", "ann pays bob 14 points for the call on a1."))
-  table.hear(bob, calls)
   if calls != "" {
+    table.hear(bob, calls)
     expect table.after(bob, ["forecast"]) == """
       On course for: ann 40, bob 32
       Calls left out, since they depend on a rival's secret: bob on a1 for 14.

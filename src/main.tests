@@ -216,7 +216,7 @@ test "a connection that has lost its seat can't play from it, or free it" with s
 
     // After a full burst, the pass waits 200 ms for the rate limit. The seat changes hands by then.
     wait(1s)
-    _ = write_bytes("ann", "\n".repeat(40) + "pass\n", 50ms)
+    _ = write_bytes("ann", "dance\n".repeat(40) + "pass\n", 50ms)
     _ = send("new", rejoin)
     wait(5s)
     expect receive("bob") == "ann is back.\n"
@@ -406,7 +406,7 @@ test "a player whose line is waiting for the pace isn't cut off by the others' c
   with_server(() => {
     rivals = ["bob", "cy", "di", "ed"]
     seat(["ann", "bob", "cy", "di", "ed"])
-    _ = write_bytes("ann", "\n".repeat(41), 1ms)
+    _ = write_bytes("ann", "dance\n".repeat(41), 1ms)
     _ = tasks.map(rivals, name => send(name, "say {"x".repeat(499)}!\n".repeat(39)))
     heard = receive("ann")
     expect not heard.contains("You fell too far behind.")

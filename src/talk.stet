@@ -42,7 +42,10 @@ fn serve_at_door(edit connection: Connection) -> Seated? {
   loop {
     connection.mark_idle()
     line = connection.read_line(max_line_size).utf8_lossy()
-    if line.is_blank() { continue }
+    if line.is_blank() {
+      pass_over_blank_line(edit connection)
+      continue
+    }
 
     // Here a bad line ends the connection, since the client may be speaking some other protocol.
     request = command.parse_at_door(line) else {
@@ -90,9 +93,12 @@ fn serve_at_table(edit connection: Connection, ticket: Ticket) {
   connection.idle_timeout = forever  // A player may only listen. TCP keepalive drops a dead one.
   var input = Input.next_line
   while not tasks.is_canceled() {
-    output = shared_state.change(Shared, (state, _) => state.take_output(ticket))
-    connection.send(output.text)
-    if output.is_last { return }
+    // Even an empty outbox would be taken by copying the table, which is too much for a blank line.
+    if has_output(ticket) {
+      output = shared_state.change(Shared, (state, _) => state.take_output(ticket))
+      connection.send(output.text)
+      if output.is_last { return }
+    }
 
     input = if input is :early_line(line) {
       run_or_wait(edit connection, ticket, line)
@@ -120,8 +126,16 @@ fn read_on(edit connection: Connection, ticket: Ticket, input: Input) -> Input {
     return :next_line
   }
 
-  run_or_wait(edit connection, ticket, line.utf8_lossy())
+  // Only a line that's answered may wait for the pace, since it takes a write to notice that the
+  // sender of a backlog has hung up.
+  text = line.utf8_lossy()
+  if not text.is_blank() { return run_or_wait(edit connection, ticket, text) }
+  pass_over_blank_line(edit connection)
+  :next_line
 }
+
+// `send` holds output back while there's more input to read, and blank lines may never stop coming.
+fn pass_over_blank_line(edit connection: Connection) { connection.flush() }
 
 fn run_or_wait(edit connection: Connection, ticket: Ticket, line: Str) -> Input {
   decision = shared_state.change(Shared, (state, tx) => state.run(edit tx, ticket, line))

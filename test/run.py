@@ -201,7 +201,30 @@ async def outlast_bursts():
             assert len((await client.read_until("<"))[-1].encode()) < 80
 
 
+async def stream_blank_lines(client):
+    while True:
+        client.writer.write(b"\n" * (1 << 20))
+        await client.writer.drain()
+        await asyncio.sleep(0)
+
+
+async def talk_over_blank_lines():
+    """An endless stream of blank lines holds up neither its sender's mail nor another table."""
+    ann, bob = [await Client.join(name, "blanks") for name in ("ann", "bob")]
+    cy = await Client.join("cy", "elsewhere")
+    stream = asyncio.create_task(stream_blank_lines(ann))
+    for _ in range(5):
+        await asyncio.sleep(0.1)
+        for speaker, listener in (bob, ann), (cy, cy):
+            speaker.send("say hi")
+            await asyncio.wait_for(listener.read_until(f"<{speaker.name}> hi"), 2)
+    stream.cancel()
+    ann.writer.transport.abort()
+    await bob.read_until("ann has left.")
+
+
 async def main():
+    await asyncio.wait_for(talk_over_blank_lines(), 55)
     await asyncio.wait_for(outlast_bursts(), 55)
     falls = await asyncio.wait_for(asyncio.gather(*map(play_table, range(TABLES))), 55)
     assert sum(falls) > 0
