@@ -845,3 +845,53 @@ test "blank lines get no answer, and leave a seat its whole burst" (before: Coun
     expect send("ann", burst) == "<ann> hi\n".repeat(40)
   })
 }
+
+const how_to_join_den = "To take a new seat there, type: join NAME den\n"
+
+// ann's bead earns her a point in each round, and then the last turn is hers.
+fn play_to_last_turn() {
+  _ = send("ann", "hook a1 on magnet\nhang bead on a1")
+  for turn in 0..7 { _ = send(["bob", "ann"][turn % 2], "pass\npass") }
+}
+
+// The lines from "The game is over." to the winners.
+fn ending_in(heard: Str) -> Text {
+  rest = heard.cut_text("The game is over.").1 else panic("the game isn't over")
+  "The game is over.{rest.cut_text("To play again").0}"
+}
+
+// Sends a line from a new connection, and returns what follows the welcome.
+fn knock(connection: Str, line: Str) -> Text {
+  send(connection, line).cut('\n').1 else panic("no welcome")
+}
+
+test "a player who's cut off as the game ends can read its ending, and gets no seat by it"
+    with scenarios {
+  with_game_at_den(den => {
+    play_to_last_turn()
+    close("bob")
+    ending = ending_in(send("ann", "pass"))
+    expect ending.starts_with("The game is over. The strengths were:\n  ann: a1 ")
+    expect ending.ends_with("Final scores: ann 8, bob 0\nann wins!\n") and ending.count("\n") == 5
+    _ = send("ann", "quit")
+    _ = send("cy", "join cy den")
+    wait(4m)
+    expect knock("bob", den.bob) == ending + how_to_join_den
+    expect send("bob", den.bob) == ending + how_to_join_den
+    expect receive("cy") == ""
+    expect send("bob", "join bob den").starts_with("bob sits down at table den. Here now: cy, bob.")
+  })
+}
+
+test "a player who still has their seat reads the ending on rejoining, until a new game begins"
+    with scenarios {
+  with_game_at_den(den => {
+    play_to_last_turn()
+    ending = ending_in(send("ann", "pass"))
+    expect knock("second", den.bob) == "bob is back.\n{ending}"
+    expect receive("ann") == "bob is back.\n"
+    _ = send("ann", "start")
+    back = knock("third", den.bob)
+    expect back == "bob is back.\n{send("third", "look")}" and back.contains("Round 1 of 8")
+  })
+}
