@@ -1,5 +1,6 @@
 // These tests run the real main on a simulated network and clock. Each connection is named after
 // its player.
+import random
 import tasks
 import server/scenarios { checkpoint, close, send_sigterm, wait, write_bytes, write_bytes_until }
 
@@ -893,5 +894,103 @@ test "a player who still has their seat reads the ending on rejoining, until a n
     _ = send("ann", "start")
     back = knock("third", den.bob)
     expect back == "bob is back.\n{send("third", "look")}" and back.contains("Round 1 of 8")
+  })
+}
+
+// A line that bob can rejoin with, and the last ending that ann read while its code worked.
+data Keepsake { line: Text, ending: (Text, scenarios.Checkpoint)? = none }
+
+// What has become of bob at table den, where ann stays. Only his newest code can hold a seat.
+data Bob {
+  codes: List<Keepsake>,
+  connection: Text? = "bob",
+  visits: Int = 0,
+  has_seat: Bool = true,
+  is_playing: Bool = true,
+}
+
+fn Bob.act(edit self, edit rng: random.Rng) {
+  match rng.below(8) {
+    0 => @leave(quits: true)
+    1..=2 => @leave(quits: false)
+    3 => @join_anew()
+    4 => @rejoin(rng.below(@codes.size))
+    else => @rejoin(@codes.size - 1)
+  }
+}
+
+fn Bob.leave(edit self, quits: Bool) {
+  connection = @connection.take() else return
+  if quits { _ = send(connection, "quit") }
+  close(connection)
+  @has_seat = @is_playing and not quits
+}
+
+fn Bob.join_anew(edit self) {
+  if @has_seat or @is_playing { return }
+  @codes.push(Keepsake { line: rest_of_line(send("bob", "join bob den"), "in a game, type: ") })
+  @connection = "bob"
+  @has_seat = true
+}
+
+fn Bob.rejoin(edit self, code: Int) {
+  kept = @codes[code]
+  _ = receive("ann")
+
+  // A scene only knows when a game ended to within a moment.
+  if kept.ending is some((_, at)) and 299s < time_since(at) < 301s { wait(2s) }
+  owed = if kept.ending is some((text, at)) and time_since(at) < 5m { text } else { "" }
+  @visits += 1
+  visit = "visit{@visits}"
+  reply = knock(visit, kept.line)
+  if not @has_seat or code < @codes.size - 1 {
+    expect if owed == "" {
+      reply.starts_with(no_such_seat)
+    } else {
+      reply == owed + how_to_join_den
+    }
+
+    expect receive("ann") == ""
+    return
+  }
+
+  expect reply == "bob is back.\n{if @is_playing { send(visit, "look") } else { owed }}"
+  expect receive("ann") == "bob is back.\n"
+  if @connection is some(replaced) { close(replaced) }
+  @connection = visit
+}
+
+fn Bob.finish_game(edit self) {
+  loop {
+    at = checkpoint()
+    heard = send("ann", "pass")
+    if heard.contains("The game is over.") {
+      if @has_seat { @codes[@codes.size - 1].ending = (ending_in(heard), at) }
+      @has_seat = @connection is not none
+      @is_playing = false
+      return
+    }
+
+    if @connection is some(connection) { _ = send(connection, "pass") } else { wait(21s) }
+  }
+}
+
+test "however a player comes and goes, each of their codes gets just the ending that it's owed" (
+  seed: u32,
+) with scenarios {
+  with_game_at_den(den => {
+    var rng = random.new(seed), bob = Bob { codes: [Keepsake { line: den.bob }] }
+    for _ in 0..4 {
+      for _ in 0..rng.below(5) { bob.act(edit rng) }
+      bob.finish_game()
+      for _ in 0..rng.below(6) {
+        wait(Duration.from_seconds(rng.below([5, 200][rng.below(2)])))
+        bob.act(edit rng)
+      }
+
+      bob.join_anew()
+      _ = send("ann", "start")
+      bob.is_playing = true
+    }
   })
 }
