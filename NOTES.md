@@ -21,6 +21,8 @@
 15. A forecast never misleads me about how the game would end if we all passed. Its figures are those final scores, but for the open calls that it says it leaves out.
 16. Asking for a forecast changes nothing in the game, and gives nobody more time.
 17. Every line of chat shows who said it, and none wraps at 80 columns.
+18. If I'm cut off and rejoin within five minutes of the end, I learn the true result, unless I'm in a new game or 1,000 have ended since.
+19. An ending gives nobody a seat, or any secret of a game that's still being played.
 
 ## Other rules that a player would notice
 - A name, of a player or a table, is 1 to 16 ASCII letters and digits. Case is ignored everywhere but in chat.
@@ -41,6 +43,10 @@
 - Anyone may join a table between games, and any player there may start one. Nobody can join or watch a game that has begun.
 - A player who leaves a game keeps their pieces and goes on scoring. If they were cut off, each of their turns is passed 20 seconds after it began or after they were last cut off, whichever is later, but never after its usual end. If they return in time, they have until that usual end. If they quit, their turn is passed within a second, and they can't return. Empty seats are freed when the game ends.
 - Rejoining closes any other connection to that seat.
+- For five minutes after a game ends, each seat code that still worked at its end gets its ending by `rejoin`, with that table's name. That's what the table read, from "The game is over." to the winners, and only the asker reads it. Asking again gives the same, and doesn't extend the time.
+- If that code no longer holds a seat, the ending is followed by a line on how to `join` that table, and the connection stays open without a seat, whoever is at the table now. If it still holds one, it gets it back, and the ending follows "bob is back.", but only between games.
+- A code that was in several games gets the latest ending at which it still worked. So quitting gives up the ending of the game that's being played, but not of one that has already ended.
+- Only the latest 1,000 endings are kept. They take no waiting place, and keep no table or name in use.
 - When a game's last connected player goes, and some seat's code still works, the game waits for five minutes, in which no turn is passed and no round is paid. The first to rejoin finds it as it was, and the current turn's time begins again in full. If everyone goes again, there's a new five minutes. If nobody returns in time, the table and its game are gone.
 - A `join` at a waiting table gets a refusal of its own. Neither that nor a wrong code makes the wait longer or shorter.
 - At most 1,000 games wait at once. While that many do, another that's deserted is gone at once. So is a deserted table between games, or one where everybody has quit.

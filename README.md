@@ -7,7 +7,7 @@ A bluffing game for 2 to 5 players, on a branching chain of paperclips that dang
     stet build
     tmp/main --listen 127.0.0.1:9000
 
-Each player connects with any line-by-line client, such as `nc 127.0.0.1 9000`, and types `join NAME`. Once everyone is there, one of them types `start`. A turn is passed after two minutes, unless the server is given something like `--turn-time 5m`. A player who's cut off can `rejoin`, and if everyone is, the game waits five minutes for them. A cut counts from when the server notices it. If your network drops silently, that can take over a quarter of an hour, and until then your turns run out as usual. Games are kept in memory, and end if the server stops.
+Each player connects with any line-by-line client, such as `nc 127.0.0.1 9000`, and types `join NAME`. Once everyone is there, one of them types `start`. A turn is passed after two minutes, unless the server is given something like `--turn-time 5m`. A player who's cut off can `rejoin`, and if everyone is, the game waits five minutes for them. For five minutes after a game ends, `rejoin` tells its players how it ended, if it's among the latest 1,000. A cut counts from when the server notices it. If your network drops silently, that can take over a quarter of an hour, and until then your turns run out as usual. Games are kept in memory, and end if the server stops.
 
 ## The rules
 
@@ -36,7 +36,7 @@ Each player connects with any line-by-line client, such as `nc 127.0.0.1 9000`, 
 | `look` | see the chain, your hand, the open calls and the scores |
 | `forecast` | see the final scores if every turn from here is passed |
 | `say trust me` | talk to the table |
-| `rejoin main CODE` | return to a game, with the code that you were given on joining |
+| `rejoin main CODE` | return to a game, or read how it ended, with the code that you were given on joining |
 | `help`, `rules`, `quit` | see the commands, see the rules, or leave |
 
 Every line of chat begins with its speaker's name, as in `<ann> trust me`, and long chat is sent in lines of at most 79 bytes. So on a terminal of 80 columns or more, chat can't pass for the server's words. A narrower one isn't protected.
@@ -125,6 +125,6 @@ A command could also hit an internal error (a panic), since no proof rules that 
 
 ## The code
 
-The rules are in src/piece, chain, strengths, boast, calls, forecast and game. The words are in command, chat, picture, narration and help. game_table joins those for one table, lobby holds the tables and times those that wait, pace limits each seat, and talk and outbox serve each connection.
+The rules are in src/piece, chain, strengths, boast, calls, forecast and game. The words are in command, chat, picture, narration and help. game_table joins those for one table, lobby holds the tables and times those that wait, endings keeps how the latest games ended, pace limits each seat, and talk and outbox serve each connection.
 
 The server runs nothing in these files, which are for the proofs. lowest_first, play_rules and table_mail define the terms that claims use. Secrecy is proved of falls in hidden_strength, of a game in game_secrecy, and of what players read in table_secrecy.

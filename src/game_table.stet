@@ -5,6 +5,7 @@ import codec
 import sha256
 import ./chat
 import ./command { Command, Name }
+import ./endings { Ending }
 import ./game { Game, Play, PlayerCount }
 import ./help
 import ./narration
@@ -93,7 +94,14 @@ pub fn GameTable.join(edit self, name: Name, id: ClientId) {
 }
 
 // This replaces any client that the seat has, since a dead connection takes minutes to notice.
-pub fn GameTable.rejoin(edit self, code: Str, id: ClientId, now: MonotonicTime) {
+// Between games, the player is told `last_ending`, if their code has one.
+pub fn GameTable.rejoin(
+  edit self,
+  code: Str,
+  id: ClientId,
+  now: MonotonicTime,
+  last_ending: Text?,
+) {
   // A seat only changes hands for its own code, and that code always works.
   claim succeeds == (old @players).any(player => player.seat_code == code)
   claim @players.size == old @players.size
@@ -122,8 +130,10 @@ pub fn GameTable.rejoin(edit self, code: Str, id: ClientId, now: MonotonicTime) 
   if @is_waiting() { @turn_began = now }
   @players[seat].client = Client { id }
   @announce("{@players[seat].name} is back.")
-  if @game is not none { @look(seat) }
+  if @game is not none { @look(seat) } else if last_ending is some(text) { @tell(seat, text) }
 }
+
+pub fn GameTable.has_seat_for(self, code: Str) -> Bool { @seat_with_code(code) is not none }
 
 fn GameTable.seat_with_code(self, code: Str) -> Int? {
   claim result == @sitters().find_where(sitter => sitter.seat_code == code)
@@ -149,7 +159,8 @@ pub fn GameTable.leave(edit self, seat: Seat, now: MonotonicTime) {
 
 fn GameTable.free_empty_seats(edit self) { @players.retain(player => player.client is not none) }
 
-pub fn GameTable.run(edit self, seat: Seat, line: Str, now: MonotonicTime) {
+// Returns the game's ending, if this line ends it.
+pub fn GameTable.run(edit self, seat: Seat, line: Str, now: MonotonicTime) -> Ending? {
   // A line that starts a game does nothing more, so the proof of secrecy covers all that's sent.
   claim if old @game is none and @game is not none { @has_begun(old self, seat, now) }
 
@@ -167,20 +178,25 @@ pub fn GameTable.run(edit self, seat: Seat, line: Str, now: MonotonicTime) {
     @has_announced(old self, chat.lines((old @players)[seat].name, text).join("\n"))
   }
 
-  request = command.parse(line, seat)
-    else return @refuse(seat, help.hint_for(line, seat) else Refusal.bad_command.message)
+  request = command.parse(line, seat) else {
+    @refuse(seat, help.hint_for(line, seat) else Refusal.bad_command.message)
+    return none
+  }
+
   @obey(seat, request, now) catch failure {
     match failure {
       Refusal(reason) => @refuse(seat, reason.message)
       game.Refusal(reason) => @refuse(seat, reason.message)
     }
+
+    none
   }
 }
 
-fn GameTable.obey(edit self, seat: Seat, request: Command, now: MonotonicTime) {
+fn GameTable.obey(edit self, seat: Seat, request: Command, now: MonotonicTime) -> Ending? {
   match request {
     :start => @start(seat, now)
-    :play(play) => @play(seat, play, now)
+    :play(play) => return @play(seat, play, now)
     :boast(clip, boasted) => @boast(seat, clip, boasted)
     :call(clip) => @call_bluff(seat, clip)
     :look => @look(seat)
@@ -190,6 +206,8 @@ fn GameTable.obey(edit self, seat: Seat, request: Command, now: MonotonicTime) {
     :rules => @tell(seat, help.rules)
     :quit => @quit(seat)
   }
+
+  none
 }
 
 fn GameTable.look(edit self, seat: Seat) {
@@ -253,7 +271,7 @@ fn GameTable.begin_game(edit self, seat: Seat, take dealt: Game, now: MonotonicT
   @begin_turn(now)
 }
 
-fn GameTable.play(edit self, seat: Seat, play: Play, now: MonotonicTime) {
+fn GameTable.play(edit self, seat: Seat, play: Play, now: MonotonicTime) -> Ending? {
   // The table's game changes just as that seat's play changes it, or not at all if it's refused.
   claim if fails { identical(self, old self) }
   claim if old @game is some(current) {
@@ -273,13 +291,18 @@ fn GameTable.play(edit self, seat: Seat, play: Play, now: MonotonicTime) {
 
   @game = after
   if after.is_over() {
-    @game = none
-    @free_empty_seats()
-  } else if after.has_added_clip {
-    @tell(seat, still_your_turn)
-  } else {
-    @begin_turn(now)
+    return @end_game(narration.ending(@names(), before, after.seen_by(none), outcome), now)
   }
+
+  if after.has_added_clip { @tell(seat, still_your_turn) } else { @begin_turn(now) }
+  none
+}
+
+fn GameTable.end_game(edit self, take text: Text, now: MonotonicTime) -> Ending {
+  codes = @players.filter_map(player => player.seat_code)
+  @game = none
+  @free_empty_seats()
+  Ending { table_name: @name, codes, text, at: now }
 }
 
 fn GameTable.boast(edit self, seat: Seat, clip: Clip, boasted: Strength) {
@@ -369,7 +392,8 @@ pub fn GameTable.late_seat(self, now: MonotonicTime) -> Seat? {
   if now - began >= @players[seat].time_allowed(began, @turn_time) { seat } else { none }
 }
 
-pub fn GameTable.pass_if_late(edit self, now: MonotonicTime) {
+// Returns the game's ending, if this pass ends it.
+pub fn GameTable.pass_if_late(edit self, now: MonotonicTime) -> Ending? {
   // All that it does is say why, and pass for the seat that's late.
   claim if (old self).late_seat(now) is some(seat) {
     (old self).after_announcing((old @players)[seat].excuse()) is some(told)
@@ -380,7 +404,7 @@ pub fn GameTable.pass_if_late(edit self, now: MonotonicTime) {
 
   claim @is_deserted() == (old self).is_deserted()
 
-  seat = @late_seat(now) else return
+  seat = try @late_seat(now)
   @announce(@players[seat].excuse())
   @play(seat, :pass, now) catch _ { panic("the seat to play can always pass") }
 }

@@ -16,7 +16,7 @@ fn table_with(players: PlayerCount, deal: strengths.Deal) -> GameTable {
   table
 }
 
-fn GameTable.hear(edit self, seat: Seat, line: Str) { @run(seat, line, Clock.monotonic()) }
+fn GameTable.hear(edit self, seat: Seat, line: Str) { _ = @run(seat, line, Clock.monotonic()) }
 
 // Runs the lines, and returns what the last of them made the server tell its sender.
 fn GameTable.after(edit self, seat: Seat, lines: [Str]) -> Text {
@@ -303,7 +303,7 @@ test "a caller who quits still pays, and nobody else can call that boast" {
   expect table.after(cy, ["call a1"]) == "cy calls ann's bluff on a1, for 18 points.\n"
   table.hear(cy, "quit")
   table.leave(cy, Clock.monotonic())
-  table.pass_if_late(Clock.monotonic())
+  _ = table.pass_if_late(Clock.monotonic())
   table.expect_refusal(bob, "call a1", "That boast has already been called.")
   expect table.pass_to_end(bob).contains("Final scores: ann 54, bob 0, cy -18\n")
 }
@@ -621,13 +621,13 @@ fn GameTable.reply_to(edit self, act: Act, viewer: Seat) -> Text {
     match act {
       :types(seat, line) => @hear(seat, line)
       :leaves(seat) => if seat != viewer { @leave(seat, Clock.monotonic()) }
-      :rejoins(code, id) => @rejoin(code, ClientId(id), Clock.monotonic())
+      :rejoins(code, id) => @rejoin(code, ClientId(id), Clock.monotonic(), none)
       :joins => @join("spy", ClientId(99))
-      :dawdles => @pass_if_late((@turn_began else Clock.monotonic()) + 2m)
+      :dawdles => _ = @pass_if_late((@turn_began else Clock.monotonic()) + 2m)
       :waits => {
         for seat in 0..@players.size { @leave(seat, Clock.monotonic()) }
-        @pass_if_late(Clock.monotonic() + 4m)
-        @rejoin(names[viewer], ClientId(viewer), Clock.monotonic())
+        _ = @pass_if_late(Clock.monotonic() + 4m)
+        @rejoin(names[viewer], ClientId(viewer), Clock.monotonic(), none)
       }
     }
   } catch failure {

@@ -6,7 +6,8 @@ import ./strengths { strongest, weakest }
 pub const commands = """
   Before you have a seat:
     join NAME [TABLE]   sit down, at table main unless you name another
-    rejoin TABLE CODE   return to a game after you were cut off
+    rejoin TABLE CODE   return to a game after you were cut off,
+                        or read how it ended
   At a table:
     start               begin a game for the {min_players} to {max_players} players here
     hook a1 on magnet   add a clip, to the magnet or any clip (once a turn)

@@ -4,6 +4,7 @@ import rate_limit { Decision }
 import shared_state { SharedState, Table, Tx, Visitor }
 import tasks
 import ./command { Name }
+import ./endings { Endings }
 import ./game { Game }
 import ./game_table { ClientId, GameTable }
 import ./outbox { Outbox }
@@ -24,6 +25,7 @@ pub type Lobby {
   turn_time: Duration,
   rooms: Table<Text, Room> = Table(),
   waiting_since: Table<Text, MonotonicTime> = Table(),  // for each room that's deserted
+  endings: Endings = Endings(),
   tickets_issued: Int = 0,
 }
   claim @waiting_since.size() <= 1000
@@ -50,9 +52,13 @@ spec fn Lobby.times_deserted_rooms(self) -> Bool {
 // What a connection holds to find its seat.
 pub type Ticket { pub readonly table_name: Name, client: ClientId }
 
-fn Lobby.visit_rooms(edit self, edit visitor: Visitor) {
+// What a seat code gets: its seat, or if it no longer holds one, just how its game ended.
+pub type Rejoined = seated(Ticket) | too_late(ending: Text)
+
+fn Lobby.visit_tables(edit self, edit visitor: Visitor) {
   @rooms.visit(edit visitor)
   @waiting_since.visit(edit visitor)
+  @endings.visit(edit visitor)
 }
 
 pub proof fn new_lobby_times_deserted_rooms(turn_time: Duration) {
@@ -60,7 +66,7 @@ pub proof fn new_lobby_times_deserted_rooms(turn_time: Duration) {
 }
 
 pub fn new(turn_time: Duration) -> SharedState<Lobby> {
-  shared_state.new(Lobby { turn_time }, Lobby.visit_rooms)
+  shared_state.new(Lobby { turn_time }, Lobby.visit_tables)
 }
 
 pub fn table_changed(table_name: Str) -> tasks.Notify {
@@ -75,6 +81,10 @@ fn Lobby.issue_ticket(edit self, table_name: Name) -> Ticket {
 // This is none once another connection has taken the seat over.
 fn Lobby.seat_of(self, ticket: Ticket) -> Seat? {
   (try @rooms.get(ticket.table_name)).table.seat_of(ticket.client)
+}
+
+fn Lobby.has_seat_for(self, table_name: Str, code: Str) -> Bool {
+  @rooms.get(table_name) is some(room) and room.table.has_seat_for(code)
 }
 
 // If this fails, so does the change that seated the client, and the table never hears of them.
@@ -99,23 +109,29 @@ pub fn Lobby.join(edit self, edit tx: Tx, name: Name, table_name: Name) -> Ticke
   ticket
 }
 
-pub fn Lobby.rejoin(edit self, edit tx: Tx, table_name: Name, code: Str) -> Ticket {
-  claim before GameTable.rejoin(_, given, id, _) {
+pub fn Lobby.rejoin(edit self, edit tx: Tx, table_name: Name, code: Str) -> Rejoined {
+  claim before GameTable.rejoin(_, given, id, _, _) {
     given == code and Int(id) == old @tickets_issued + 1
   }
 
-  claim if succeeds {
-    result == Ticket { table_name, client: ClientId(@tickets_issued) }
+  claim if succeeds and result is :seated(ticket) {
+    ticket == Ticket { table_name, client: ClientId(@tickets_issued) }
       and @tickets_issued == old @tickets_issued + 1
   }
 
+  now = Clock.monotonic()
+  ending = @endings.find(table_name, code, now)
+  if not @has_seat_for(table_name, code) {
+    return :too_late(ending else fail game_table.Refusal.no_such_seat)
+  }
+
   ticket = @issue_ticket(table_name)
-  edit room = @rooms.get_to_edit(table_name) else fail game_table.Refusal.no_such_seat
-  room.table.rejoin(code, ticket.client, Clock.monotonic())
+  edit room = @rooms.at_to_edit(table_name)
+  room.table.rejoin(code, ticket.client, now, ending)
   room.count_arrival(ticket.client)
   @waiting_since.remove(table_name)
   tx.wake_all(table_changed(table_name))
-  ticket
+  :seated(ticket)
 }
 
 pub fn Lobby.leave(edit self, edit tx: Tx, ticket: Ticket) {
@@ -151,7 +167,7 @@ pub fn Lobby.run(edit self, edit tx: Tx, ticket: Ticket, line: Str) -> Decision 
   edit room = @rooms.at_to_edit(ticket.table_name)
   now = Clock.monotonic()
   if room.pace.take_line(seat, now) is :wait(delay) { return :wait(delay) }
-  room.table.run(seat, line, now)
+  if room.table.run(seat, line, now) is some(ending) { @endings.add(ending) }
   tx.wake_all(table_changed(ticket.table_name))
   :allowed
 }
@@ -200,6 +216,6 @@ fn Lobby.late_tables(self, now: MonotonicTime) -> List<Text> {
 
 fn Lobby.pass_if_late(edit self, edit tx: Tx, table_name: Str, now: MonotonicTime) {
   edit room = @rooms.get_to_edit(table_name) else return
-  room.table.pass_if_late(now)
+  if room.table.pass_if_late(now) is some(ending) { @endings.add(ending) }
   tx.wake_all(table_changed(table_name))
 }

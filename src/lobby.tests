@@ -63,7 +63,9 @@ fn join(name: Str, table_name: Str) -> Ticket {
 }
 
 fn rejoin(table_name: Str, code: Str) -> Ticket {
-  shared_state.change(Shared, (state, tx) => state.rejoin(edit tx, table_name, code))
+  rejoined = shared_state.change(Shared, (state, tx) => state.rejoin(edit tx, table_name, code))
+  :seated(ticket) = rejoined else panic("no game has ended")
+  ticket
 }
 
 fn leave(ticket: Ticket) {

@@ -49,25 +49,26 @@ fn holder_name(names: [Text], holder: Holder) -> Text {
 // What fell, what that proves, and what was scored.
 fn outcome_lines(names: [Text], before: Game, after: Game, outcome: Outcome) -> List<Text> {
   var lines = outcome.falls.flat_map(fall => fall_lines(names, before.seat_to_play(), fall))
-  clips = after.seats().flat_map(seat => piece.clips_of(seat))
+  clips = all_clips(after)
   lines += survivor_lines(before, after, clips)
 
   // A call is paid after its verdict, which is either here or in the ending.
-  var last_payments = List<Text>()
   for clip in clips {
-    payments = payment_lines(names, outcome, clip)
     if verdict_line(names, before, after, clip) is some(verdict) {
-      lines += [verdict] + payments
-    } else {
-      last_payments += payments
+      lines += [verdict] + payment_lines(names, outcome, clip)
     }
   }
 
   earnings = outcome.earnings else return lines
   lines.push("Round {after.rounds_played()} pays {by_player(names, earnings)}.")
-  if after.is_over() { return lines + ending_lines(names, after, last_payments) }
+  if after.is_over() {
+    return lines + [ending(names, before, after, outcome), "To play again, type: start"]
+  }
+
   lines + ["Scores: {by_player(names, after.scores)}", round_heading(after)]
 }
+
+fn all_clips(current: Game) -> List<Clip> { current.seats().flat_map(seat => piece.clips_of(seat)) }
 
 fn fall_lines(names: [Text], culprit: Seat, fall: Fall) -> List<Text> {
   owner = fall.clip.owner
@@ -113,19 +114,21 @@ fn payment_lines(names: [Text], outcome: Outcome, clip: Clip) -> List<Text> {
   })
 }
 
-fn ending_lines(names: [Text], finished: Game, payments: [Text]) -> List<Text> {
+// The part of the last play's report that says how the game ended.
+pub fn ending(names: [Text], before: Game, finished: Game, outcome: Outcome) -> Text {
   var lines: List<Text> = ["The game is over. The strengths were:"]
   for owner, name in names {
     clips = piece.clips_of(owner).map(clip => revealed_clip(finished, clip))
     lines.push("  {name}: {clips.join(", ")}")
   }
 
+  lines += all_clips(finished)
+    .filter(clip => verdict_line(names, before, finished, clip) is none)
+    .flat_map(clip => payment_lines(names, outcome, clip))
   winners = finished.leaders().map(seat => names[seat])
-  lines + payments + [
-    "Final scores: {by_player(names, finished.scores)}",
-    "{winners.join(" and ")} {if winners.size == 1 { "wins" } else { "share the win" }}!",
-    "To play again, type: start",
-  ]
+  lines.push("Final scores: {by_player(names, finished.scores)}")
+  lines.push("{winners.join(" and ")} {if winners.size == 1 { "wins" } else { "share the win" }}!")
+  lines.join("\n")
 }
 
 fn revealed_clip(finished: Game, clip: Clip) -> Text {

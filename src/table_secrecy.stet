@@ -76,8 +76,8 @@ pub fn Twins.run(edit self, seat: Seat, line: Str, now: MonotonicTime) {
     game.calling_keeps_secret(one, two, @secret, seat, clip)
   }
 
-  @a.run(seat, line, now)
-  @b.run(seat, line, now)
+  _ = @a.run(seat, line, now)
+  _ = @b.run(seat, line, now)
   proof if command.parse(line, seat) is some(:play(play)) {
     plays_alike(before, self, seat, play, now)
   }
@@ -98,8 +98,8 @@ pub fn Twins.pass_if_late(edit self, now: MonotonicTime) {
   proof same_table_views(self)
   prove @a.late_seat(now) == @b.late_seat(now)
   spec before = self
-  @a.pass_if_late(now)
-  @b.pass_if_late(now)
+  _ = @a.pass_if_late(now)
+  _ = @b.pass_if_late(now)
   proof if before.a.late_seat(now) is some(seat) {
     excuse = before.a.players[seat].excuse()
     prove before.b.players[seat].excuse() == excuse
@@ -118,13 +118,20 @@ pub fn Twins.join(edit self, name: Name, id: ClientId) -> (Refusal?, Refusal?) f
   (refusal_of(() => @a.join(name, id)), refusal_of(() => @b.join(name, id)))
 }
 
-pub fn Twins.rejoin(edit self, code: Str, id: ClientId, now: MonotonicTime) -> (Refusal?, Refusal?)
-    fails nothing {
+// Earlier games needn't have ended alike, since no ending is shown during a game.
+pub fn Twins.rejoin(
+  edit self,
+  code: Str,
+  id: ClientId,
+  now: MonotonicTime,
+  one: Text?,
+  two: Text?,
+) -> (Refusal?, Refusal?) fails nothing {
   proved require @look_alike()
   claim result.0 == result.1
 
   proof same_table_views(self)
-  (refusal_of(() => @a.rejoin(code, id, now)), refusal_of(() => @b.rejoin(code, id, now)))
+  (refusal_of(() => @a.rejoin(code, id, now, one)), refusal_of(() => @b.rejoin(code, id, now, two)))
 }
 
 pub fn Twins.leave(edit self, seat: Seat, now: MonotonicTime) {
@@ -143,10 +150,11 @@ pub fn Twins.take_output(edit self, seat: Seat) -> (Outbox, Outbox) {
 }
 
 // The lobby's other questions get the same answers.
-pub proof fn twins_answer_alike(twins: Twins, id: ClientId, now: MonotonicTime) {
+pub proof fn twins_answer_alike(twins: Twins, id: ClientId, code: Str, now: MonotonicTime) {
   require twins.look_alike()
 
   claim twins.a.seat_of(id) == twins.b.seat_of(id)
+  claim twins.a.has_seat_for(code) == twins.b.has_seat_for(code)
   claim twins.a.has_output(twins.viewer) == twins.b.has_output(twins.viewer)
   claim twins.a.is_deserted() == twins.b.is_deserted()
   claim twins.a.can_be_rejoined() == twins.b.can_be_rejoined()

@@ -56,7 +56,9 @@ fn serve_at_door(edit connection: Connection) -> Seated? {
     {
       match request {
         :join(name, table_name) => return join(name, table_name)
-        :rejoin(table_name, code) => return rejoin(table_name, code)
+        :rejoin(table_name, code) => if rejoin(edit connection, table_name, code) is some(seated) {
+          return seated
+        }
         :help => connection.send("{help.commands}\n")
         :rules => connection.send("{help.rules}\n")
         :quit => {
@@ -75,9 +77,15 @@ fn join(name: command.Name, table_name: command.Name) -> Seated {
   Seated { ticket }
 }
 
-fn rejoin(table_name: command.Name, code: Str) -> Seated {
-  ticket = shared_state.change(Shared, (state, tx) => state.rejoin(edit tx, table_name, code))
-  Seated { ticket }
+// Returns none if the code only got an ending, and the client is still at the door.
+fn rejoin(edit connection: Connection, table_name: command.Name, code: Str) -> Seated? {
+  match shared_state.change(Shared, (state, tx) => state.rejoin(edit tx, table_name, code)) {
+    :seated(ticket) => Seated { ticket }
+    :too_late(ending) => {
+      connection.send("{ending}\nTo take a new seat there, type: join NAME {table_name}\n")
+      none
+    }
+  }
 }
 
 // Where a seated player's input has got to.
