@@ -228,3 +228,26 @@ test "a game that's rejoined or runs out of time makes room for one more to wait
     for i, code in codes { _ = rejoin("table{i}", code) }
   }, watch_clocks)
 }
+
+// Plays a game to its end, and hangs up. Returns a code for one of its seats, and what that read.
+fn finish_game(table_name: Str) -> (Text, Text) {
+  party = start_game(table_name, 2)
+  for turn in 0..16 { send(party.tickets[(turn / 2 + turn) % 2], "pass") }
+  heard = receive(party.tickets[0])
+  for ticket in party.tickets { leave(ticket) }
+  (party.codes[0], heard)
+}
+
+test "the latest 1,000 endings are kept, and take no table or waiting place" with Shared = new(2m) {
+  games = List.filled_by(1001, i => finish_game("table{i}"))
+  expect shared_state.read(Shared, state => state.rooms.is_empty())
+  expect rejoin("table0", games[0].0) fails game_table.Refusal.no_such_seat
+  for i in [1, 1000] {
+    (code, heard) = games[i]
+    rejoined = shared_state.change(Shared, (state, tx) => state.rejoin(edit tx, "table{i}", code))
+    expect rejoined is :too_late(ending)
+      and heard.ends_with("bob 0.\n{ending}\nTo play again, type: start\n")
+  }
+
+  expect receive(rejoin("den", desert_game("den"))).starts_with("ann is back.\n--- Round 1 ")
+}

@@ -994,3 +994,69 @@ test "however a player comes and goes, each of their codes gets just the ending 
     }
   })
 }
+
+test "an ending lasts five minutes, however often it's asked for" with scenarios {
+  with_game_at_den(den => {
+    play_to_last_turn()
+    close("bob")
+    ended = checkpoint()
+    ending = ending_in(send("ann", "pass"))
+    _ = send("ann", "quit")
+    wait(299s - time_since(ended))
+    expect knock("bob", den.bob) == ending + how_to_join_den
+    wait(305s - time_since(ended))
+    expect send("bob", den.bob).starts_with(no_such_seat)
+  })
+}
+
+test "an ending is refused to a wrong code, at another table, and to a player who quit"
+    with scenarios {
+  with_game_at_den(den => {
+    play_to_last_turn()
+    _ = send("bob", "quit")
+    ending = ending_in(send("ann", "pass"))
+    close("ann")
+    wait(1s)
+    for i, line in ["rejoin den {"0".repeat(32)}", den.ann.replace(" den ", " main "), den.bob] {
+      expect knock("spy{i}", line) == "{no_such_seat} To take a new one, type: join NAME\n"
+    }
+
+    expect knock("ann", den.ann) == ending + how_to_join_den
+  })
+}
+
+test "a game that the clock ends has an ending too, with what its calls paid" with scenarios {
+  with_game_at_den(den => {
+    _ = send("ann", "hook a1 on magnet\nboast a1 14\npass")
+    _ = send("bob", "call a1")
+    close("bob")
+    heard = write_bytes_until("ann", "", 30m, reply => reply.contains("To play again"))
+    ending = ending_in(heard.bytes().utf8_lossy())
+    expect ending.contains(" 16 points for the call on a1.\nFinal scores: ")
+    expect knock("bob", den.bob) == ending + how_to_join_den
+  })
+}
+
+test "an ending says nothing of the game that others now play there, even while that waits"
+    with scenarios {
+  with_game_at_den(den => {
+    play_to_last_turn()
+    ending = ending_in(send("ann", "pass"))
+    cut_off_both()
+    wait(1s)
+    _ = desert_game("den")
+    wait(1s)
+    expect knock("bob", den.bob) == ending + how_to_join_den
+    expect send("bob", "join bob den").starts_with("! That table's game is waiting")
+  })
+}
+
+test "a player who rejoins just as the last turn is passed reads the ending once" with scenarios {
+  with_game_at_den(den => {
+    play_to_last_turn()
+    if each(true, false) { close("bob") }
+    (heard, back) =
+      simulate(only: [], () => tasks.all(() => send("ann", "pass"), () => send("new", den.bob)))
+    expect back.count(ending_in(heard)) == 1
+  })
+}

@@ -1,6 +1,6 @@
 #!/usr/bin/env python3
 """Plays whole games at many full tables at once, against the built server, and tries its limits
-on floods and on games that wait.
+on floods, on endings and on games that wait.
 
 PROGRAM is its path, and PORT is a free port.
 """
@@ -15,16 +15,22 @@ PORT = int(os.environ["PORT"])
 TABLES = 40
 PLAYERS = 5
 MAX_WAITING = 1000
+MAX_ENDINGS = 1000
 
 
 class Client:
     @classmethod
-    async def join(cls, name, table, sock=None):
+    async def connect(cls, name, sock=None):
         client = cls()
         client.name = name
         client.heard = []
         sock = sock or socket.create_connection(("127.0.0.1", PORT))
         client.reader, client.writer = await asyncio.open_connection(sock=sock)
+        return client
+
+    @classmethod
+    async def join(cls, name, table, sock=None):
+        client = await cls.connect(name, sock)
         client.send(f"join {name} {table}")
         await client.read_until(f"{name} sits down")
         return client
@@ -174,6 +180,31 @@ async def desert_table(number):
     return re.search(r"rejoin \w+ \w+", "\n".join(clients[0].heard))[0]
 
 
+async def finish_game(number):
+    """Passes every turn of a game, and hangs up. Returns a line to rejoin it, and its ending."""
+    clients = [await Client.join(name, f"ended{number}") for name in ("ann", "bob")]
+    clients[0].send("start")
+    for turn in range(16):
+        client = clients[(turn // 2 + turn) % 2]
+        await client.read_until("Your turn")
+        client.send("pass")
+    await clients[0].read_until("To play again")
+    for client in clients:
+        client.writer.close()
+    heard = "\n".join(clients[0].heard)
+    return re.search(r"rejoin \w+ \w+", heard)[0], re.search(r"The game is over.*!", heard, re.S)[0]
+
+
+async def finish_too_many():
+    dropped, *kept = [await finish_game(i) for i in range(MAX_ENDINGS + 1)]
+    assert (await knock(dropped[0])).startswith("! No seat there has that code.")
+    for rejoin, ending in kept:
+        client = await Client.connect("ann")
+        client.send(rejoin)
+        assert "\n".join(await client.read_until("ann and bob share")).endswith(f"\n{ending}")
+        client.writer.close()
+
+
 async def desert_too_many():
     *kept, dropped = [await desert_table(TABLES + i) for i in range(MAX_WAITING + 1)]
     assert (await knock(dropped)).startswith("! No seat there has that code.")
@@ -229,6 +260,7 @@ async def main():
     falls = await asyncio.wait_for(asyncio.gather(*map(play_table, range(TABLES))), 55)
     assert sum(falls) > 0
     await asyncio.wait_for(call_every_clip(), 55)
+    await asyncio.wait_for(finish_too_many(), 55)
     await asyncio.wait_for(desert_too_many(), 55)
 
 
