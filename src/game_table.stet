@@ -161,6 +161,8 @@ fn GameTable.free_empty_seats(edit self) { @players.retain(player => player.clie
 
 // Returns the game's ending, if this line ends it.
 pub fn GameTable.run(edit self, seat: Seat, line: Str, now: MonotonicTime) -> Ending? {
+  claim @has_handed_over(old self, result, now)
+
   // A line that starts a game does nothing more, so the proof of secrecy covers all that's sent.
   claim if old @game is none and @game is not none { @has_begun(old self, seat, now) }
 
@@ -283,6 +285,20 @@ fn GameTable.play(edit self, seat: Seat, play: Play, now: MonotonicTime) -> Endi
   }
 
   claim @is_deserted() == (old self).is_deserted()
+  claim if succeeds { @has_handed_over(old self, result, now) }
+
+  // An ending is only written from a game that's over, as this play left it.
+  claim if succeeds and result is some(ending) {
+    old @game is some(current)
+      and current.after(seat, play) is some(played)
+      and played.game.is_over()
+      and ending.text == narration.ending(
+        (old self).names(),
+        current.seen_by(none),
+        played.game.seen_by(none),
+        played.outcome,
+      )
+  }
 
   var after = @game else fail Refusal.no_game
   before = after.seen_by(none)
@@ -299,6 +315,10 @@ fn GameTable.play(edit self, seat: Seat, play: Play, now: MonotonicTime) -> Endi
 }
 
 fn GameTable.end_game(edit self, take text: Text, now: MonotonicTime) -> Ending {
+  proved require @game is not none
+  claim @game is none and @is_deserted() == (old self).is_deserted()
+  claim @has_handed_over(old self, result, now) and result.text == text
+
   codes = @players.filter_map(player => player.seat_code)
   @game = none
   @free_empty_seats()
@@ -394,6 +414,8 @@ pub fn GameTable.late_seat(self, now: MonotonicTime) -> Seat? {
 
 // Returns the game's ending, if this pass ends it.
 pub fn GameTable.pass_if_late(edit self, now: MonotonicTime) -> Ending? {
+  claim @has_handed_over(old self, result, now)
+
   // All that it does is say why, and pass for the seat that's late.
   claim if (old self).late_seat(now) is some(seat) {
     (old self).after_announcing((old @players)[seat].excuse()) is some(told)

@@ -119,6 +119,13 @@ pub fn Lobby.rejoin(edit self, edit tx: Tx, table_name: Name, code: Str) -> Rejo
       and @tickets_issued == old @tickets_issued + 1
   }
 
+  // An ending gives nobody a seat, and changes nothing. A code that holds a seat never gets just
+  // that.
+  claim if succeeds and result is :too_late(_) { identical(self, old self) }
+  claim if succeeds {
+    (result is :seated(_)) == (old self).has_seat_for(table_name, code)
+  }
+
   now = Clock.monotonic()
   ending = @endings.find(table_name, code, now)
   if not @has_seat_for(table_name, code) {
@@ -162,6 +169,8 @@ pub fn Lobby.run(edit self, edit tx: Tx, ticket: Ticket, line: Str) -> Decision 
   claim before Game.play(_, seat, _) { (old self).seat_of(ticket) == seat }
   claim before Game.boast(_, seat, _, _) { (old self).seat_of(ticket) == seat }
   claim before Game.call_bluff(_, seat, _) { (old self).seat_of(ticket) == seat }
+
+  claim after GameTable.run returned some(ending) { Endings.add(_, ending) called }
 
   seat = @seat_of(ticket) else return :allowed
   edit room = @rooms.at_to_edit(ticket.table_name)
@@ -215,6 +224,8 @@ fn Lobby.late_tables(self, now: MonotonicTime) -> List<Text> {
 }
 
 fn Lobby.pass_if_late(edit self, edit tx: Tx, table_name: Str, now: MonotonicTime) {
+  claim after GameTable.pass_if_late returned some(ending) { Endings.add(_, ending) called }
+
   edit room = @rooms.get_to_edit(table_name) else return
   if room.table.pass_if_late(now) is some(ending) { @endings.add(ending) }
   tx.wake_all(table_changed(table_name))

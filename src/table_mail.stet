@@ -126,6 +126,20 @@ spec fn GameTable.has_played(
     }
 }
 
+// There's an ending just when a game has ended, and it's for the codes that worked until then.
+spec fn GameTable.has_handed_over(
+  self,
+  before: GameTable,
+  ending: Ending?,
+  now: MonotonicTime,
+) -> Bool {
+  has_ended = before.game is not none and @game is none
+  given = ending else return not has_ended
+  has_ended and given.table_name == before.name and given.at == now and every code: Text {
+    given.codes.has(code) == before.players.any(player => player.seat_code == code)
+  }
+}
+
 // A claim can't call a method that edits, so these two make the edit on a copy.
 fn GameTable.after_announcing(self, lines: Str) -> GameTable? {
   var table = copy self
