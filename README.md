@@ -105,6 +105,14 @@ A command could also hit an internal error (a panic), since no proof rules that 
 - While anyone is connected, a turn is due to be passed once the turn time is up. It's never due sooner, unless its player has quit, or has been away for the last 20 seconds of it.
 - That those players' turns do end sooner, and that a turn is passed within a second of being due, is only tested.
 
+**Endings.**
+- Whenever a game ends, by a play or by the clock, its ending is kept for just the seat codes that still worked. A table gives out no ending while its game goes on.
+- Just the latest 1,000 are kept. Looking one up finds the latest that has that code and that table's name, and is less than five minutes old, and never any other.
+- Getting an ending for a code that holds no seat changes nothing, so it gives no seat.
+- That `rejoin` shows the ending that was found, and that its words are those that the table read, is only tested.
+
+**Chat.** Chat is only sent in lines that begin with its speaker's name and have at most 79 bytes. It's only tested that they hold no line break or other control character, that they break in the right places, and that no word is lost.
+
 **The other rules.**
 - Any strength that the game gives as known is true, as is any minimum such as `6+`, and a clip keeps the strength that it was dealt. A verdict on a boast is never wrong, and a boast can't be changed.
 - A play is accepted exactly when the rules allow it. So no seat plays out of turn or picks up another's piece, and the seat to play can always pass. A refused play changes nothing.
@@ -118,10 +126,11 @@ A command could also hit an internal error (a panic), since no proof rules that 
 - **That the words are true.** In random games of 2 to 5 players, a scorekeeper who has only the text follows each play, fall, call, payment, proof and verdict, and is compared with the game. Pictures are read back into a plain model.
 - **Weights and earnings.** Random games, with boasts and calls, are compared with that model.
 - **The words of a forecast.** At a random point in a random game, each player's forecast is read back from its text, and compared with the ending once all have passed.
-- **Floods.** In random runs of connections, a seat never gets ahead of its limits on lines and arrivals. A player hears the table at once, whatever they're in the middle of sending.
+- **Floods.** In random runs of connections, a seat never gets ahead of its limits on lines and arrivals. A player hears the table at once, whatever they're in the middle of sending, and a hang-up is noticed within five seconds behind a random backlog of lines. Blank lines use none of a seat's limit, and four rivals' largest bursts of chat cut off no reader.
+- **Endings.** A player drops, quits, rejoins and joins anew at random over four games, and what each of their codes gets is compared with a plain model.
 - **Clocks.** Random runs of cuts, rejoins, quits and strangers are compared each second with a plain model of when a turn is passed and how long a game waits.
 - **Slips.** A random line that begins as a command does gets an example of that command, with the player's own piece, or a rival's for a call.
-- **The rest,** by examples: the reason given for a refusal, the order of turns, the number of rounds, parsing, wording, what each connection receives, and players who act at once. test/run.py plays 40 five-player games at once against the built server, full of boasts and calls, then one in which all 30 clips are called and a forecast names every call, and then deserts 1,001 more.
+- **The rest,** by examples: the reason given for a refusal, the order of turns, the number of rounds, parsing, wording, what each connection receives, and players who act at once. test/run.py plays 40 five-player games at once against the built server, full of boasts and calls, then one in which all 30 clips are called and a forecast names every call, and then ends 1,001 more and deserts another 1,001. It also streams blank lines without a pause, and sends the largest bursts of chat to a reader on a narrow connection.
 
 ## The code
 
