@@ -118,6 +118,20 @@ pub fn GameTable.rejoin(
   // The view that's shown is that seat's.
   claim before GameTable.look(_, viewer) { (old self).seat_with_code(code) == viewer }
 
+  // In a game, the table hears of the return, that seat gets its view, and nobody gets an ending.
+  claim if (old self).seat_with_code(code) is some(seat) and old @game is some(current) {
+    news = "{(old self).sitters()[seat].name} is back."
+    view = overview((old self).names(), current.seen_by(seat), seat)
+    every at, player in old @players {
+      @players[at].mail()
+        == if at == seat {
+          Outbox {}.mail().plus(news).plus(view)
+        } else {
+          player.mail().plus(news)
+        }
+    }
+  }
+
   claim if (old self).seat_with_code(code) is some(seat) {
     turn_began = if (old self).is_waiting() { now } else { old @turn_began }
     sitter = Sitter { ..(old self).sitters()[seat], id }
