@@ -1,27 +1,18 @@
-// These tests run the real main on a simulated network and clock. Each connection is named after
-// its player.
+// These tests are scenes, which run the real main on a simulated network and clock.
 import random
 import tasks
 import server/scenarios { checkpoint, close, send_sigterm, wait, write_bytes, write_bytes_until }
+import ./scenes/helpers {
+  desert_game, knock, no_such_seat, receive, rest_of_line, seat, send, time_since,
+}
+
+with scenarios
 
 fn with_server(scenario: fn()) {
   scenarios.run(main, settings: ["--listen", "127.0.0.1:8090", "--turn-time", "60s"], scenario)
 }
 
-// Sends a line, and returns all that the connection hadn't read, up to the next pause.
-fn send(connection: Str, line: Str) -> Text {
-  write_bytes(connection, "{line}\n", 1s).bytes().utf8_lossy()
-}
-
-fn receive(connection: Str) -> Text { write_bytes(connection, "", 1s).bytes().utf8_lossy() }
-
-// Seats these players at the main table, and reads all that they're told.
-fn seat(names: [Str]) {
-  for name in names { _ = send(name, "join {name}") }
-  for name in names { _ = receive(name) }
-}
-
-test "players at a table hear each other, and other tables don't" with scenarios {
+test "players at a table hear each other, and other tables don't" {
   with_server(() => {
     expect receive("ann")
       == "Welcome to One More Paperclip. Type rules, help, or to sit down: join NAME\n"
@@ -36,7 +27,7 @@ test "players at a table hear each other, and other tables don't" with scenarios
   })
 }
 
-test "a name is free again once its player quits or hangs up" with scenarios {
+test "a name is free again once its player quits or hangs up" {
   with_server(() => {
     seat(["ann", "bob"])
     expect send("other", "join bob").ends_with("! Someone at that table has that name.\n")
@@ -46,7 +37,7 @@ test "a name is free again once its player quits or hangs up" with scenarios {
   })
 }
 
-test "a bad line ends a connection at the door, but not at a table" with scenarios {
+test "a bad line ends a connection at the door, but not at a table" {
   with_server(() => {
     expect write_bytes("stranger", "EHLO there\njoin ann\n", 1s).is_closed()
     seat(["ann"])
@@ -55,7 +46,7 @@ test "a bad line ends a connection at the door, but not at a table" with scenari
   })
 }
 
-test "of six who join at once, five get a seat" with scenarios {
+test "of six who join at once, five get a seat" {
   with_server(() => {
     replies = simulate(only: [], () => tasks.map_index(6, i => send("p{i}", "join p{i}")))
     expect replies.count(reply => reply.contains("sits down")) == 5
@@ -63,7 +54,7 @@ test "of six who join at once, five get a seat" with scenarios {
   })
 }
 
-test "a shutdown tells the players, and doesn't wait for them" with scenarios {
+test "a shutdown tells the players, and doesn't wait for them" {
   with_server(() => {
     seat(["ann"])
     since = checkpoint()
@@ -74,7 +65,7 @@ test "a shutdown tells the players, and doesn't wait for them" with scenarios {
   })
 }
 
-test "a game needs two players, and takes no more once it has begun" with scenarios {
+test "a game needs two players, and takes no more once it has begun" {
   with_server(() => {
     seat(["ann"])
     expect send("ann", "start") == "! A game needs at least two players.\n"
@@ -87,7 +78,7 @@ test "a game needs two players, and takes no more once it has begun" with scenar
   })
 }
 
-test "a game is played to its end, and another can follow" with scenarios {
+test "a game is played to its end, and another can follow" {
   with_server(() => {
     seat(["ann", "bob"])
     _ = send("ann", "start\nhook a1 on magnet\nhang bell on a1")
@@ -99,7 +90,7 @@ test "a game is played to its end, and another can follow" with scenarios {
   })
 }
 
-test "when everyone plays at once, turns are still taken in order" with scenarios {
+test "when everyone plays at once, turns are still taken in order" {
   with_server(() => {
     names = ["ann", "bob", "cy"]
     seat(["ann", "bob", "cy", "di"])
@@ -112,7 +103,7 @@ test "when everyone plays at once, turns are still taken in order" with scenario
   })
 }
 
-test "a turn is passed when its time is up, and a new clip or a boast buys no more" with scenarios {
+test "a turn is passed when its time is up, and a new clip or a boast buys no more" {
   with_server(() => {
     seat(["ann", "bob"])
     expect send("ann", "start").contains("Your turn (60s)")
@@ -125,8 +116,7 @@ test "a turn is passed when its time is up, and a new clip or a boast buys no mo
   })
 }
 
-test "a game goes on without a player who quits, and their seat is freed when it ends"
-    with scenarios {
+test "a game goes on without a player who quits, and their seat is freed when it ends" {
   with_server(() => {
     seat(["ann", "bob"])
     _ = send("ann", "start\nhook a1 on magnet\nquit")
@@ -140,7 +130,7 @@ test "a game goes on without a player who quits, and their seat is freed when it
   })
 }
 
-test "a table is cleared when its last player leaves" with scenarios {
+test "a table is cleared when its last player leaves" {
   with_server(() => {
     seat(["ann", "bob"])
     _ = send("ann", "start\nquit")
@@ -158,11 +148,7 @@ fn start_game() -> (Text, Text) {
   ("rejoin main {code}", clips)
 }
 
-fn rest_of_line(text: Str, start: Str) -> Text {
-  (text.cut_text(start).1 else panic("no such line")).cut('\n').0
-}
-
-test "only the seat code brings a player back to their secrets" with scenarios {
+test "only the seat code brings a player back to their secrets" {
   with_server(() => {
     (rejoin, clips) = start_game()
     close("ann")
@@ -177,8 +163,7 @@ test "only the seat code brings a player back to their secrets" with scenarios {
   })
 }
 
-test "each connection only sees its own seat's clips, after seats shift and players rejoin"
-    with scenarios {
+test "each connection only sees its own seat's clips, after seats shift and players rejoin" {
   with_server(() => {
     _ = send("eve", "join eve den")
     seat(["zed"])
@@ -201,7 +186,7 @@ test "each connection only sees its own seat's clips, after seats shift and play
   })
 }
 
-test "a seat code is only sent to its player" with scenarios {
+test "a seat code is only sent to its player" {
   with_server(() => {
     seat(["ann"])
     code = rest_of_line(send("bob", "join bob"), "rejoin main ")
@@ -211,7 +196,7 @@ test "a seat code is only sent to its player" with scenarios {
   })
 }
 
-test "a connection that has lost its seat can't play from it, or free it" with scenarios {
+test "a connection that has lost its seat can't play from it, or free it" {
   with_server(() => {
     (rejoin, _) = start_game()
 
@@ -225,7 +210,7 @@ test "a connection that has lost its seat can't play from it, or free it" with s
   })
 }
 
-test "a seat code is new each time, even for the same name at the same table" with scenarios {
+test "a seat code is new each time, even for the same name at the same table" {
   with_server(() => {
     codes = List.filled_by(3, _ => {
       code = rest_of_line(send("ann", "join ann"), "rejoin main ")
@@ -238,7 +223,7 @@ test "a seat code is new each time, even for the same name at the same table" wi
   })
 }
 
-test "a part of a seat code isn't enough" with scenarios {
+test "a part of a seat code isn't enough" {
   with_server(() => {
     (rejoin, _) = start_game()
     guess =
@@ -248,7 +233,7 @@ test "a part of a seat code isn't enough" with scenarios {
   })
 }
 
-test "each game has a new deal" with scenarios {
+test "each game has a new deal" {
   with_server(() => {
     (_, clips) = start_game()
     _ = send("ann", "pass")
@@ -257,7 +242,7 @@ test "each game has a new deal" with scenarios {
   })
 }
 
-test "a turn waits 20 seconds for a player who was cut off, who can still return" with scenarios {
+test "a turn waits 20 seconds for a player who was cut off, who can still return" {
   with_server(() => {
     (rejoin, _) = start_game()
     close("ann")
@@ -267,7 +252,7 @@ test "a turn waits 20 seconds for a player who was cut off, who can still return
   })
 }
 
-test "quitting gives up the seat code" with scenarios {
+test "quitting gives up the seat code" {
   with_server(() => {
     (rejoin, _) = start_game()
     _ = send("ann", "quit")
@@ -275,7 +260,7 @@ test "quitting gives up the seat code" with scenarios {
   })
 }
 
-test "of the connections that claim a seat at once, just one keeps it" with scenarios {
+test "of the connections that claim a seat at once, just one keeps it" {
   with_server(() => {
     (rejoin, _) = start_game()
     replies = simulate(only: [], () => tasks.map_index(3, i => send("new{i}", rejoin)))
@@ -285,7 +270,7 @@ test "of the connections that claim a seat at once, just one keeps it" with scen
   })
 }
 
-test "the help and the rules can be read with or without a seat" with scenarios {
+test "the help and the rules can be read with or without a seat" {
   with_server(() => {
     if each(true, false) { seat(["ann"]) }
     expect send("ann", "help").contains("hook a1 on magnet")
@@ -297,15 +282,14 @@ test "the help and the rules can be read with or without a seat" with scenarios 
   })
 }
 
-test "a line that's too long doesn't cost a player their seat" with scenarios {
+test "a line that's too long doesn't cost a player their seat" {
   with_server(() => {
     seat(["ann"])
     expect send("ann", "say {"x".repeat(509)}\nsay hi") == "! That line is too long.\n<ann> hi\n"
   })
 }
 
-test "a flood of chat is slowed to five messages a second, and others are still heard"
-    with scenarios {
+test "a flood of chat is slowed to five messages a second, and others are still heard" {
   with_server(() => {
     seat(["ann", "bob"])
     _ = send("ann", "say {"x".repeat(99)}!\n".repeat(500))
@@ -315,8 +299,7 @@ test "a flood of chat is slowed to five messages a second, and others are still 
   })
 }
 
-test "at the door, quitting, a long line or ten minutes of silence ends a connection"
-    with scenarios {
+test "at the door, quitting, a long line or ten minutes of silence ends a connection" {
   with_server(() => {
     seat(["ann"])
     expect send("one", "\nquit").ends_with("Goodbye.\n")
@@ -330,8 +313,7 @@ test "at the door, quitting, a long line or ten minutes of silence ends a connec
   })
 }
 
-test "connecting again doesn't buy a new burst of chat, with which to cut a rival off"
-    with scenarios {
+test "connecting again doesn't buy a new burst of chat, with which to cut a rival off" {
   with_server(() => {
     chat = "say {"x".repeat(499)}!\n".repeat(39)
     visit = if each(true, false) {
@@ -353,15 +335,15 @@ test "connecting again doesn't buy a new burst of chat, with which to cut a riva
 type Count = Int where 0 <= it <= 45
 
 // A few connections in a row, each of which tries to get ann's seat and to talk from it.
-data Visits { times: Count, by_code: Bool, lines: Count, ending: Ending }
+data Visits { times: Count, by_code: Bool, lines: Count, departure: Departure }
 
-type Ending = quits | hangs_up | stays
+type Departure = quits | hangs_up | stays
 type FewVisits = List<Visits> where it.size <= 3
 
 test "however a seat changes hands, the table hears no more from it than its pace allows" (
   in_game: Bool,
   script: FewVisits,
-) with scenarios {
+) {
   with_server(() => {
     seat(["bob"])
     since = checkpoint()
@@ -372,10 +354,11 @@ test "however a seat changes hands, the table hears no more from it than its pac
         connections += 1
         name = "visit{connections}"
         arrival = if visits.by_code { "rejoin main {code}\n" } else { "join ann\n" }
-        talk = "say hi\n".repeat(visits.lines) + if visits.ending is :quits { "quit\n" } else { "" }
+        talk = "say hi\n".repeat(visits.lines)
+          + if visits.departure is :quits { "quit\n" } else { "" }
         reply = write_bytes(name, arrival + talk, 1ms).bytes().utf8_lossy()
         if reply.contains("type: rejoin main ") { code = rest_of_line(reply, "type: rejoin main ") }
-        if visits.ending is :hangs_up { close(name) }
+        if visits.departure is :hangs_up { close(name) }
       }
 
       heard += receive("bob")
@@ -386,8 +369,7 @@ test "however a seat changes hands, the table hears no more from it than its pac
   })
 }
 
-test "an eleventh arrival in a row is refused, changes nothing, and holds up no other seat"
-    with scenarios {
+test "an eleventh arrival in a row is refused, changes nothing, and holds up no other seat" {
   with_server(() => {
     codes = ["ann", "bob"].map(name => rest_of_line(send(name, "join {name}"), "rejoin main "))
     _ = send("bob", "start")
@@ -402,8 +384,7 @@ test "an eleventh arrival in a row is refused, changes nothing, and holds up no 
   })
 }
 
-test "a player whose line is waiting for the pace isn't cut off by the others' chat"
-    with scenarios {
+test "a player whose line is waiting for the pace isn't cut off by the others' chat" {
   with_server(() => {
     rivals = ["bob", "cy", "di", "ed"]
     seat(["ann", "bob", "cy", "di", "ed"])
@@ -415,8 +396,7 @@ test "a player whose line is waiting for the pace isn't cut off by the others' c
   })
 }
 
-test "a player who's partway through a line that's too long still hears that it's their turn"
-    with scenarios {
+test "a player who's partway through a line that's too long still hears that it's their turn" {
   with_server(() => {
     _ = start_game()
     _ = write_bytes("bob", "say {"x".repeat(600)}", 1s)
@@ -432,7 +412,7 @@ type FewTypings = List<Typing> where it.size <= 4
 
 test "whatever a player is in the middle of sending, they hear the table at once" (
   typed: FewTypings,
-) with scenarios {
+) {
   with_server(() => {
     seat(["ann", "bob"])
     input = typed.map(typing => match typing {
@@ -452,8 +432,7 @@ test "whatever a player is in the middle of sending, they hear the table at once
   })
 }
 
-test "a line that's too long is refused once, and no part of it is taken for a command"
-    with scenarios {
+test "a line that's too long is refused once, and no part of it is taken for a command" {
   with_server(() => {
     seat(["ann"])
     line = " ".repeat(each(509, 512, 513, 1020, 1021, 1024, 100_000)) + "quit" + each("", "\r")
@@ -461,7 +440,7 @@ test "a line that's too long is refused once, and no part of it is taken for a c
   })
 }
 
-test "a line that's left unfinished for ten minutes ends a seated connection too" with scenarios {
+test "a line that's left unfinished for ten minutes ends a seated connection too" {
   with_server(() => {
     seat(["ann"])
     _ = write_bytes("ann", "x".repeat(each(1, 512, 513, 2000)), 1s)
@@ -487,10 +466,6 @@ fn with_game_at_den(scenario: fn(Den)) {
   })
 }
 
-fn time_since(start: scenarios.Checkpoint) -> Duration {
-  Duration.from_ms(checkpoint().at - start.at)
-}
-
 fn Den.wait_until(self, into_turn: Duration) { wait(into_turn - time_since(@began)) }
 
 // Returns what bob reads until ann's turn is passed, and how long after `start` that is.
@@ -499,7 +474,7 @@ fn listen_for_pass(start: scenarios.Checkpoint) -> (Text, Duration) {
   (heard.bytes().utf8_lossy(), time_since(start) - 100ms)  // A read ends with 100 ms of silence.
 }
 
-test "a player who's cut off partway through their turn has 20 seconds to return" with scenarios {
+test "a player who's cut off partway through their turn has 20 seconds to return" {
   with_game_at_den(den => {
     den.wait_until(30s)
     close("ann")
@@ -509,7 +484,7 @@ test "a player who's cut off partway through their turn has 20 seconds to return
   })
 }
 
-test "a player who returns in time has until the turn's usual end" with scenarios {
+test "a player who returns in time has until the turn's usual end" {
   with_game_at_den(den => {
     den.wait_until(30s)
     close("ann")
@@ -521,7 +496,7 @@ test "a player who returns in time has until the turn's usual end" with scenario
   })
 }
 
-test "being cut off again and again doesn't take a turn past its usual end" with scenarios {
+test "being cut off again and again doesn't take a turn past its usual end" {
   with_game_at_den(den => {
     den.wait_until(100s)
     close("ann")
@@ -535,14 +510,12 @@ test "being cut off again and again doesn't take a turn past its usual end" with
   })
 }
 
-const no_such_seat = "! No seat there has that code."
-
 fn cut_off_both() {
   close("ann")
   close("bob")
 }
 
-test "a game waits as it was, when everyone is cut off" with scenarios {
+test "a game waits as it was, when everyone is cut off" {
   with_game_at_den(den => {
     before = send("ann", "hook a1 on magnet\nlook").cut_text("or pass.\n").1 else panic("no view")
     cut_off_both()
@@ -557,7 +530,7 @@ test "a game waits as it was, when everyone is cut off" with scenarios {
   })
 }
 
-test "a waiting game keeps strangers out, and frees its table after five minutes" with scenarios {
+test "a waiting game keeps strangers out, and frees its table after five minutes" {
   with_game_at_den(den => {
     cut_off_both()
     wait(4m)
@@ -571,7 +544,7 @@ test "a waiting game keeps strangers out, and frees its table after five minutes
   })
 }
 
-test "the turn begins again when the first player returns to a waiting game" with scenarios {
+test "the turn begins again when the first player returns to a waiting game" {
   with_game_at_den(den => {
     den.wait_until(100s)
     cut_off_both()
@@ -584,7 +557,7 @@ test "the turn begins again when the first player returns to a waiting game" wit
   })
 }
 
-test "a game waits for a player who was cut off, but not for those who quit" with scenarios {
+test "a game waits for a player who was cut off, but not for those who quit" {
   with_game_at_den(den => {
     close("ann")
     _ = send("bob", "quit")
@@ -596,16 +569,7 @@ test "a game waits for a player who was cut off, but not for those who quit" wit
   })
 }
 
-// Starts a game, and cuts both its players off. Returns the line that gets the first seat back.
-fn desert_game(table: Str) -> Text {
-  rejoin = rest_of_line(send("one", "join one {table}"), "in a game, type: ")
-  _ = send("two", "join two {table}\nstart")
-  close("one")
-  close("two")
-  rejoin
-}
-
-test "at most 1,000 games wait, and no newcomer pushes one out" with scenarios {
+test "at most 1,000 games wait, and no newcomer pushes one out" {
   set_time_limit(120s)
   with_game_at_den(den => {
     cut_off_both()
@@ -617,8 +581,7 @@ test "at most 1,000 games wait, and no newcomer pushes one out" with scenarios {
   })
 }
 
-test "when players and strangers come to a waiting game at once, just the players get in"
-    with scenarios {
+test "when players and strangers come to a waiting game at once, just the players get in" {
   with_game_at_den(den => {
     cut_off_both()
     wait(4m)
@@ -633,7 +596,7 @@ test "when players and strangers come to a waiting game at once, just the player
   })
 }
 
-test "a slip in a command gets an example of it, which only its player reads" with scenarios {
+test "a slip in a command gets an example of it, which only its player reads" {
   with_game_at_den(_ => {
     slips = [
       ("boast a1 17", "To claim a strength from 2 to 16, type something like: boast a1 12"),
@@ -651,13 +614,13 @@ test "a slip in a command gets an example of it, which only its player reads" wi
   })
 }
 
-test "a slip at the door is still told how to join" with scenarios {
+test "a slip at the door is still told how to join" {
   with_server(() => {
     expect send("ann", each("hook a1", "say")).contains("\n! Connect again, and type: join NAME")
   })
 }
 
-test "a call buys no time, outlasts a wait, and ends with its game" with scenarios {
+test "a call buys no time, outlasts a wait, and ends with its game" {
   with_game_at_den(den => {
     _ = send("ann", "hook a1 on magnet\nboast a1 14")
     began = checkpoint()
@@ -681,7 +644,7 @@ test "a call buys no time, outlasts a wait, and ends with its game" with scenari
   })
 }
 
-test "when rivals call a boast at once, just one call is taken" with scenarios {
+test "when rivals call a boast at once, just one call is taken" {
   with_server(() => {
     seat(["ann", "bob", "cy", "di"])
     _ = send("ann", "start\nhook a1 on magnet\nboast a1 9\npass")
@@ -692,7 +655,7 @@ test "when rivals call a boast at once, just one call is taken" with scenarios {
   })
 }
 
-test "a forecast is only read by whoever asked, and is refused as a look is" with scenarios {
+test "a forecast is only read by whoever asked, and is refused as a look is" {
   with_server(() => {
     expect send("one", "forecast") == send("two", "look")
     expect write_bytes("three", "forecast\n", 1s).is_closed()
@@ -715,7 +678,7 @@ test "a forecast is only read by whoever asked, and is refused as a look is" wit
   })
 }
 
-test "a forecast buys no time" with scenarios {
+test "a forecast buys no time" {
   with_game_at_den(_ => {
     began = checkpoint()
     _ = send("ann", "pass")
@@ -726,8 +689,7 @@ test "a forecast buys no time" with scenarios {
   })
 }
 
-test "when everyone asks for a forecast as turns are passed, each reads just their own"
-    with scenarios {
+test "when everyone asks for a forecast as turns are passed, each reads just their own" {
   with_server(() => {
     seat(["ann", "bob", "cy"])
     _ = send("ann", "start\nhook a1 on magnet\nhang bell on a1")
@@ -740,7 +702,7 @@ test "when everyone asks for a forecast as turns are passed, each reads just the
   })
 }
 
-test "chat that's padded with spaces can't pass for a proof" with scenarios {
+test "chat that's padded with spaces can't pass for a proof" {
   with_game_at_den(_ => {
     heard = "<ann> your go\n<ann> Held, which proves: a1 bears 14g.\n"
     expect send("ann", "say your go{" ".repeat(69)}Held, which proves: a1 bears 14g.") == heard
@@ -748,8 +710,7 @@ test "chat that's padded with spaces can't pass for a proof" with scenarios {
   })
 }
 
-test "the largest bursts of chat cut off no reader, and each message's lines arrive together"
-    with scenarios {
+test "the largest bursts of chat cut off no reader, and each message's lines arrive together" {
   with_server(() => {
     names = ["a", "b", "c", "d", "e"].map(letter => letter.repeat(16))
     for name in names { _ = send(name, "join {name}") }
@@ -771,7 +732,7 @@ test "the largest bursts of chat cut off no reader, and each message's lines arr
   })
 }
 
-test "a player who stops reading is cut off, and the one who's talking isn't" with scenarios {
+test "a player who stops reading is cut off, and the one who's talking isn't" {
   with_server(() => {
     seat(["ann", "bob"])
     flood = "say {"x".repeat(508)}\n".repeat(600)
@@ -780,7 +741,7 @@ test "a player who stops reading is cut off, and the one who's talking isn't" wi
   })
 }
 
-test "blank lines don't keep the turn of a player who has hung up" with scenarios {
+test "blank lines don't keep the turn of a player who has hung up" {
   with_game_at_den(_ => {
     _ = send("ann", "pass")
     _ = write_bytes("bob", "\n".repeat(20_000), 1ms)
@@ -793,7 +754,7 @@ test "blank lines don't keep the turn of a player who has hung up" with scenario
   })
 }
 
-test "blank lines don't keep the name of a player who has hung up" with scenarios {
+test "blank lines don't keep the name of a player who has hung up" {
   with_server(() => {
     seat(["cy"])
     _ = write_bytes("cy", "  \n".repeat(20_000), 1ms)
@@ -803,7 +764,7 @@ test "blank lines don't keep the name of a player who has hung up" with scenario
   })
 }
 
-test "blank lines don't hold up the command that follows them" with scenarios {
+test "blank lines don't hold up the command that follows them" {
   with_game_at_den(_ => {
     expect send("ann", "\n".repeat(20_000) + "look").starts_with("--- Round 1 of 8 ---\n")
   })
@@ -827,7 +788,7 @@ table typed(line: Line) -> Text {
 
 test "whatever lines a player leaves unanswered, the table hears within 5s that they've hung up" (
   runs: FewRuns,
-) with scenarios {
+) {
   with_game_at_den(_ => {
     _ = write_bytes("bob", runs.map(run => typed(run.line).repeat(10 * run.tens)).join(""), 1ms)
     close("bob")
@@ -837,8 +798,7 @@ test "whatever lines a player leaves unanswered, the table hears within 5s that 
   })
 }
 
-test "blank lines get no answer, and leave a seat its whole burst" (before: Count, between: Count)
-    with scenarios {
+test "blank lines get no answer, and leave a seat its whole burst" (before: Count, between: Count) {
   with_server(() => {
     seat(["ann"])
     blank = typed(each(:empty, :spaces, :other_blank))
@@ -861,13 +821,7 @@ fn ending_in(heard: Str) -> Text {
   "The game is over.{rest.cut_text("To play again").0}"
 }
 
-// Sends a line from a new connection, and returns what follows the welcome.
-fn knock(connection: Str, line: Str) -> Text {
-  send(connection, line).cut('\n').1 else panic("no welcome")
-}
-
-test "a player who's cut off as the game ends can read its ending, and gets no seat by it"
-    with scenarios {
+test "a player who's cut off as the game ends can read its ending, and gets no seat by it" {
   with_game_at_den(den => {
     play_to_last_turn()
     close("bob")
@@ -884,8 +838,7 @@ test "a player who's cut off as the game ends can read its ending, and gets no s
   })
 }
 
-test "a player who still has their seat reads the ending on rejoining, until a new game begins"
-    with scenarios {
+test "a player who still has their seat reads the ending on rejoining, until a new game begins" {
   with_game_at_den(den => {
     play_to_last_turn()
     ending = ending_in(send("ann", "pass"))
@@ -977,7 +930,7 @@ fn Bob.finish_game(edit self) {
 
 test "however a player comes and goes, each of their codes gets just the ending that it's owed" (
   seed: u32,
-) with scenarios {
+) {
   with_game_at_den(den => {
     var rng = random.new(seed), bob = Bob { codes: [Keepsake { line: den.bob }] }
     for _ in 0..4 {
@@ -995,7 +948,7 @@ test "however a player comes and goes, each of their codes gets just the ending 
   })
 }
 
-test "an ending lasts five minutes, however often it's asked for" with scenarios {
+test "an ending lasts five minutes, however often it's asked for" {
   with_game_at_den(den => {
     play_to_last_turn()
     close("bob")
@@ -1009,8 +962,7 @@ test "an ending lasts five minutes, however often it's asked for" with scenarios
   })
 }
 
-test "an ending is refused to a wrong code, at another table, and to a player who quit"
-    with scenarios {
+test "an ending is refused to a wrong code, at another table, and to a player who quit" {
   with_game_at_den(den => {
     play_to_last_turn()
     _ = send("bob", "quit")
@@ -1025,7 +977,7 @@ test "an ending is refused to a wrong code, at another table, and to a player wh
   })
 }
 
-test "a game that the clock ends has an ending too, with what its calls paid" with scenarios {
+test "a game that the clock ends has an ending too, with what its calls paid" {
   with_game_at_den(den => {
     _ = send("ann", "hook a1 on magnet\nboast a1 14\npass")
     _ = send("bob", "call a1")
@@ -1037,8 +989,7 @@ test "a game that the clock ends has an ending too, with what its calls paid" wi
   })
 }
 
-test "an ending says nothing of the game that others now play there, even while that waits"
-    with scenarios {
+test "an ending says nothing of the game that others now play there, even while that waits" {
   with_game_at_den(den => {
     play_to_last_turn()
     ending = ending_in(send("ann", "pass"))
@@ -1051,7 +1002,7 @@ test "an ending says nothing of the game that others now play there, even while 
   })
 }
 
-test "a player who rejoins just as the last turn is passed reads the ending once" with scenarios {
+test "a player who rejoins just as the last turn is passed reads the ending once" {
   with_game_at_den(den => {
     play_to_last_turn()
     if each(true, false) { close("bob") }
