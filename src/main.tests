@@ -3,13 +3,14 @@ import random
 import tasks
 import server/scenarios { checkpoint, close, send_sigterm, wait, write_bytes, write_bytes_until }
 import ./scenes/helpers {
-  desert_game, knock, no_such_seat, receive, rest_of_line, seat, send, time_since,
+  code_in, cut_off_both, desert_game, join, knock, no_such_seat, receive, rest_of_line, seat, send,
+  start_game, time_since,
 }
 
 with scenarios
 
-fn with_server(scenario: fn()) {
-  scenarios.run(main, settings: ["--listen", "127.0.0.1:8090", "--turn-time", "60s"], scenario)
+fn with_server(options: [Str] = [], scene: fn()) {
+  scenarios.run(main, settings: ["--listen", "127.0.0.1:8090"] + options, scene)
 }
 
 test "players at a table hear each other, and other tables don't" {
@@ -80,8 +81,8 @@ test "a game needs two players, and takes no more once it has begun" {
 
 test "a game is played to its end, and another can follow" {
   with_server(() => {
-    seat(["ann", "bob"])
-    _ = send("ann", "start\nhook a1 on magnet\nhang bell on a1")
+    _ = start_game()
+    _ = send("ann", "hook a1 on magnet\nhang bell on a1")
     for turn in 0..7 { _ = send(["bob", "ann"][turn % 2], "pass\npass") }
     ending = send("ann", "pass")
     expect ending.contains("The game is over. The strengths were:\n  ann: a1 ")
@@ -104,7 +105,7 @@ test "when everyone plays at once, turns are still taken in order" {
 }
 
 test "a turn is passed when its time is up, and a new clip or a boast buys no more" {
-  with_server(() => {
+  with_server(["--turn-time", "60s"], () => {
     seat(["ann", "bob"])
     expect send("ann", "start").contains("Your turn (60s)")
     wait(58s)
@@ -117,47 +118,38 @@ test "a turn is passed when its time is up, and a new clip or a boast buys no mo
 }
 
 test "a game goes on without a player who quits, and their seat is freed when it ends" {
-  with_server(() => {
-    seat(["ann", "bob"])
-    _ = send("ann", "start\nhook a1 on magnet\nquit")
+  with_server(["--turn-time", "60s"], () => {
+    _ = start_game()
+    _ = send("ann", "hook a1 on magnet\nquit")
     wait(1s)
     expect receive("bob").contains("ann has left.\nann is away.\nann passes.\nIt's bob's turn.\n")
     _ = send("bob", "hang bead on a1")
     wait(8m)
     expect receive("bob").contains("Final scores: ann 0, bob 8\nbob wins!\n")
-    expect send("cy", "join cy").contains("Here now: bob, cy.\n")
+    expect send("cy", "join cy den").contains("Here now: bob, cy.\n")
     expect send("bob", "start").contains("Your clips: a1 ")
   })
 }
 
 test "a table is cleared when its last player leaves" {
   with_server(() => {
-    seat(["ann", "bob"])
-    _ = send("ann", "start\nquit")
+    _ = start_game()
+    _ = send("ann", "quit")
     _ = send("bob", "quit")
-    expect send("cy", "join cy").contains("Here now: cy.\n")
+    expect send("cy", "join cy den").contains("Here now: cy.\n")
   })
-}
-
-// Starts a game between ann and bob. Returns the line that gets ann's seat back, and her clips.
-fn start_game() -> (Text, Text) {
-  code = rest_of_line(send("ann", "join ann"), "rejoin main ")
-  seat(["bob"])
-  clips = rest_of_line(send("ann", "start"), "Your clips: ")
-  _ = receive("bob")
-  ("rejoin main {code}", clips)
 }
 
 test "only the seat code brings a player back to their secrets" {
   with_server(() => {
-    (rejoin, clips) = start_game()
+    den = start_game()
     close("ann")
-    expect send("spy", "join ann").contains("! That table is in the middle of a game.")
-    expect send("spy", "rejoin main {"0".repeat(32)}").starts_with("! No seat there")
-    expect send("spy", rejoin.replace("main", "den")).starts_with("! No seat there")
+    expect send("spy", "join ann den").contains("! That table is in the middle of a game.")
+    expect send("spy", "rejoin den {"0".repeat(32)}").starts_with("! No seat there")
+    expect send("spy", den.ann.replace(" den ", " main ")).starts_with("! No seat there")
 
     wait(15s)
-    expect rest_of_line(send("ann", rejoin), "Your clips: ") == clips
+    expect rest_of_line(send("ann", den.ann), "Your clips: ") == den.clips
     _ = send("ann", "pass")
     expect receive("bob").starts_with("ann has left.\nann is back.\nann passes.\n")
   })
@@ -168,18 +160,18 @@ test "each connection only sees its own seat's clips, after seats shift and play
     _ = send("eve", "join eve den")
     seat(["zed"])
     names = ["ann", "bob", "cy"]
-    codes = names.map(name => rest_of_line(send(name, "join {name}"), "rejoin main "))
+    rejoins = names.map(name => join(name))
     close("zed")
     wait(1s)
     _ = send("ann", "start")
     for at, name in names {
       letter = "abc"[at..=at]
       looked = send(name, "look")
-      back = send("{name} again", "rejoin main {codes[at]}")
+      back = send("{name} again", rejoins[at])
       expect looked.count("Your clips: {letter}1 ") == looked.count("Your clips: ")
       expect back.count("Your clips: ") == 1
       expect rest_of_line(back, "Your clips: ") == rest_of_line(looked, "Your clips: ")
-      expect codes.all(code => not (looked + back).contains(code))
+      expect rejoins.all(rejoin => not (looked + back).contains(code_in(rejoin)))
     }
 
     expect receive("eve") == ""
@@ -189,21 +181,21 @@ test "each connection only sees its own seat's clips, after seats shift and play
 test "a seat code is only sent to its player" {
   with_server(() => {
     seat(["ann"])
-    code = rest_of_line(send("bob", "join bob"), "rejoin main ")
+    rejoin = join("bob")
     _ = send("bob", "start")
-    _ = send("bob again", "rejoin main {code}")
-    expect not (send("ann", "look") + send("cy", "join bob")).contains(code)
+    _ = send("bob again", rejoin)
+    expect not (send("ann", "look") + send("cy", "join bob")).contains(code_in(rejoin))
   })
 }
 
 test "a connection that has lost its seat can't play from it, or free it" {
   with_server(() => {
-    (rejoin, _) = start_game()
+    den = start_game()
 
     // After a full burst, the pass waits 200 ms for the rate limit. The seat changes hands by then.
     wait(1s)
     _ = write_bytes("ann", "dance\n".repeat(40) + "pass\n", 50ms)
-    _ = send("new", rejoin)
+    _ = send("new", den.ann)
     wait(5s)
     expect receive("bob") == "ann is back.\n"
     expect send("new", "pass").starts_with("ann passes.\n")
@@ -213,7 +205,7 @@ test "a connection that has lost its seat can't play from it, or free it" {
 test "a seat code is new each time, even for the same name at the same table" {
   with_server(() => {
     codes = List.filled_by(3, _ => {
-      code = rest_of_line(send("ann", "join ann"), "rejoin main ")
+      code = code_in(join("ann"))
       close("ann")
       wait(1s)
       code
@@ -225,9 +217,9 @@ test "a seat code is new each time, even for the same name at the same table" {
 
 test "a part of a seat code isn't enough" {
   with_server(() => {
-    (rejoin, _) = start_game()
+    rejoin = start_game().ann
     guess =
-      each(rejoin[..rejoin.size - 1], rejoin[..rejoin.size - 31], "{rejoin}0", "rejoin main ann")
+      each(rejoin[..rejoin.size - 1], rejoin[..rejoin.size - 31], "{rejoin}0", "rejoin den ann")
     expect send("spy", guess).contains("! No seat there")
     expect receive("ann") == ""
   })
@@ -235,35 +227,35 @@ test "a part of a seat code isn't enough" {
 
 test "each game has a new deal" {
   with_server(() => {
-    (_, clips) = start_game()
+    den = start_game()
     _ = send("ann", "pass")
     for turn in 0..8 { _ = send(["bob", "ann"][turn % 2], "pass\npass") }
-    expect rest_of_line(send("ann", "start"), "Your clips: ") != clips
+    expect rest_of_line(send("ann", "start"), "Your clips: ") != den.clips
   })
 }
 
 test "a turn waits 20 seconds for a player who was cut off, who can still return" {
   with_server(() => {
-    (rejoin, _) = start_game()
+    den = start_game()
     close("ann")
     wait(21s)
     expect receive("bob").contains("ann is away.\nann passes.\n")
-    expect send("ann", rejoin).ends_with("It's bob's turn.\n")
+    expect send("ann", den.ann).ends_with("It's bob's turn.\n")
   })
 }
 
 test "quitting gives up the seat code" {
   with_server(() => {
-    (rejoin, _) = start_game()
+    den = start_game()
     _ = send("ann", "quit")
-    expect send("again", rejoin).contains("! No seat there")
+    expect send("again", den.ann).contains("! No seat there")
   })
 }
 
 test "of the connections that claim a seat at once, just one keeps it" {
   with_server(() => {
-    (rejoin, _) = start_game()
-    replies = simulate(only: [], () => tasks.map_index(3, i => send("new{i}", rejoin)))
+    den = start_game()
+    replies = simulate(only: [], () => tasks.map_index(3, i => send("new{i}", den.ann)))
     expect replies.count(reply => not reply.contains("from somewhere else")) == 1
     expect receive("ann") == "You've rejoined from somewhere else.\n"
     expect receive("bob") == "ann is back.\n".repeat(3)
@@ -317,7 +309,7 @@ test "connecting again doesn't buy a new burst of chat, with which to cut a riva
   with_server(() => {
     chat = "say {"x".repeat(499)}!\n".repeat(39)
     visit = if each(true, false) {
-      "{start_game().0}\n{chat}"
+      "{start_game().ann}\n{chat}"
     } else {
       seat(["bob"])
       "join ann\n{chat}quit\n"
@@ -347,7 +339,7 @@ test "however a seat changes hands, the table hears no more from it than its pac
   with_server(() => {
     seat(["bob"])
     since = checkpoint()
-    var code = rest_of_line(send("ann", "join ann"), "rejoin main "), heard = "", connections = 0
+    var code = code_in(join("ann")), heard = "", connections = 0
     if in_game { _ = send("ann", "start") } else { close("ann") }
     for visits in script {
       for _ in 0..visits.times {
@@ -371,16 +363,15 @@ test "however a seat changes hands, the table hears no more from it than its pac
 
 test "an eleventh arrival in a row is refused, changes nothing, and holds up no other seat" {
   with_server(() => {
-    codes = ["ann", "bob"].map(name => rest_of_line(send(name, "join {name}"), "rejoin main "))
-    _ = send("bob", "start")
+    den = start_game()
     wait(1s)
-    replies = tasks.map_index(11, i => send("new{i}", "rejoin main {codes[0]}"))
+    replies = tasks.map_index(11, i => send("new{i}", den.ann))
     expect replies.count(reply => reply.contains("! That seat has changed hands too often.")) == 1
     expect replies.count(reply => not reply.contains("from somewhere else")) == 2
     expect receive("bob") == "ann is back.\n".repeat(10)
-    expect send("bob again", "rejoin main {codes[1]}").contains("Your clips: b1 ")
+    expect send("bob again", den.bob).contains("Your clips: b1 ")
     wait(1s)
-    expect send("later", "rejoin main {codes[0]}").contains("Your clips: a1 ")
+    expect send("later", den.ann).contains("Your clips: a1 ")
   })
 }
 
@@ -451,23 +442,6 @@ test "a line that's left unfinished for ten minutes ends a seated connection too
   })
 }
 
-// The lines that get each seat back, what ann was dealt, and when her turn began.
-data Den { ann: Text, bob: Text, clips: Text, began: scenarios.Checkpoint }
-
-// Runs a scenario from the start of a game between ann and bob at table den, with two-minute turns.
-fn with_game_at_den(scenario: fn(Den)) {
-  scenarios.run(main, settings: ["--listen", "127.0.0.1:8090"], () => {
-    ann = rest_of_line(send("ann", "join ann den"), "in a game, type: ")
-    bob = rest_of_line(send("bob", "join bob den"), "in a game, type: ")
-    began = checkpoint()
-    clips = rest_of_line(send("ann", "start"), "Your clips: ")
-    _ = receive("bob")
-    scenario(Den { ann, bob, clips, began })
-  })
-}
-
-fn Den.wait_until(self, into_turn: Duration) { wait(into_turn - time_since(@began)) }
-
 // Returns what bob reads until ann's turn is passed, and how long after `start` that is.
 fn listen_for_pass(start: scenarios.Checkpoint) -> (Text, Duration) {
   heard = write_bytes_until("bob", "", 5m, reply => reply.contains("ann passes."))
@@ -475,7 +449,8 @@ fn listen_for_pass(start: scenarios.Checkpoint) -> (Text, Duration) {
 }
 
 test "a player who's cut off partway through their turn has 20 seconds to return" {
-  with_game_at_den(den => {
+  with_server(() => {
+    den = start_game()
     den.wait_until(30s)
     close("ann")
     (heard, passed_at) = listen_for_pass(den.began)
@@ -485,7 +460,8 @@ test "a player who's cut off partway through their turn has 20 seconds to return
 }
 
 test "a player who returns in time has until the turn's usual end" {
-  with_game_at_den(den => {
+  with_server(() => {
+    den = start_game()
     den.wait_until(30s)
     close("ann")
     den.wait_until(45s)
@@ -497,7 +473,8 @@ test "a player who returns in time has until the turn's usual end" {
 }
 
 test "being cut off again and again doesn't take a turn past its usual end" {
-  with_game_at_den(den => {
+  with_server(() => {
+    den = start_game()
     den.wait_until(100s)
     close("ann")
     den.wait_until(110s)
@@ -510,13 +487,9 @@ test "being cut off again and again doesn't take a turn past its usual end" {
   })
 }
 
-fn cut_off_both() {
-  close("ann")
-  close("bob")
-}
-
 test "a game waits as it was, when everyone is cut off" {
-  with_game_at_den(den => {
+  with_server(() => {
+    den = start_game()
     before = send("ann", "hook a1 on magnet\nlook").cut_text("or pass.\n").1 else panic("no view")
     cut_off_both()
     wait(4m)
@@ -531,7 +504,8 @@ test "a game waits as it was, when everyone is cut off" {
 }
 
 test "a waiting game keeps strangers out, and frees its table after five minutes" {
-  with_game_at_den(den => {
+  with_server(() => {
+    den = start_game()
     cut_off_both()
     wait(4m)
     expect send("cy", "join cy den").ends_with(
@@ -545,7 +519,8 @@ test "a waiting game keeps strangers out, and frees its table after five minutes
 }
 
 test "the turn begins again when the first player returns to a waiting game" {
-  with_game_at_den(den => {
+  with_server(() => {
+    den = start_game()
     den.wait_until(100s)
     cut_off_both()
     wait(3m)
@@ -558,7 +533,8 @@ test "the turn begins again when the first player returns to a waiting game" {
 }
 
 test "a game waits for a player who was cut off, but not for those who quit" {
-  with_game_at_den(den => {
+  with_server(() => {
+    den = start_game()
     close("ann")
     _ = send("bob", "quit")
     wait(1m)
@@ -571,7 +547,8 @@ test "a game waits for a player who was cut off, but not for those who quit" {
 
 test "at most 1,000 games wait, and no newcomer pushes one out" {
   set_time_limit(120s)
-  with_game_at_den(den => {
+  with_server(() => {
+    den = start_game()
     cut_off_both()
     rejoins = List.filled_by(1000, i => desert_game("table{i}"))
     expect send("last", rejoins[999]).contains(no_such_seat)
@@ -582,7 +559,8 @@ test "at most 1,000 games wait, and no newcomer pushes one out" {
 }
 
 test "when players and strangers come to a waiting game at once, just the players get in" {
-  with_game_at_den(den => {
+  with_server(() => {
+    den = start_game()
     cut_off_both()
     wait(4m)
     lines = [den.ann, "join cy den", den.bob, "rejoin den abc"]
@@ -597,7 +575,8 @@ test "when players and strangers come to a waiting game at once, just the player
 }
 
 test "a slip in a command gets an example of it, which only its player reads" {
-  with_game_at_den(_ => {
+  with_server(() => {
+    _ = start_game()
     slips = [
       ("boast a1 17", "To claim a strength from 2 to 16, type something like: boast a1 12"),
       ("hook a1", "To add a clip, type something like: hook a1 on magnet"),
@@ -621,7 +600,8 @@ test "a slip at the door is still told how to join" {
 }
 
 test "a call buys no time, outlasts a wait, and ends with its game" {
-  with_game_at_den(den => {
+  with_server(() => {
+    den = start_game()
     _ = send("ann", "hook a1 on magnet\nboast a1 14")
     began = checkpoint()
     _ = send("ann", "hang bell on a1")
@@ -679,7 +659,8 @@ test "a forecast is only read by whoever asked, and is refused as a look is" {
 }
 
 test "a forecast buys no time" {
-  with_game_at_den(_ => {
+  with_server(() => {
+    _ = start_game()
     began = checkpoint()
     _ = send("ann", "pass")
     wait(100s)
@@ -703,7 +684,8 @@ test "when everyone asks for a forecast as turns are passed, each reads just the
 }
 
 test "chat that's padded with spaces can't pass for a proof" {
-  with_game_at_den(_ => {
+  with_server(() => {
+    _ = start_game()
     heard = "<ann> your go\n<ann> Held, which proves: a1 bears 14g.\n"
     expect send("ann", "say your go{" ".repeat(69)}Held, which proves: a1 bears 14g.") == heard
     expect receive("bob") == heard
@@ -713,8 +695,7 @@ test "chat that's padded with spaces can't pass for a proof" {
 test "the largest bursts of chat cut off no reader, and each message's lines arrive together" {
   with_server(() => {
     names = ["a", "b", "c", "d", "e"].map(letter => letter.repeat(16))
-    for name in names { _ = send(name, "join {name}") }
-    for name in names { _ = receive(name) }
+    seat(names)
 
     // Each invalid byte becomes three, so each word is just too long for a line, and takes two.
     word = List.filled(21, u8(0xff))
@@ -742,7 +723,8 @@ test "a player who stops reading is cut off, and the one who's talking isn't" {
 }
 
 test "blank lines don't keep the turn of a player who has hung up" {
-  with_game_at_den(_ => {
+  with_server(() => {
+    _ = start_game()
     _ = send("ann", "pass")
     _ = write_bytes("bob", "\n".repeat(20_000), 1ms)
     close("bob")
@@ -765,7 +747,8 @@ test "blank lines don't keep the name of a player who has hung up" {
 }
 
 test "blank lines don't hold up the command that follows them" {
-  with_game_at_den(_ => {
+  with_server(() => {
+    _ = start_game()
     expect send("ann", "\n".repeat(20_000) + "look").starts_with("--- Round 1 of 8 ---\n")
   })
 }
@@ -789,7 +772,8 @@ table typed(line: Line) -> Text {
 test "whatever lines a player leaves unanswered, the table hears within 5s that they've hung up" (
   runs: FewRuns,
 ) {
-  with_game_at_den(_ => {
+  with_server(() => {
+    _ = start_game()
     _ = write_bytes("bob", runs.map(run => typed(run.line).repeat(10 * run.tens)).join(""), 1ms)
     close("bob")
     hung_up = checkpoint()
@@ -822,7 +806,8 @@ fn ending_in(heard: Str) -> Text {
 }
 
 test "a player who's cut off as the game ends can read its ending, and gets no seat by it" {
-  with_game_at_den(den => {
+  with_server(() => {
+    den = start_game()
     play_to_last_turn()
     close("bob")
     ending = ending_in(send("ann", "pass"))
@@ -839,7 +824,8 @@ test "a player who's cut off as the game ends can read its ending, and gets no s
 }
 
 test "a player who still has their seat reads the ending on rejoining, until a new game begins" {
-  with_game_at_den(den => {
+  with_server(() => {
+    den = start_game()
     play_to_last_turn()
     ending = ending_in(send("ann", "pass"))
     expect knock("second", den.bob) == "bob is back.\n{ending}"
@@ -881,7 +867,7 @@ fn Bob.leave(edit self, quits: Bool) {
 
 fn Bob.join_anew(edit self) {
   if @has_seat or @is_playing { return }
-  @codes.push(Keepsake { line: rest_of_line(send("bob", "join bob den"), "in a game, type: ") })
+  @codes.push(Keepsake { line: join("bob", "den") })
   @connection = "bob"
   @has_seat = true
 }
@@ -931,7 +917,8 @@ fn Bob.finish_game(edit self) {
 test "however a player comes and goes, each of their codes gets just the ending that it's owed" (
   seed: u32,
 ) {
-  with_game_at_den(den => {
+  with_server(() => {
+    den = start_game()
     var rng = random.new(seed), bob = Bob { codes: [Keepsake { line: den.bob }] }
     for _ in 0..4 {
       for _ in 0..rng.below(5) { bob.act(edit rng) }
@@ -949,7 +936,8 @@ test "however a player comes and goes, each of their codes gets just the ending 
 }
 
 test "an ending lasts five minutes, however often it's asked for" {
-  with_game_at_den(den => {
+  with_server(() => {
+    den = start_game()
     play_to_last_turn()
     close("bob")
     ended = checkpoint()
@@ -963,7 +951,8 @@ test "an ending lasts five minutes, however often it's asked for" {
 }
 
 test "an ending is refused to a wrong code, at another table, and to a player who quit" {
-  with_game_at_den(den => {
+  with_server(() => {
+    den = start_game()
     play_to_last_turn()
     _ = send("bob", "quit")
     ending = ending_in(send("ann", "pass"))
@@ -978,7 +967,8 @@ test "an ending is refused to a wrong code, at another table, and to a player wh
 }
 
 test "a game that the clock ends has an ending too, with what its calls paid" {
-  with_game_at_den(den => {
+  with_server(() => {
+    den = start_game()
     _ = send("ann", "hook a1 on magnet\nboast a1 14\npass")
     _ = send("bob", "call a1")
     close("bob")
@@ -990,7 +980,8 @@ test "a game that the clock ends has an ending too, with what its calls paid" {
 }
 
 test "an ending says nothing of the game that others now play there, even while that waits" {
-  with_game_at_den(den => {
+  with_server(() => {
+    den = start_game()
     play_to_last_turn()
     ending = ending_in(send("ann", "pass"))
     cut_off_both()
@@ -1003,7 +994,8 @@ test "an ending says nothing of the game that others now play there, even while 
 }
 
 test "a player who rejoins just as the last turn is passed reads the ending once" {
-  with_game_at_den(den => {
+  with_server(() => {
+    den = start_game()
     play_to_last_turn()
     if each(true, false) { close("bob") }
     (heard, back) =

@@ -1,5 +1,5 @@
 // What the scenes share. Each connection is named after its player.
-import server/scenarios { checkpoint, close, write_bytes }
+import server/scenarios { Checkpoint, checkpoint, close, wait, write_bytes }
 
 pub const no_such_seat = "! No seat there has that code."
 
@@ -20,20 +20,45 @@ pub fn rest_of_line(text: Str, start: Str) -> Text {
 }
 
 // Seats these players at the main table, and reads all that they're told.
-pub fn seat(names: [Str]) {
+pub fn seat(names: [Text]) {
   for name in names { _ = send(name, "join {name}") }
   for name in names { _ = receive(name) }
 }
 
+// Returns the line that gets the seat back.
+pub fn join(name: Str, table: Str = "main") -> Text {
+  rest_of_line(send(name, "join {name} {table}"), "in a game, type: ")
+}
+
+pub fn code_in(rejoin: Str) -> Text { rejoin.cut_last(' ').1 else panic("no code") }
+
+// The lines that get each seat back, what ann was dealt, and when her turn began.
+pub data Den { ann: Text, bob: Text, clips: Text, began: Checkpoint }
+
+// Starts a game between ann and bob at table den, and reads all that they're told.
+pub fn start_game() -> Den {
+  ann = join("ann", "den")
+  bob = join("bob", "den")
+  began = checkpoint()
+  clips = rest_of_line(send("ann", "start"), "Your clips: ")
+  _ = receive("bob")
+  Den { ann, bob, clips, began }
+}
+
+pub fn cut_off_both() {
+  close("ann")
+  close("bob")
+}
+
 // Starts a game, and cuts both its players off. Returns the line that gets the first seat back.
 pub fn desert_game(table: Str) -> Text {
-  rejoin = rest_of_line(send("one", "join one {table}"), "in a game, type: ")
+  rejoin = join("one", table)
   _ = send("two", "join two {table}\nstart")
   close("one")
   close("two")
   rejoin
 }
 
-pub fn time_since(start: scenarios.Checkpoint) -> Duration {
-  Duration.from_ms(checkpoint().at - start.at)
-}
+pub fn time_since(start: Checkpoint) -> Duration { Duration.from_ms(checkpoint().at - start.at) }
+
+pub fn Den.wait_until(self, into_turn: Duration) { wait(into_turn - time_since(@began)) }
