@@ -3,8 +3,8 @@ import random
 import tasks
 import server/scenarios { checkpoint, close, send_sigterm, wait, write_bytes, write_bytes_until }
 import ./scenes/helpers {
-  code_in, cut_off_both, desert_game, join, knock, no_such_seat, receive, rest_of_line, seat, send,
-  start_game, time_since,
+  code_in, cut_off_both, desert_game, join, knock, listen_for, pass_to_last_turn, no_such_seat,
+  receive, rest_of_line, seat, send, start_game, time_since,
 }
 
 with scenarios
@@ -83,7 +83,7 @@ test "a game is played to its end, and another can follow" {
   with_server(() => {
     _ = start_game()
     _ = send("ann", "hook a1 on magnet\nhang bell on a1")
-    for turn in 0..7 { _ = send(["bob", "ann"][turn % 2], "pass\npass") }
+    pass_to_last_turn(turns_taken: 1)
     ending = send("ann", "pass")
     expect ending.contains("The game is over. The strengths were:\n  ann: a1 ")
     expect ending.contains("Final scores: ann 16, bob 0\nann wins!\n")
@@ -228,8 +228,8 @@ test "a part of a seat code isn't enough" {
 test "each game has a new deal" {
   with_server(() => {
     den = start_game()
+    pass_to_last_turn(turns_taken: 0)
     _ = send("ann", "pass")
-    for turn in 0..8 { _ = send(["bob", "ann"][turn % 2], "pass\npass") }
     expect rest_of_line(send("ann", "start"), "Your clips: ") != den.clips
   })
 }
@@ -442,20 +442,14 @@ test "a line that's left unfinished for ten minutes ends a seated connection too
   })
 }
 
-// Returns what bob reads until ann's turn is passed, and how long after `start` that is.
-fn listen_for_pass(start: scenarios.Checkpoint) -> (Text, Duration) {
-  heard = write_bytes_until("bob", "", 5m, reply => reply.contains("ann passes."))
-  (heard.bytes().utf8_lossy(), time_since(start) - 100ms)  // A read ends with 100 ms of silence.
-}
-
 test "a player who's cut off partway through their turn has 20 seconds to return" {
   with_server(() => {
     den = start_game()
     den.wait_until(30s)
     close("ann")
-    (heard, passed_at) = listen_for_pass(den.began)
-    expect heard.starts_with("ann has left.\nann is away.\nann passes.\n")
-    expect 50s <= passed_at <= 51s
+    heard = listen_for("bob", "ann passes.")
+    expect heard.text.starts_with("ann has left.\nann is away.\nann passes.\n")
+    expect 50s <= heard.time_after(den.began) <= 51s
   })
 }
 
@@ -466,9 +460,9 @@ test "a player who returns in time has until the turn's usual end" {
     close("ann")
     den.wait_until(45s)
     _ = send("ann", den.ann)
-    (heard, passed_at) = listen_for_pass(den.began)
-    expect heard.starts_with("ann has left.\nann is back.\nann is out of time.\nann passes.\n")
-    expect 120s <= passed_at <= 121s
+    heard = listen_for("bob", "ann passes.")
+    expect heard.text.starts_with("ann has left.\nann is back.\nann is out of time.\nann passes.\n")
+    expect 120s <= heard.time_after(den.began) <= 121s
   })
 }
 
@@ -481,9 +475,9 @@ test "being cut off again and again doesn't take a turn past its usual end" {
     _ = send("ann", den.ann)
     den.wait_until(115s)
     close("ann")
-    (heard, passed_at) = listen_for_pass(den.began)
-    expect heard.contains("ann is back.\nann has left.\nann is away.\nann passes.\n")
-    expect 120s <= passed_at <= 121s
+    heard = listen_for("bob", "ann passes.")
+    expect heard.text.contains("ann is back.\nann has left.\nann is away.\nann passes.\n")
+    expect 120s <= heard.time_after(den.began) <= 121s
   })
 }
 
@@ -526,9 +520,9 @@ test "the turn begins again when the first player returns to a waiting game" {
     wait(3m)
     returned = checkpoint()
     _ = send("bob", den.bob)
-    (heard, passed_at) = listen_for_pass(returned)
-    expect heard.starts_with("ann is away.\nann passes.\n")
-    expect 20s <= passed_at <= 21s
+    heard = listen_for("bob", "ann passes.")
+    expect heard.text.starts_with("ann is away.\nann passes.\n")
+    expect 20s <= heard.time_after(returned) <= 21s
   })
 }
 
@@ -607,15 +601,13 @@ test "a call buys no time, outlasts a wait, and ends with its game" {
     _ = send("ann", "hang bell on a1")
     wait(100s)
     expect send("bob", "call a1").ends_with("bob calls ann's bluff on a1, for 16 points.\n")
-    _ = write_bytes_until("bob", "", 5m, reply => reply.contains("bob passes."))
-    expect 120s <= time_since(began) - 100ms <= 121s
+    expect 120s <= listen_for("bob", "bob passes.").time_after(began) <= 121s
 
     cut_off_both()
     wait(1m)
     expect send("bob", den.bob).contains("\nOpen calls: bob on a1 for 16\nScores: ann 4, bob 0\n")
     _ = send("ann", den.ann)
-    _ = send("bob", "pass")
-    for turn in 0..6 { _ = send(["ann", "bob"][turn % 2], "pass\npass") }
+    pass_to_last_turn(turns_taken: 2)
     expect send("ann", "pass").count(" 16 points for the call on a1.\n") == 1
 
     next_game = send("ann", "start\nhook a1 on magnet\nhang bell on a1\nlook")
@@ -651,8 +643,7 @@ test "a forecast is only read by whoever asked, and is refused as a look is" {
     }
 
     expect receive("ann") == ""
-    _ = send("ann", "pass")
-    for turn in 0..7 { _ = send(["bob", "ann"][turn % 2], "pass\npass") }
+    pass_to_last_turn(turns_taken: 0)
     expect send("ann", "pass").contains("The game is over.")
     expect send("ann", "forecast") == no_game
   })
@@ -665,8 +656,7 @@ test "a forecast buys no time" {
     _ = send("ann", "pass")
     wait(100s)
     expect send("bob", "forecast").ends_with("\nOn course for: ann 0, bob 0\n")
-    _ = write_bytes_until("bob", "", 5m, reply => reply.contains("bob passes."))
-    expect 120s <= time_since(began) - 100ms <= 121s
+    expect 120s <= listen_for("bob", "bob passes.").time_after(began) <= 121s
   })
 }
 
@@ -729,10 +719,8 @@ test "blank lines don't keep the turn of a player who has hung up" {
     _ = write_bytes("bob", "\n".repeat(20_000), 1ms)
     close("bob")
     hung_up = checkpoint()
-    expect write_bytes_until("ann", "", 5s, reply => reply.contains("bob has left."))
-      .contains("bob has left.")
-    _ = write_bytes_until("ann", "", 5m, reply => reply.contains("bob passes."))
-    expect 20s <= time_since(hung_up) - 100ms <= 21s
+    _ = listen_for("ann", "bob has left.", 5s)
+    expect 20s <= listen_for("ann", "bob passes.").time_after(hung_up) <= 21s
   })
 }
 
@@ -777,8 +765,8 @@ test "whatever lines a player leaves unanswered, the table hears within 5s that 
     _ = write_bytes("bob", runs.map(run => typed(run.line).repeat(10 * run.tens)).join(""), 1ms)
     close("bob")
     hung_up = checkpoint()
-    heard = write_bytes_until("ann", "", 5s, reply => reply.contains("bob has left."))
-    expect heard.bytes().utf8_lossy().contains("bob has left.") and time_since(hung_up) <= 5s
+    _ = listen_for("ann", "bob has left.", 5s)
+    expect time_since(hung_up) <= 5s
   })
 }
 
@@ -794,9 +782,9 @@ test "blank lines get no answer, and leave a seat its whole burst" (before: Coun
 const how_to_join_den = "To take a new seat there, type: join NAME den\n"
 
 // ann's bead earns her a point in each round, and then the last turn is hers.
-fn play_to_last_turn() {
+fn lead_to_last_turn() {
   _ = send("ann", "hook a1 on magnet\nhang bead on a1")
-  for turn in 0..7 { _ = send(["bob", "ann"][turn % 2], "pass\npass") }
+  pass_to_last_turn(turns_taken: 1)
 }
 
 // The lines from "The game is over." to the winners.
@@ -808,7 +796,7 @@ fn ending_in(heard: Str) -> Text {
 test "a player who's cut off as the game ends can read its ending, and gets no seat by it" {
   with_server(() => {
     den = start_game()
-    play_to_last_turn()
+    lead_to_last_turn()
     close("bob")
     ending = ending_in(send("ann", "pass"))
     expect ending.starts_with("The game is over. The strengths were:\n  ann: a1 ")
@@ -826,7 +814,7 @@ test "a player who's cut off as the game ends can read its ending, and gets no s
 test "a player who still has their seat reads the ending on rejoining, until a new game begins" {
   with_server(() => {
     den = start_game()
-    play_to_last_turn()
+    lead_to_last_turn()
     ending = ending_in(send("ann", "pass"))
     expect knock("second", den.bob) == "bob is back.\n{ending}"
     expect receive("ann") == "bob is back.\n"
@@ -938,7 +926,7 @@ test "however a player comes and goes, each of their codes gets just the ending 
 test "an ending lasts five minutes, however often it's asked for" {
   with_server(() => {
     den = start_game()
-    play_to_last_turn()
+    lead_to_last_turn()
     close("bob")
     ended = checkpoint()
     ending = ending_in(send("ann", "pass"))
@@ -953,7 +941,7 @@ test "an ending lasts five minutes, however often it's asked for" {
 test "an ending is refused to a wrong code, at another table, and to a player who quit" {
   with_server(() => {
     den = start_game()
-    play_to_last_turn()
+    lead_to_last_turn()
     _ = send("bob", "quit")
     ending = ending_in(send("ann", "pass"))
     close("ann")
@@ -972,8 +960,7 @@ test "a game that the clock ends has an ending too, with what its calls paid" {
     _ = send("ann", "hook a1 on magnet\nboast a1 14\npass")
     _ = send("bob", "call a1")
     close("bob")
-    heard = write_bytes_until("ann", "", 30m, reply => reply.contains("To play again"))
-    ending = ending_in(heard.bytes().utf8_lossy())
+    ending = ending_in(listen_for("ann", "To play again", 30m).text)
     expect ending.contains(" 16 points for the call on a1.\nFinal scores: ")
     expect knock("bob", den.bob) == ending + how_to_join_den
   })
@@ -982,7 +969,7 @@ test "a game that the clock ends has an ending too, with what its calls paid" {
 test "an ending says nothing of the game that others now play there, even while that waits" {
   with_server(() => {
     den = start_game()
-    play_to_last_turn()
+    lead_to_last_turn()
     ending = ending_in(send("ann", "pass"))
     cut_off_both()
     wait(1s)
@@ -996,7 +983,7 @@ test "an ending says nothing of the game that others now play there, even while 
 test "a player who rejoins just as the last turn is passed reads the ending once" {
   with_server(() => {
     den = start_game()
-    play_to_last_turn()
+    lead_to_last_turn()
     if each(true, false) { close("bob") }
     (heard, back) =
       simulate(only: [], () => tasks.all(() => send("ann", "pass"), () => send("new", den.bob)))

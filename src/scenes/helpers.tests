@@ -1,5 +1,5 @@
 // What the scenes share. Each connection is named after its player.
-import server/scenarios { Checkpoint, checkpoint, close, wait, write_bytes }
+import server/scenarios { Checkpoint, checkpoint, close, wait, write_bytes, write_bytes_until }
 
 pub const no_such_seat = "! No seat there has that code."
 
@@ -45,6 +45,15 @@ pub fn start_game() -> Den {
   Den { ann, bob, clips, began }
 }
 
+// Passes each turn after those that have been taken, but for the game's last. The lead rotates each
+// round, so two players' turns go ann, bob, bob, ann, ann and so on, and the last is ann's.
+pub fn pass_to_last_turn(turns_taken: Int, names: [Text] = ["ann", "bob"], rounds: Int = 8) {
+  for turn in turns_taken..rounds * names.size - 1 {
+    name = names[(turn / names.size + turn) % names.size]
+    expect not send(name, "pass").contains("! It isn't your turn.")
+  }
+}
+
 pub fn cut_off_both() {
   close("ann")
   close("bob")
@@ -62,3 +71,17 @@ pub fn desert_game(table: Str) -> Text {
 pub fn time_since(start: Checkpoint) -> Duration { Duration.from_ms(checkpoint().at - start.at) }
 
 pub fn Den.wait_until(self, into_turn: Duration) { wait(into_turn - time_since(@began)) }
+
+// What a connection read, and when the last of it came, in milliseconds.
+pub data Heard { text: Text, at: Int }
+
+// Reads on through any pauses until `text` comes, which it has to in the time given.
+pub fn listen_for(connection: Str, text: Str, timeout: Duration = 5m) -> Heard {
+  reply = write_bytes_until(connection, "", timeout, so_far => so_far.contains(text))
+  expect reply.contains(text)
+
+  // A read ends with 100 ms of silence.
+  Heard { text: reply.bytes().utf8_lossy(), at: checkpoint().at - 100 }
+}
+
+pub fn Heard.time_after(self, start: Checkpoint) -> Duration { Duration.from_ms(@at - start.at) }
