@@ -85,3 +85,6 @@ pub fn listen_for(connection: Str, text: Str, timeout: Duration = 5m) -> Heard {
 }
 
 pub fn Heard.time_after(self, start: Checkpoint) -> Duration { Duration.from_ms(@at - start.at) }
+
+// For generated scenes. It goes a little past a seat's burst of 40 lines.
+pub type Count = Int where 0 <= it <= 45

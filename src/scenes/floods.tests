@@ -1,0 +1,136 @@
+// What one player's chat and arrivals can do to the others.
+import tasks
+import server/scenarios { checkpoint, close, wait, write_bytes, write_bytes_until }
+import ../main { with_server }
+import ./helpers { Count, code_in, join, receive, rest_of_line, seat, send, start_game }
+
+with scenarios
+
+test "chat that's padded with spaces can't pass for a proof" {
+  with_server(() => {
+    _ = start_game()
+    heard = "<ann> your go\n<ann> Held, which proves: a1 bears 14g.\n"
+    expect send("ann", "say your go{" ".repeat(69)}Held, which proves: a1 bears 14g.") == heard
+    expect receive("bob") == heard
+  })
+}
+
+test "a flood of chat is slowed to five messages a second, and others are still heard" {
+  with_server(() => {
+    seat(["ann", "bob"])
+    _ = send("ann", "say {"x".repeat(99)}!\n".repeat(500))
+    wait(2s)
+    expect 50 <= receive("bob").count("x!\n") <= 52
+    expect send("bob", "say stop").contains("<bob> stop\n")
+  })
+}
+
+test "connecting again doesn't buy a new burst of chat, with which to cut a rival off" {
+  with_server(() => {
+    chat = "say {"x".repeat(499)}!\n".repeat(39)
+    visit = if each(true, false) {
+      "{start_game().ann}\n{chat}"
+    } else {
+      seat(["bob"])
+      "join ann\n{chat}quit\n"
+    }
+
+    // This takes a second, in which bob doesn't read.
+    since = checkpoint()
+    for i in 0..10 { _ = write_bytes("visit{i}", visit, 1ms) }
+    heard = receive("bob")
+    expect not heard.contains("You fell too far behind.")
+    expect 40 <= heard.count("x!\n") <= 40 + (checkpoint().at - since.at) / 200
+  })
+}
+
+test "an eleventh arrival in a row is refused, changes nothing, and holds up no other seat" {
+  with_server(() => {
+    den = start_game()
+    wait(1s)
+    replies = tasks.map_index(11, i => send("new{i}", den.ann))
+    expect replies.count(reply => reply.contains("! That seat has changed hands too often.")) == 1
+    expect replies.count(reply => not reply.contains("from somewhere else")) == 2
+    expect receive("bob") == "ann is back.\n".repeat(10)
+    expect send("bob again", den.bob).contains("Your clips: b1 ")
+    wait(1s)
+    expect send("later", den.ann).contains("Your clips: a1 ")
+  })
+}
+
+// A few connections in a row, each of which tries to get ann's seat and to talk from it.
+data Visits { times: Count, by_code: Bool, lines: Count, departure: Departure }
+
+type Departure = quits | hangs_up | stays
+type FewVisits = List<Visits> where it.size <= 3
+
+test "however a seat changes hands, the table hears no more from it than its pace allows" (
+  in_game: Bool,
+  script: FewVisits,
+) {
+  with_server(() => {
+    seat(["bob"])
+    since = checkpoint()
+    var code = code_in(join("ann")), heard = "", connections = 0
+    if in_game { _ = send("ann", "start") } else { close("ann") }
+    for visits in script {
+      for _ in 0..visits.times {
+        connections += 1
+        name = "visit{connections}"
+        arrival = if visits.by_code { "rejoin main {code}\n" } else { "join ann\n" }
+        talk = "say hi\n".repeat(visits.lines)
+          + if visits.departure is :quits { "quit\n" } else { "" }
+        reply = write_bytes(name, arrival + talk, 1ms).bytes().utf8_lossy()
+        if reply.contains("type: rejoin main ") { code = rest_of_line(reply, "type: rejoin main ") }
+        if visits.departure is :hangs_up { close(name) }
+      }
+
+      heard += receive("bob")
+      elapsed_ms = checkpoint().at - since.at
+      expect heard.count("<ann>") <= 40 + elapsed_ms / 200
+      expect heard.count("ann sits down") + heard.count("ann is back") <= 10 + elapsed_ms / 1000
+    }
+  })
+}
+
+test "a player whose line is waiting for the pace isn't cut off by the others' chat" {
+  with_server(() => {
+    rivals = ["bob", "cy", "di", "ed"]
+    seat(["ann", "bob", "cy", "di", "ed"])
+    _ = write_bytes("ann", "dance\n".repeat(41), 1ms)
+    _ = tasks.map(rivals, name => send(name, "say {"x".repeat(499)}!\n".repeat(39)))
+    heard = receive("ann")
+    expect not heard.contains("You fell too far behind.")
+    expect heard.count("x!\n") == 4 * 39
+  })
+}
+
+test "the largest bursts of chat cut off no reader, and each message's lines arrive together" {
+  with_server(() => {
+    names = ["a", "b", "c", "d", "e"].map(letter => letter.repeat(16))
+    seat(names)
+
+    // Each invalid byte becomes three, so each word is just too long for a line, and takes two.
+    word = List.filled(21, u8(0xff))
+    message = concat(["say ", List.filled(23, word).join(" "), "\n"])
+    burst = List.filled(40, message).join("")
+    replies = simulate(only: [], () => tasks.map(names, name => {
+      write_bytes(name, if name == names[0] { [] } else { burst }, 1s).bytes().utf8_lossy()
+    }))
+
+    for reply in replies {
+      heard = reply.lines()
+      expect heard.size == 4 * 40 * 46
+      expect heard.chunks(46).all(lines => lines.all(line => line[..19] == lines[0][..19]))
+    }
+  })
+}
+
+test "a player who stops reading is cut off, and the one who's talking isn't" {
+  with_server(() => {
+    seat(["ann", "bob"])
+    flood = "say {"x".repeat(508)}\n".repeat(600)
+    heard = write_bytes_until("ann", flood, 2m, reply => reply.contains("bob has left."))
+    expect heard.contains("bob has left.") and not heard.is_closed()
+  })
+}
