@@ -79,6 +79,18 @@ test "a clip that falls unopened proves its load" {
   expect told.contains("  Fell unopened, which proves: b1 bears 4g.\n")
 }
 
+test "a player who has played every piece has none in their hand" {
+  var table = table_with(2, deal_of([(a1, each(10, 16))]))
+  for at, last_play in [
+    "hang bead on a1", "hang bell on a1", "hang key on a1", "hang anchor on a1", "pass", "pass",
+  ] {
+    while table.game?.seat_to_play() == bob { table.hear(bob, "pass") }
+    _ = table.after(ann, ["hook a{at + 1} on magnet", last_play])
+  }
+
+  expect table.after(ann, ["look"]).contains("\nYour clips: none\nYour charms: none\n")
+}
+
 test "a clip that opens settles its boast" {
   (boasted, finding) = each((3, "told the truth"), (12, "LIED"))
   var table = table_with(2, deal_of([(a1, 3)]))

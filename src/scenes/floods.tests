@@ -15,6 +15,15 @@ test "chat that's padded with spaces can't pass for a proof" {
   })
 }
 
+test "chat that isn't valid UTF-8 is accepted, with U+FFFD for what's invalid" {
+  with_server(() => {
+    seat(["ann", "bob"])
+    heard = "<ann> caf\u{fffd} ok\n"
+    expect write_bytes("ann", concat(["say caf", [0xe9], " ok\n"]), 1s).bytes() == heard.bytes
+    expect write_bytes("bob", "", 1s).bytes() == heard.bytes
+  })
+}
+
 test "a flood of chat is slowed to five messages a second, and others are still heard" {
   with_server(() => {
     seat(["ann", "bob"])

@@ -21,6 +21,20 @@ test "a game needs two players, and takes no more once it has begun" {
   })
 }
 
+test "hook and hang mean the same, and so do on, onto and to" {
+  with_server(() => {
+    _ = start_game()
+    for (name, line, told) in [
+      ("ann", "hang a1 onto magnet", "ann hooks a1 on the magnet."),
+      ("ann", "hook bead to a1", "ann hangs the bead on ann's a1."),
+      ("bob", "pass", "bob passes.\nRound 1 pays ann 1, bob 0."),
+    ] {
+      expect send(name, line).starts_with("{told}\n")
+      expect receive(if name == "ann" { "bob" } else { "ann" }).starts_with("{told}\n")
+    }
+  })
+}
+
 test "a game is played to its end, and another can follow" {
   with_server(() => {
     _ = start_game()
@@ -30,6 +44,19 @@ test "a game is played to its end, and another can follow" {
     expect ending.contains("The game is over. The strengths were:\n  ann: a1 ")
     expect ending.contains("Final scores: ann 16, bob 0\nann wins!\n")
     expect send("bob", "start\nlook").contains("(nothing hangs here)")
+  })
+}
+
+test "three players who pass all 27 turns share the win" {
+  with_server(() => {
+    seat(["ann", "bob", "cy"])
+    _ = send("ann", "start")
+    pass_to_last_turn(turns_taken: 0, names: ["ann", "bob", "cy"], rounds: 9)
+    for heard in [send("bob", "pass"), receive("ann"), receive("cy")] {
+      expect heard.contains(
+        "\nFinal scores: ann 0, bob 0, cy 0\nann and bob and cy share the win!\n"
+      )
+    }
   })
 }
 

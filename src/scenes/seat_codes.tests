@@ -2,7 +2,7 @@
 import tasks
 import server/scenarios { close, wait, write_bytes }
 import ../main { with_server }
-import ./helpers { code_in, join, receive, rest_of_line, seat, send, start_game }
+import ./helpers { code_in, join, knock, receive, rest_of_line, seat, send, start_game }
 
 with scenarios
 
@@ -28,6 +28,27 @@ test "a part of a seat code isn't enough" {
       each(rejoin[..rejoin.size - 1], rejoin[..rejoin.size - 31], "{rejoin}0", "rejoin den ann")
     expect send("spy", guess).contains("! No seat there")
     expect receive("ann") == ""
+  })
+}
+
+test "the line for rejoining works in upper case, code and all" {
+  with_server(() => {
+    den = start_game()
+    view = send("bob", "look")
+    expect view.contains("Your clips: b1 ")
+    expect knock("new", den.bob.upper_ascii()) == "bob is back.\n{view}"
+  })
+}
+
+test "a player who has a seat can't join or rejoin, and keeps that seat" {
+  with_server(() => {
+    den = start_game()
+    for line in ["join ann den", den.ann] {
+      expect send("ann", line) == "! That isn't a command. For examples, type: help\n"
+    }
+
+    expect rest_of_line(send("ann", "look"), "Your clips: ") == den.clips
+    expect receive("bob") == ""
   })
 }
 
