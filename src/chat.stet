@@ -2,7 +2,9 @@
 // speaker could choose how the next row begins.
 import ./command { Name }
 
-const max_line_size = 79  // in bytes, since no character takes more columns than it has bytes
+// This is in bytes, since no character takes more columns than it has bytes. Each line repeats the
+// speaker's name, so narrower lines would need a larger `outbox.max_size`.
+pub const max_line_size = 79
 
 // `text` has no space at either end.
 pub fn lines(speaker: Name, text: Str) -> List<Text> {

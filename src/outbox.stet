@@ -1,8 +1,10 @@
 // What a client has yet to be sent. Only its own task writes to its socket, so a slow reader
 // doesn't hold up the table.
 
-// A client that falls further behind than this is disconnected. Four rivals can each say 40 things
-// at once, of up to 2,400 bytes when they're put into lines, so this leaves over 64 KiB to spare.
+// A client that falls further behind than this is disconnected. It has to hold all that four rivals
+// can say at once, which is about 380 KB. Each can send `pace.line_burst` messages, of
+// `talk.max_line_size` bytes, and those grow as they're put into lines of `chat.max_line_size`.
+// bursts.tests works that out, and fails if it leaves less than 64 KiB to spare.
 pub const max_size = 448 << 10
 
 // If `is_last` is set, the connection ends after `text`.

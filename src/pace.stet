@@ -3,7 +3,10 @@
 import rate_limit { Bucket, BucketLimit, Decision }
 import ./piece { Seat, max_players }
 
-const line_limit: BucketLimit = BucketLimit { n: 5, per: 1s, burst: 40 }
+// Every rival's burst has to fit in `outbox.max_size` at once.
+pub const line_burst = 40
+
+const line_limit: BucketLimit = BucketLimit { n: 5, per: 1s, burst: line_burst }
 const arrival_limit: BucketLimit = BucketLimit { n: 1, per: 1s, burst: 10 }
 
 // Anyone can get a new connection or a new name, so the allowances go with the seats. Arrivals have

@@ -8,8 +8,19 @@ import ./game_table
 import ./help
 import ./lobby { Shared, Ticket }
 import ./outbox
+import ./piece
 
-const max_line_size = 512
+// This also limits a message of chat, so a longer line would need a larger `outbox.max_size`.
+pub const max_line_size = 512
+
+// One full outbox can be on its way to the client while the next fills up.
+const memory_per_connection = 2 * outbox.max_size
+
+// A connection is also charged for its changes. Each copies the table, with every seat's outbox,
+// and a copy doubles its room when it's added to. The limit is the next power of two above all
+// that.
+const memory_limit = 8 << 20
+expect memory_limit > memory_per_connection + piece.max_players * 2 * outbox.max_size
 
 const welcome = "Welcome to One More Paperclip. Type rules, help, or to sit down: join NAME"
 
@@ -20,8 +31,8 @@ pub const options: listener.Options = listener.Options {
   idle_timeout: 10m,
   shutdown_timeout: 4s,
   files_per_connection: 0,
-  memory_per_connection: 2 * outbox.max_size,
-  limits: tasks.Limits { cpu: :per_slice(10s), memory: 8 << 20 },  // A change copies 5 outboxes.
+  memory_per_connection,
+  limits: tasks.Limits { cpu: :per_slice(10s), memory: memory_limit },
 }
 
 // However the connection ends, even in a panic, this is dropped, and the player leaves the table.

@@ -16,6 +16,11 @@ TABLES = 40
 PLAYERS = 5
 MAX_WAITING = 1000
 MAX_ENDINGS = 1000
+NAME_SIZE = 16  # command.max_name_size
+LINE_SIZE = 512  # talk.max_line_size
+LINE_BURST = 40  # pace.line_burst
+CHAT_LINE_SIZE = 79  # chat.max_line_size
+CHAT_ROOM = CHAT_LINE_SIZE - len("<> ") - NAME_SIZE  # what's left of a line after the longest name
 
 
 class Client:
@@ -52,11 +57,11 @@ class Client:
 async def fill_table(number):
     """Seats a full table, with the longest names, and sends the longest line of chat."""
     clients = [await Client.join(f"player{seat:010}", f"table{number:011}") for seat in range(PLAYERS)]
-    chat = "x" * (512 - len("say "))
+    chat = "x" * (LINE_SIZE - len("say "))
+    lines = [f"<{clients[0].name}> {chat[at:at + CHAT_ROOM]}" for at in range(0, len(chat), CHAT_ROOM)]
     clients[0].send(f"say {chat}")
     for client in clients:
-        heard = [(await client.read_until("<"))[-1] for _ in range(9)]
-        assert heard == [f"<{clients[0].name}> {chat[at:at + 60]}" for at in range(0, len(chat), 60)]
+        assert [(await client.read_until("<"))[-1] for _ in lines] == lines
     return clients
 
 
@@ -221,15 +226,23 @@ def narrow_socket():
     return sock
 
 
+def largest_message():
+    """Returns it, and how many lines of chat it becomes. src/bursts.tests says why it's the largest."""
+    word = b" " + b"\xff" * (CHAT_ROOM // len("\ufffd".encode()) + 1)
+    words = (LINE_SIZE - len("say")) // len(word)
+    return b"say" + word * words, 2 * words
+
+
 async def outlast_bursts():
     """Four rivals send their largest bursts of chat at once, and nobody is cut off."""
-    reader = await Client.join("a" * 16, "bursts", narrow_socket())
-    rivals = [await Client.join(letter * 16, "bursts") for letter in "bcde"]
+    reader = await Client.join("a" * NAME_SIZE, "bursts", narrow_socket())
+    rivals = [await Client.join(letter * NAME_SIZE, "bursts") for letter in "bcde"]
+    message, lines_heard = largest_message()
     for rival in rivals:
-        rival.writer.write((b"say " + b" ".join([b"\xff" * 21] * 23) + b"\n") * 40)
+        rival.writer.write((message + b"\n") * LINE_BURST)
     for client in rivals + [reader]:
-        for _ in range(4 * 40 * 46):
-            assert len((await client.read_until("<"))[-1].encode()) < 80
+        for _ in range(len(rivals) * LINE_BURST * lines_heard):
+            assert len((await client.read_until("<"))[-1].encode()) <= CHAT_LINE_SIZE
 
 
 async def stream_blank_lines(client):

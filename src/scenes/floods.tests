@@ -1,7 +1,9 @@
 // What one player's chat and arrivals can do to the others.
 import tasks
 import server/scenarios { checkpoint, close, wait, write_bytes, write_bytes_until }
+import ../bursts { largest_message }
 import ../main { with_server }
+import ../pace
 import ./helpers { Count, code_in, join, receive, rest_of_line, seat, send, start_game }
 
 with scenarios
@@ -118,19 +120,16 @@ test "the largest bursts of chat cut off no reader, and each message's lines arr
   with_server(() => {
     names = ["a", "b", "c", "d", "e"].map(letter => letter.repeat(16))
     seat(names)
-
-    // Each invalid byte becomes three, so each word is just too long for a line, and takes two.
-    word = List.filled(21, u8(0xff))
-    message = concat(["say ", List.filled(23, word).join(" "), "\n"])
-    burst = List.filled(40, message).join("")
+    message = largest_message(names[1])
+    burst = message.repeat(pace.line_burst)
     replies = simulate(only: [], () => tasks.map(names, name => {
       write_bytes(name, if name == names[0] { [] } else { burst }, 1s).bytes().utf8_lossy()
     }))
 
     for reply in replies {
-      heard = reply.lines()
-      expect heard.size == 4 * 40 * 46
-      expect heard.chunks(46).all(lines => lines.all(line => line[..19] == lines[0][..19]))
+      speakers = reply.lines().map(line => line.cut(' ').0)
+      expect speakers.size == (names.size - 1) * pace.line_burst * message.lines_heard
+      expect speakers.chunks(message.lines_heard).all(run => run.all(speaker => speaker == run[0]))
     }
   })
 }
