@@ -4,7 +4,7 @@ import server/scenarios { checkpoint, close, wait, write_bytes, write_bytes_unti
 import ../bursts { largest_message }
 import ../main { with_server }
 import ../pace
-import ./helpers { Count, code_in, join, receive, rest_of_line, seat, send, start_game }
+import ./helpers { Count, code_in, join, listen_for, receive, rest_of_line, seat, send, start_game }
 
 with scenarios
 
@@ -36,22 +36,26 @@ test "a flood of chat is slowed to five messages a second, and others are still 
   })
 }
 
-test "connecting again doesn't buy a new burst of chat, with which to cut a rival off" {
+test "connecting again, by a seat code or by joining anew, doesn't buy a new burst of chat" {
   with_server(() => {
-    chat = "say {"x".repeat(499)}!\n".repeat(39)
+    // With its quit, a visit is one burst. Ten of them would overflow bob's outbox.
+    message = largest_message("ann")
+    chat = message.repeat(pace.line_burst - 1)
     visit = if each(true, false) {
-      "{start_game().ann}\n{chat}"
+      concat(["{start_game().ann}\n", chat])
     } else {
       seat(["bob"])
-      "join ann\n{chat}quit\n"
+      concat(["join ann\n", chat, "quit\n"])
     }
 
-    // This takes a second, in which bob doesn't read.
+    // Meanwhile bob doesn't read. He waits long enough for the pace to let a 40th message through.
     since = checkpoint()
-    for i in 0..10 { _ = write_bytes("visit{i}", visit, 1ms) }
+    for i in 0..10 { _ = write_bytes("visit{i}", visit, 1s) }
+    wait(1s)
     heard = receive("bob")
     expect not heard.contains("You fell too far behind.")
-    expect 40 <= heard.count("x!\n") <= 40 + (checkpoint().at - since.at) / 200
+    messages = heard.count("<ann> ") / message.lines_heard
+    expect 40 <= messages <= 40 + (checkpoint().at - since.at) / 200
   })
 }
 
@@ -104,15 +108,31 @@ test "however a seat changes hands, the table hears no more from it than its pac
   })
 }
 
-test "a player whose line is waiting for the pace isn't cut off by the others' chat" {
+test "a player whose line is waiting for the pace hears the others' chat before that wait ends" {
   with_server(() => {
-    rivals = ["bob", "cy", "di", "ed"]
-    seat(["ann", "bob", "cy", "di", "ed"])
-    _ = write_bytes("ann", "dance\n".repeat(41), 1ms)
-    _ = tasks.map(rivals, name => send(name, "say {"x".repeat(499)}!\n".repeat(39)))
-    heard = receive("ann")
+    rivals: List<Text> = ["bob", "cy", "di", "ed"]
+    seat(["ann"] + rivals)
+    slips = "dance\n".repeat(pace.line_burst + 1)
+    chat = "say {"x".repeat(499)}!\n".repeat(pace.line_burst)
+    messages = rivals.size * pace.line_burst
+
+    // Her last slip waits 200 ms. The rivals talk 20 ms into that, and she only listens for 50.
+    (reply, _) = tasks.all(
+      () => write_bytes_until(
+        "ann",
+        slips,
+        50ms,
+        so_far => so_far.bytes().utf8_lossy().count("x!\n") == messages,
+      ),
+      () => {
+        _ = tasks.sleep(20ms)
+        tasks.map(rivals, name => send(name, chat))
+      },
+    )
+    heard = reply.bytes().utf8_lossy()
     expect not heard.contains("You fell too far behind.")
-    expect heard.count("x!\n") == 4 * 39
+    expect heard.count("x!\n") == messages and heard.count("! That isn't") == pace.line_burst
+    _ = listen_for("ann", "! That isn't", 1s)
   })
 }
 
