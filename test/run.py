@@ -43,20 +43,31 @@ class Client:
     def send(self, line):
         self.writer.write(line.encode() + b"\r\n")
 
+    def close(self):
+        self.writer.close()
+
+    async def read_line(self):
+        line = await self.reader.readline()
+        assert line, f"{self.name} was disconnected after {self.heard[-5:]}"
+        self.heard.append(line.decode().rstrip("\n"))
+        return self.heard[-1]
+
     async def read_until(self, *starts):
         """Returns the lines up to and including the next that begins with one of `starts`."""
-        lines = []
-        while not (lines and lines[-1].startswith(starts)):
-            line = await self.reader.readline()
-            assert line, f"{self.name} was disconnected after {lines[-5:]}"
-            lines.append(line.decode().rstrip("\n"))
-        self.heard += lines
+        lines = [await self.read_line()]
+        while not lines[-1].startswith(starts):
+            lines.append(await self.read_line())
         return lines
 
 
-async def fill_table(number):
+def longest_name(word, number=0):
+    """Each check names its tables by a word of its own, which keeps them apart."""
+    return word + str(number).zfill(NAME_SIZE - len(word))
+
+
+async def fill_table(table):
     """Seats a full table, with the longest names, and sends the longest line of chat."""
-    clients = [await Client.join(f"player{seat:010}", f"table{number:011}") for seat in range(PLAYERS)]
+    clients = [await Client.join(longest_name("player", seat), table) for seat in range(PLAYERS)]
     chat = "x" * (LINE_SIZE - len("say "))
     lines = [f"<{clients[0].name}> {chat[at:at + CHAT_ROOM]}" for at in range(0, len(chat), CHAT_ROOM)]
     clients[0].send(f"say {chat}")
@@ -89,7 +100,7 @@ async def play(client):
 
 async def play_table(number):
     """Checks what a table was told against the strengths revealed, and returns its count of falls."""
-    clients = await fill_table(number)
+    clients = await fill_table(longest_name("played", number))
     clients[0].send("start")
     await asyncio.gather(*map(play, clients))
     assert not [line for client in clients for line in client.heard if line.startswith("!")]
@@ -124,7 +135,7 @@ def check_calls(told, ending):
 
 async def call_every_clip():
     """Plays the game with the most calls there can be: all 30 clips are hooked, boasted of and called."""
-    clients = await fill_table(TABLES + MAX_WAITING + 1)
+    clients = await fill_table(longest_name("called"))
     clients[0].send("start")
     uncalled = []
     for turn in range(10 * PLAYERS):
@@ -166,21 +177,23 @@ def check_forecast(figures, note, ending):
 
 async def knock(line):
     """Returns the answer to a line at the door, and hangs up."""
-    reader, writer = await asyncio.open_connection("127.0.0.1", PORT)
-    writer.write(line.encode() + b"\n")
-    _welcome, answer = await reader.readline(), await reader.readline()
-    writer.close()
-    return answer.decode()
+    client = await Client.connect("visitor")
+    client.send(line)
+    await client.read_until("Welcome")
+    answer = await client.read_line()
+    client.close()
+    return answer
 
 
 async def desert_table(number):
     """Starts a game and hangs up on it. Once the server has noticed, returns a line to rejoin it."""
-    clients = await fill_table(number)
+    table = longest_name("deserted", number)
+    clients = await fill_table(table)
     clients[0].send("start")
     await clients[0].read_until("Your turn")
     for client in clients:
-        client.writer.close()
-    while "in the middle of a game" in await knock(f"join spy table{number:011}"):
+        client.close()
+    while "in the middle of a game" in await knock(f"join spy {table}"):
         await asyncio.sleep(0.001)
     return re.search(r"rejoin \w+ \w+", "\n".join(clients[0].heard))[0]
 
@@ -195,7 +208,7 @@ async def finish_game(number):
         client.send("pass")
     await clients[0].read_until("To play again")
     for client in clients:
-        client.writer.close()
+        client.close()
     heard = "\n".join(clients[0].heard)
     return re.search(r"rejoin \w+ \w+", heard)[0], re.search(r"The game is over.*!", heard, re.S)[0]
 
@@ -207,14 +220,14 @@ async def finish_too_many():
         client = await Client.connect("ann")
         client.send(rejoin)
         assert "\n".join(await client.read_until("ann and bob share")).endswith(f"\n{ending}")
-        client.writer.close()
+        client.close()
 
 
 async def desert_too_many():
-    *kept, dropped = [await desert_table(TABLES + i) for i in range(MAX_WAITING + 1)]
+    *kept, dropped = [await desert_table(i) for i in range(MAX_WAITING + 1)]
     assert (await knock(dropped)).startswith("! No seat there has that code.")
     for rejoin in kept:
-        assert (await knock(rejoin)).endswith(" is back.\n")
+        assert (await knock(rejoin)).endswith(" is back.")
 
 
 def narrow_socket():
