@@ -306,24 +306,24 @@ fn GameTable.play(edit self, seat: Seat, play: Play, now: MonotonicTime) -> Endi
     old @game is some(current)
       and current.after(seat, play) is some(played)
       and played.game.is_over()
-      and ending.text == narration.ending(
-        (old self).names(),
-        current.seen_by(none),
-        played.game.seen_by(none),
-        played.outcome,
-      )
+      and ending.text
+        == narration.ending((old self).names(), played.game.seen_by(none), played.outcome)
   }
 
   var after = @game else fail Refusal.no_game
   before = after.seen_by(none)
   outcome = after.play(seat, play)
-  @announce(narration.play_report(@names(), before, play, after.seen_by(none), outcome))
+  seen = after.seen_by(none)
+  report = narration.play_report(@names(), before, play, seen, outcome)
 
   @game = after
   if after.is_over() {
-    return @end_game(narration.ending(@names(), before, after.seen_by(none), outcome), now)
+    ending = narration.ending(@names(), seen, outcome)
+    @announce("{report}\n{ending}\nTo play again, type: start")
+    return @end_game(ending, now)
   }
 
+  @announce(report)
   if after.has_added_clip { @tell(seat, still_your_turn) } else { @begin_turn(now) }
   none
 }

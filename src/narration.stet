@@ -23,7 +23,7 @@ pub fn call_line(names: [Text], call: Call) -> Text {
   "{names[call.caller]} calls {bluff}, for {call.stake} points."
 }
 
-// What the table is told of the play that led from `before` to `after`.
+// What the table is told of the play that led from `before` to `after`, apart from any ending.
 pub fn play_report(names: [Text], before: Game, play: Play, after: Game, outcome: Outcome) -> Text {
   headline = play_line(names, before.seat_to_play(), play)
   ([headline] + outcome_lines(names, before, after, outcome)).join("\n")
@@ -52,8 +52,8 @@ fn outcome_lines(names: [Text], before: Game, after: Game, outcome: Outcome) -> 
   clips = all_clips(after)
   lines += survivor_lines(before, after, clips)
 
-  // A call is paid after its verdict, which is either here or in the ending.
   for clip in clips {
+    if is_judged_in_ending(after, clip) { continue }
     if verdict_line(names, before, after, clip) is some(verdict) {
       lines += [verdict] + payment_lines(names, outcome, clip)
     }
@@ -61,11 +61,14 @@ fn outcome_lines(names: [Text], before: Game, after: Game, outcome: Outcome) -> 
 
   earnings = outcome.earnings else return lines
   lines.push("Round {after.rounds_played()} pays {by_player(names, earnings)}.")
-  if after.is_over() {
-    return lines + [ending(names, before, after, outcome), "To play again, type: start"]
-  }
-
+  if after.is_over() { return lines }
   lines + ["Scores: {by_player(names, after.scores)}", round_heading(after)]
+}
+
+// A call's payment is told just after its boast's verdict. Both are in the play's report, unless
+// the game is over and the clip never opened. Then they're in the ending, with the strengths.
+fn is_judged_in_ending(after: Game, clip: Clip) -> Bool {
+  after.is_over() and not after.strengths.opened.has(clip)
 }
 
 fn all_clips(current: Game) -> List<Clip> { current.seats().flat_map(seat => piece.clips_of(seat)) }
@@ -101,7 +104,6 @@ fn survivor_lines(before: Game, after: Game, clips: [Clip]) -> List<Text> {
 
 fn verdict_line(names: [Text], before: Game, after: Game, clip: Clip) -> Text? {
   if after.verdict(clip) == before.verdict(clip) { return none }
-  if after.is_over() and not after.strengths.opened.has(clip) { return none }  // The ending has it.
   finding = if after.verdict(clip) == :truth { "told the truth" } else { "LIED" }
   boasted = "{clip.label()}'s strength is {after.boasts[clip]}"
   "  So {names[clip.owner]} {finding} in boasting that {boasted}."
@@ -114,8 +116,8 @@ fn payment_lines(names: [Text], outcome: Outcome, clip: Clip) -> List<Text> {
   })
 }
 
-// The part of the last play's report that says how the game ended.
-pub fn ending(names: [Text], before: Game, finished: Game, outcome: Outcome) -> Text {
+// How the game ended. `outcome` is its last play's.
+pub fn ending(names: [Text], finished: Game, outcome: Outcome) -> Text {
   var lines: List<Text> = ["The game is over. The strengths were:"]
   for owner, name in names {
     clips = piece.clips_of(owner).map(clip => revealed_clip(finished, clip))
@@ -123,7 +125,7 @@ pub fn ending(names: [Text], before: Game, finished: Game, outcome: Outcome) -> 
   }
 
   lines += all_clips(finished)
-    .filter(clip => verdict_line(names, before, finished, clip) is none)
+    .filter(clip => is_judged_in_ending(finished, clip))
     .flat_map(clip => payment_lines(names, outcome, clip))
   winners = finished.leaders().map(seat => names[seat])
   lines.push("Final scores: {by_player(names, finished.scores)}")
