@@ -1,9 +1,6 @@
 import random
 import ./model { Bet, Model }
-import ./samples { a1, a2, b1, b2, deal_of, random_boast, random_clip, random_play }
-
-const ann = 0
-const bob = 1
+import ./samples { a1, a2, ann, b1, b2, bob, deal_of, random_boast, random_clip, random_play }
 
 // It's bob's turn. a1, which bears 5g, holds ann's key.
 fn opening() -> Game {

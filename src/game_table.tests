@@ -1,10 +1,9 @@
 import random
 import ./piece { Piece }
-import ./samples { a1, a2, b1, deal_of, random_boast, random_clip, random_play }
-import ./scorekeeper { Notes, Snap, names }
-
-const ann = 0
-const bob = 1
+import ./samples {
+  a1, a2, ann, b1, bob, cy, deal_of, names, random_boast, random_clip, random_play,
+}
+import ./scorekeeper { Notes, Snap }
 
 fn table_with(players: PlayerCount, deal: strengths.Deal) -> GameTable {
   var table = GameTable("main", 2m)
@@ -65,7 +64,7 @@ test "with three players, a fall is paid for to the clip's owner" {
   var table = table_with(3, deal_of([(b1, 3)]))
   _ = table.after(ann, ["pass"])
   _ = table.after(bob, ["hook b1 on magnet", "pass"])
-  expect table.after(2, ["hang anchor on b1"]).contains("""
+  expect table.after(cy, ["hang anchor on b1"]).contains("""
       cy pays bob 4 points.
     Round 1 pays ann 0, bob 0, cy 0.
     Scores: ann 0, bob 4, cy -4
@@ -309,7 +308,6 @@ test "a call stays open when its clip falls back to the hand" {
 }
 
 test "a caller who quits still pays, and nobody else can call that boast" {
-  cy = 2
   var table = after_opening(14, players: 3)
   table.hear(bob, "pass")
   expect table.after(cy, ["call a1"]) == "cy calls ann's bluff on a1, for 18 points.\n"
@@ -390,7 +388,6 @@ test "a forecast counts a settled call once, and nothing for a boast that's know
 }
 
 test "a forecast lists a player who has quit, and counts nine rounds for three" {
-  cy = 2
   var table = table_with(3, deal_of([(a1, 12)]))
   _ = table.after(ann, ["hook a1 on magnet", "pass"])
   table.hear(bob, "pass")

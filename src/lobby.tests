@@ -1,7 +1,7 @@
 // These tests call the lobby as connections do, with its clock running, and compare it with a plain
 // model of who's there, when turns are passed and how long a game lasts.
 import random
-import ./scorekeeper { names }
+import ./samples { names }
 
 type TurnSeconds = Int where 1 <= it <= 120
 

@@ -1,9 +1,6 @@
 import random
 import ./model { Model }
-import ./samples { a1, b1, b2, deal_of, random_play }
-import ./scorekeeper
-
-const names: List<Text> = ["ann", "bob"]
+import ./samples { a1, b1, b2, deal_of, names, random_play }
 
 fn forked() -> Game {
   var current = Game(2, strengths.Strengths(deal_of([(a1, 12), (b1, 5), (b2, 7)])))
@@ -16,7 +13,7 @@ fn forked() -> Game {
 }
 
 test "a player sees their own strengths, and what's proved of the others" {
-  expect draw(forked(), names, 1) == """
+  expect draw(forked(), names[..2], 1) == """
     [MAGNET]
       |- ann's a1          load 6g    strength 6+
       |  |- ann's key      weighs 3g  earns 3
@@ -27,7 +24,7 @@ test "a player sees their own strengths, and what's proved of the others" {
     Your charms: bead 1g, key 3g, anchor 4g
     Scores: ann 3, bob 4
     """
-  expect draw(forked(), names, 0).contains("bob's b1       load 2g    strength ?\n")
+  expect draw(forked(), names[..2], 0).contains("bob's b1       load 2g    strength ?\n")
 }
 
 // Reads a picture back as a plain chain. Also returns the words after each piece's name.
@@ -36,7 +33,7 @@ fn read_back(drawn: Str) -> (Model, Map<Piece, List<Text>>) {
   for line in drawn.lines() {
     (stems, some(row)) = line.cut_text("- ") else continue
     words = row.words().map(word => "{word}")
-    owner = scorekeeper.names.find(words[0].trim_suffix("'s")) else panic("no such name")
+    owner = names.find(words[0].trim_suffix("'s")) else panic("no such name")
     holders.truncate(stems.size / 3)
     shown = if piece.Charm.from_name(words[1]) is some(kind) {
       Piece.charm(owner, kind)
@@ -68,7 +65,7 @@ test "a picture shows where each piece hangs, its true load, and only the viewer
   }
 
   viewer = rng.below(players)
-  (plain, notes) = read_back(draw(current, scorekeeper.names[..players], viewer))
+  (plain, notes) = read_back(draw(current, names[..players], viewer))
   expect plain.hooks
     == Map.of(current.chain.pieces(), held => (held, current.chain.holder_of(held)))
   for shown, words in notes {

@@ -1,9 +1,14 @@
-// Pieces and chains for the tests.
+// Players, pieces and chains for the tests.
 import random
 import ./chain { Chain, Holder }
 import ./game { Game, Play }
 import ./piece { Clip, Piece }
 import ./strengths { Deal, Strength }
+
+pub const names: List<Text> = ["ann", "bob", "cy", "di", "ed"]
+pub const ann = 0
+pub const bob = 1
+pub const cy = 2
 
 pub const a1: Clip = Clip { owner: 0, number: 1 }
 pub const a2: Clip = Clip { owner: 0, number: 2 }

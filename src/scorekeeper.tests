@@ -2,8 +2,7 @@
 // notes can be held against what really happened.
 import ./model { Bet }
 import ./piece { Clip }
-
-pub const names: List<Text> = ["ann", "bob", "cy", "di", "ed"]
+import ./samples { names }
 
 pub data Snap { clip: Clip, load: Int, strength: Int, fallen: List<Text> = [] }
 
