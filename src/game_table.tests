@@ -456,6 +456,33 @@ fn line_for(play: Play) -> Text {
   "{verb} {what} {if holder is :clip(clip) { clip.label() } else { "magnet" }}"
 }
 
+// A boast, a call and a play: the lines that ask for them, what fell, and where that led.
+data Step { seat: Seat, lines: List<Text>, play: Play, falls: List<strengths.Fall>, led_to: Game }
+
+// A whole game. Every play is legal, but a boast or a call may be refused.
+fn random_game(players: PlayerCount, deal: strengths.Deal, edit rng: random.Rng) -> List<Step> {
+  var current = Game(players, Strengths(deal)), steps = List<Step>()
+  while not current.is_over() {
+    seat = current.seat_to_play()
+    boasted = Clip { owner: seat, number: rng.between(1, 6) }
+    grams = random_boast(deal, boasted, edit rng)
+    called = random_clip(current, edit rng)
+    play = random_play(current, edit rng)
+    current.boast(seat, boasted, grams) catch _ {}
+    _ = current.call_bluff(seat, called) catch _ {}
+    falls = current.play(seat, play).falls
+    lines: List<Text> = ["boast {boasted.label()} {grams}", "call {called.label()}", line_for(play)]
+    steps.push(Step { seat, lines, play, falls, led_to: current })
+  }
+
+  steps
+}
+
+// A random game, up to the step that would end it.
+fn unfinished_game(players: PlayerCount, deal: strengths.Deal, edit rng: random.Rng) -> List<Step> {
+  random_game(players, deal, edit rng).filter(step => not step.led_to.is_over())
+}
+
 fn spoken_name(named: Piece) -> Text {
   match named {
     :clip(clip) => "{names[clip.owner]}'s {clip.label()}"
@@ -481,24 +508,16 @@ test "all that a table is told in a whole game is true, and adds up to the score
   deal: strengths.Deal,
   seed: u32,
 ) {
-  var table = table_with(players, deal), current = Game(players, Strengths(deal))
+  var table = table_with(players, deal)
   var rng = random.new(seed), notes = Notes { scores: List.filled(players, 0) }
   listener = rng.below(players)
-  clips = current.seats().flat_map(seat => piece.clips_of(seat))
+  steps = random_game(players, deal, edit rng)
+  seats = steps[0].led_to.seats()
+  clips = seats.flat_map(seat => piece.clips_of(seat))
   actual = Map.of(clips, clip => (clip, Int(deal[clip.owner][clip.number - 1])))
-  while not current.is_over() {
-    seat = current.seat_to_play()
-    boasted = Clip { owner: seat, number: rng.between(1, 6) }
-    grams = random_boast(deal, boasted, edit rng)
-    called = random_clip(current, edit rng)
-    play = random_play(current, edit rng)
-    table.hear(seat, "boast {boasted.label()} {grams}")
-    table.hear(seat, "call {called.label()}")
-    table.hear(seat, line_for(play))
-    current.boast(seat, boasted, grams) catch _ {}
-    _ = current.call_bluff(seat, called) catch _ {}
-    falls = current.play(seat, play).falls
-
+  for step in steps {
+    Step { seat, lines, play, falls, led_to: current } = step
+    for line in lines { table.hear(seat, line) }
     notes.snaps = []
     notes.hear(table.take_output(listener).text)
     expect notes.last_play == spoken_play(seat, play)
@@ -520,9 +539,7 @@ test "all that a table is told in a whole game is true, and adds up to the score
 
   expect notes.revealed == actual and notes.was_honest.size == notes.boasts.size
   expect notes.winners
-    == current.seats()
-      .filter(seat => notes.scores[seat] == notes.scores.max())
-      .map(seat => Int(seat))
+    == seats.filter(seat => notes.scores[seat] == notes.scores.max()).map(seat => Int(seat))
 }
 
 // The final scores that a forecast's words promise, given what the ending says of each call that
@@ -550,7 +567,8 @@ test "every forecast comes true if all pass, but for the calls that it says it l
   seed: u32,
 ) {
   var rng = random.new(seed), table = table_with(players, deal)
-  script = random_script(players, deal, edit rng).0
+  script = unfinished_game(players, deal, edit rng)
+    .flat_map(step => step.lines.map(line => (step.seat, line)))
   for (seat, line) in script.first_items(rng.between(0, script.size)) { table.hear(seat, line) }
   forecasts = List.filled_by(players, seat => table.after(seat, ["forecast"]))
   ending = table.pass_to_end(ann)
@@ -559,26 +577,6 @@ test "every forecast comes true if all pass, but for the calls that it says it l
     expect promised_scores(forecast, seat, ending) == scorekeeper.by_seat(final)
     expect forecast.lines().size == if ending.contains("for the call") { 2 } else { 1 }
   }
-}
-
-// Plays all but the last turn of a game at random. Returns who typed what, and where that led.
-fn random_script(
-  players: PlayerCount,
-  deal: strengths.Deal,
-  edit rng: random.Rng,
-) -> (List<(Int, Text)>, Game) {
-  var current = Game(players, Strengths(deal)), script = List<(Int, Text)>()
-  while current.turns_taken < game.rounds_for(players) * players - 1 {
-    seat = current.seat_to_play()
-    clip = Clip { owner: seat, number: rng.between(1, 6) }
-    play = random_play(current, edit rng)
-    script.push((seat, "boast {clip.label()} {rng.between(2, 16)}"))
-    script.push((seat, "call {random_clip(current, edit rng).label()}"))
-    script.push((seat, line_for(play)))
-    _ = current.play(seat, play)
-  }
-
-  (script, current)
 }
 
 // Gives the rivals' closed clips other strengths, with which the game could have gone the same way.
@@ -606,13 +604,16 @@ test "a player reads exactly the same, whatever strengths their rivals' closed c
 ) {
   var rng = random.new(seed)
   viewer = rng.below(players)
-  (script, played) = random_script(players, deal, edit rng)
+  steps = unfinished_game(players, deal, edit rng)
+  played = steps[steps.size - 1].led_to
   other_deal = redealt(deal, played, viewer, edit rng)
   var table = table_with(players, deal), other = table_with(players, other_deal)
-  for (seat, line) in script {
-    table.hear(seat, line)
-    other.hear(seat, line)
-    expect table.take_output(viewer) == other.take_output(viewer)
+  for step in steps {
+    for line in step.lines {
+      table.hear(step.seat, line)
+      other.hear(step.seat, line)
+      expect table.take_output(viewer) == other.take_output(viewer)
+    }
   }
 
   expect table.game?.chain == played.chain
