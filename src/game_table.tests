@@ -5,9 +5,10 @@ import ./samples {
 }
 import ./scorekeeper { Notes, Snap }
 
-fn table_with(players: PlayerCount, deal: strengths.Deal) -> GameTable {
+// A table whose game has just begun. Each seat's code is its player's name.
+pub fn table_with(players: PlayerCount, deal: Deal, named: [Text] = names) -> GameTable {
   var table = GameTable("main", 2m)
-  for seat, name in names.first_items(players) {
+  for seat, name in named.first_items(players) {
     table.players.push(Player { name, client: Client { id: ClientId(seat) }, seat_code: name })
   }
 
@@ -15,28 +16,79 @@ fn table_with(players: PlayerCount, deal: strengths.Deal) -> GameTable {
   table
 }
 
-fn GameTable.hear(edit self, seat: Seat, line: Str) { _ = @run(seat, line, Clock.monotonic()) }
+pub fn game_at(table: GameTable) -> Game? { table.game }
 
-// Runs the lines, and returns what the last of them made the server tell its sender.
-fn GameTable.after(edit self, seat: Seat, lines: [Str]) -> Text {
+// The table hears one line, and nobody reads anything yet.
+pub fn hear(edit table: GameTable, seat: Seat, line: Str) {
+  _ = table.run(seat, line, Clock.monotonic())
+}
+
+// Returns what the last of the lines made the server tell its sender.
+pub fn type_lines(edit table: GameTable, seat: Seat, lines: [Str]) -> Text {
   for line in lines {
-    _ = @take_output(seat)
-    @hear(seat, line)
+    _ = table.take_output(seat)
+    hear(edit table, seat, line)
   }
 
-  @take_output(seat).text
+  table.take_output(seat).text
+}
+
+pub fn pass_turn(edit table: GameTable) {
+  hear(edit table, table.game?.seat_to_play() else panic("the game is over"), "pass")
+}
+
+// Returns all that a seat hadn't read.
+pub fn pass_to_end(edit table: GameTable, listener: Seat) -> Text {
+  while table.game is not none { pass_turn(edit table) }
+  table.take_output(listener).text
+}
+
+// The sender reads just the reply, the others read nothing, and nothing changes.
+pub fn expect_reply(edit table: GameTable, seat: Seat, line: Str, reply: Str) {
+  for listener in 0..table.players.size {
+    if table.has_output(listener) { _ = table.take_output(listener) }
+  }
+
+  before = copy table
+  expect type_lines(edit table, seat, [line]) == "{reply}\n"
+  expect table == before
+}
+
+pub fn expect_refusal(edit table: GameTable, seat: Seat, line: Str, reason: Str) {
+  expect_reply(edit table, seat, line, "! {reason}")
+}
+
+// ann hooks a1, boasts of it and hangs her bell on it. Then it's bob's turn.
+pub fn after_opening(
+  strength: Strength,
+  boasted: Strength = 14,
+  players: PlayerCount = 2,
+) -> GameTable {
+  var table = table_with(players, deal_of([(a1, strength)]))
+  _ = type_lines(edit table, ann, ["hook a1 on magnet", "boast a1 {boasted}", "hang bell on a1"])
+  table
+}
+
+// In round 2, bob calls a2. In round 3, ann calls b1, and then bob calls a1.
+pub fn with_three_calls(deal: Deal) -> GameTable {
+  var table = table_with(2, deal)
+  _ = type_lines(edit table, ann, ["boast a1 9", "boast a2 2", "hook a2 on magnet", "pass"])
+  _ = type_lines(edit table, bob, ["boast b1 9", "hook b1 on magnet", "pass", "call a2", "pass"])
+  _ = type_lines(edit table, ann, ["hook a1 on a2", "pass", "call b1", "pass"])
+  hear(edit table, bob, "call a1")
+  table
 }
 
 test "the table is told what fell, and what that proves" {
   var table = table_with(2, deal_of([(a1, 4), (b1, 3)]))
-  _ = table.after(ann, ["hook a1 on magnet", "hang key on a1"])
-  expect table.after(bob, ["hook b1 on a1"]) == """
+  _ = type_lines(edit table, ann, ["hook a1 on magnet", "hang key on a1"])
+  expect type_lines(edit table, bob, ["hook b1 on a1"]) == """
     bob hooks b1 on ann's a1.
       Held, which proves: a1 bears 4g.
     Still your turn: hang a charm, move a branch or pass.
 
     """
-  expect table.after(bob, ["hang anchor on b1"]).starts_with("""
+  expect type_lines(edit table, bob, ["hang anchor on b1"]).starts_with("""
     bob hangs the anchor on bob's b1.
     SNAP! bob's b1 opens under 4g. Its strength was 3.
       What fell: bob's anchor.
@@ -50,8 +102,8 @@ test "the table is told what fell, and what that proves" {
 
 test "a moved branch can bring a clip down" {
   var table = table_with(2, deal_of([(a1, 4), (b1, 9)]))
-  _ = table.after(ann, ["hook a1 on magnet", "pass"])
-  expect table.after(bob, ["hook b1 on magnet", "hang anchor on b1", "move b1 to a1"])
+  _ = type_lines(edit table, ann, ["hook a1 on magnet", "pass"])
+  expect type_lines(edit table, bob, ["hook b1 on magnet", "hang anchor on b1", "move b1 to a1"])
     .starts_with("""
       bob moves the branch at b1 to ann's a1.
       SNAP! ann's a1 opens under 5g. Its strength was 4.
@@ -62,9 +114,9 @@ test "a moved branch can bring a clip down" {
 
 test "with three players, a fall is paid for to the clip's owner" {
   var table = table_with(3, deal_of([(b1, 3)]))
-  _ = table.after(ann, ["pass"])
-  _ = table.after(bob, ["hook b1 on magnet", "pass"])
-  expect table.after(cy, ["hang anchor on b1"]).contains("""
+  _ = type_lines(edit table, ann, ["pass"])
+  _ = type_lines(edit table, bob, ["hook b1 on magnet", "pass"])
+  expect type_lines(edit table, cy, ["hang anchor on b1"]).contains("""
       cy pays bob 4 points.
     Round 1 pays ann 0, bob 0, cy 0.
     Scores: ann 0, bob 4, cy -4
@@ -73,8 +125,8 @@ test "with three players, a fall is paid for to the clip's owner" {
 
 test "a clip that falls unopened proves its load" {
   var table = table_with(2, deal_of([(a1, 4), (b1, 9)]))
-  _ = table.after(ann, ["hook a1 on magnet", "pass"])
-  told = table.after(bob, ["hook b1 on a1", "hang anchor on b1"])
+  _ = type_lines(edit table, ann, ["hook a1 on magnet", "pass"])
+  told = type_lines(edit table, bob, ["hook b1 on a1", "hang anchor on b1"])
   expect told.contains("  Fell unopened, which proves: b1 bears 4g.\n")
 }
 
@@ -83,34 +135,33 @@ test "a player who has played every piece has none in their hand" {
   for at, last_play in [
     "hang bead on a1", "hang bell on a1", "hang key on a1", "hang anchor on a1", "pass", "pass",
   ] {
-    while table.game?.seat_to_play() == bob { table.hear(bob, "pass") }
-    _ = table.after(ann, ["hook a{at + 1} on magnet", last_play])
+    while game_at(table)?.seat_to_play() == bob { pass_turn(edit table) }
+    _ = type_lines(edit table, ann, ["hook a{at + 1} on magnet", last_play])
   }
 
-  expect table.after(ann, ["look"]).contains("\nYour clips: none\nYour charms: none\n")
+  expect type_lines(edit table, ann, ["look"]).contains("\nYour clips: none\nYour charms: none\n")
 }
 
 test "a clip that opens settles its boast" {
   (boasted, finding) = each((3, "told the truth"), (12, "LIED"))
   var table = table_with(2, deal_of([(a1, 3)]))
-  _ = table.after(ann, ["hook a1 on magnet", "boast a1 {boasted}", "pass"])
-  expect table.after(bob, ["look"]).contains("strength ? (boasted {boasted})\n")
-  told = table.after(bob, ["hang anchor on a1"])
+  _ = type_lines(edit table, ann, ["hook a1 on magnet", "boast a1 {boasted}", "pass"])
+  expect type_lines(edit table, bob, ["look"]).contains("strength ? (boasted {boasted})\n")
+  told = type_lines(edit table, bob, ["hang anchor on a1"])
   expect told.contains("  So ann {finding} in boasting that a1's strength is {boasted}.\n")
 }
 
 test "a clip that holds more than was boasted shows the lie, and keeps its secret" {
   var table = table_with(2, deal_of([(a1, 13)]))
-  _ = table.after(ann, ["hook a1 on magnet", "boast a1 3", "pass"])
-  expect table.after(bob, ["hang anchor on a1"]).contains("  So ann LIED")
-  expect table.after(bob, ["look"]).contains("strength 4+ (boasted 3: a lie)\n")
+  _ = type_lines(edit table, ann, ["hook a1 on magnet", "boast a1 3", "pass"])
+  expect type_lines(edit table, bob, ["hang anchor on a1"]).contains("  So ann LIED")
+  expect type_lines(edit table, bob, ["look"]).contains("strength 4+ (boasted 3: a lie)\n")
 }
 
 test "the end of a game reveals every strength, and settles every boast" {
   var table = table_with(2, deal_of([(a1, 3), (b1, 9)]))
-  table.hear(ann, "boast a1 12")
-  table.hear(bob, "boast b1 9")
-  while table.game?.seat_to_play() is some(seat) { table.hear(seat, "pass") }
+  hear(edit table, ann, "boast a1 12")
+  hear(edit table, bob, "boast b1 9")
   ending = """
     ann passes.
     Round 8 pays ann 0, bob 0.
@@ -122,13 +173,13 @@ test "the end of a game reveals every strength, and settles every boast" {
     To play again, type: start
 
     """
-  expect table.take_output(each(ann, bob)).text.ends_with(ending)
+  expect pass_to_end(edit table, each(ann, bob)).ends_with(ending)
 }
 
 test "the example in README.md" {
   var table = table_with(2, deal_of([(a1, 7), (b1, 9)]))
-  _ = table.after(ann, ["hook a1 on magnet", "boast a1 14", "hang key on a1"])
-  expect table.after(bob, ["hook b1 on a1", "hang bell on b1"]).contains("""
+  _ = type_lines(edit table, ann, ["hook a1 on magnet", "boast a1 14", "hang key on a1"])
+  expect type_lines(edit table, bob, ["hook b1 on a1", "hang bell on b1"]).contains("""
     [MAGNET]
       `- ann's a1          load 6g    strength 6+ (boasted 14)  earns 2
          |- ann's key      weighs 3g  earns 3
@@ -138,15 +189,15 @@ test "the example in README.md" {
   (calls, next_line) =
     each(("", "It's ann's turn."), ("call a1", "ann pays bob 14 points for the call on a1."))
   if calls != "" {
-    table.hear(bob, calls)
-    expect table.after(bob, ["forecast"]) == """
+    hear(edit table, bob, calls)
+    expect type_lines(edit table, bob, ["forecast"]) == """
       On course for: ann 40, bob 32
       Calls left out, since they depend on a rival's secret: bob on a1 for 14.
 
       """
   }
 
-  expect table.after(bob, ["hang anchor on b1"]).starts_with("""
+  expect type_lines(edit table, bob, ["hang anchor on b1"]).starts_with("""
     bob hangs the anchor on bob's b1.
     SNAP! ann's a1 opens under 10g. Its strength was 7.
       What fell: ann's key, bob's b1, bob's bell, bob's anchor.
@@ -157,98 +208,58 @@ test "the example in README.md" {
     """)
 }
 
-// ann hooks a1, boasts of it and hangs her bell on it. Then it's bob's turn.
-fn after_opening(
-  strength: Strength,
-  boasted: Strength = 14,
-  players: PlayerCount = 2,
-) -> GameTable {
-  var table = table_with(players, deal_of([(a1, strength)]))
-  _ = table.after(ann, ["hook a1 on magnet", "boast a1 {boasted}", "hang bell on a1"])
-  table
-}
-
-// Returns all that a seat hadn't read.
-fn GameTable.pass_to_end(edit self, listener: Seat) -> Text {
-  while @game?.seat_to_play() is some(seat) { @hear(seat, "pass") }
-  @take_output(listener).text
-}
-
 test "a boast earns 2 points a round, to the very end" {
   var table = after_opening(7)
-  expect table.after(bob, ["look"]).contains("strength ? (boasted 14)  earns 2\n")
-  expect table.after(ann, ["look"]).contains("strength 7 (boasted 14)  earns 2\n")
-  expect table.after(bob, ["pass"]).contains("Round 1 pays ann 4, bob 0.\n")
-  expect table.pass_to_end(bob).contains("Final scores: ann 32, bob 0\n")
-}
-
-// The sender reads just the reply, the others read nothing, and nothing changes.
-fn GameTable.expect_reply(edit self, seat: Seat, line: Str, reply: Str) {
-  for listener in 0..@players.size {
-    if @has_output(listener) { _ = @take_output(listener) }
-  }
-
-  before = copy self
-  expect @after(seat, [line]) == "{reply}\n"
-  expect self == before
-}
-
-fn GameTable.expect_refusal(edit self, seat: Seat, line: Str, reason: Str) {
-  @expect_reply(seat, line, "! {reason}")
+  expect type_lines(edit table, bob, ["look"]).contains("strength ? (boasted 14)  earns 2\n")
+  expect type_lines(edit table, ann, ["look"]).contains("strength 7 (boasted 14)  earns 2\n")
+  expect type_lines(edit table, bob, ["pass"]).contains("Round 1 pays ann 4, bob 0.\n")
+  expect pass_to_end(edit table, bob).contains("Final scores: ann 32, bob 0\n")
 }
 
 test "a call is announced, and leaves the turn and the scores as they were" {
   var table = after_opening(7)
   _ = table.take_output(ann)
-  expect table.after(bob, ["call a1"]) == "bob calls ann's bluff on a1, for 16 points.\n"
+  expect type_lines(edit table, bob, ["call a1"]) == "bob calls ann's bluff on a1, for 16 points.\n"
   expect table.take_output(ann).text == "bob calls ann's bluff on a1, for 16 points.\n"
-  expect table.after(each(ann, bob), ["look"])
+  expect type_lines(edit table, each(ann, bob), ["look"])
     .ends_with("\nOpen calls: bob on a1 for 16\nScores: ann 0, bob 0\nIt's bob's turn.\n")
 }
 
 test "each illegal call is refused for its own reason" {
   var table = table_with(2, deal_of([]))
-  _ = table.after(ann, ["hook a1 on magnet", "boast a1 14"])
-  table.expect_refusal(bob, "call a1", "It isn't your turn.")
-  table.expect_refusal(ann, "call a1", "You can only call a rival's bluff.")
-  _ = table.after(ann, ["boast a2 9", "pass"])
-  table.expect_refusal(bob, "call {each("a2", "e6")}", "That isn't on the chain.")
-  table.expect_refusal(
+  _ = type_lines(edit table, ann, ["hook a1 on magnet", "boast a1 14"])
+  expect_refusal(edit table, bob, "call a1", "It isn't your turn.")
+  expect_refusal(edit table, ann, "call a1", "You can only call a rival's bluff.")
+  _ = type_lines(edit table, ann, ["boast a2 9", "pass"])
+  expect_refusal(edit table, bob, "call {each("a2", "e6")}", "That isn't on the chain.")
+  expect_refusal(
+    edit table,
     bob,
     "call",
     "To bet that a rival's boast is a lie, type something like: call a1",
   )
-  expect table.after(bob, ["hook b1 on a1", "call a1"]).starts_with("bob calls ann's bluff")
-  table.expect_refusal(bob, "call a1", "That boast has already been called.")
-  _ = table.after(bob, ["pass", "pass"])
-  table.expect_refusal(ann, "call b1", "There's been no boast about that clip.")
-  _ = table.after(ann, ["hang anchor on b1"])
-  table.hear(bob, "boast b1 3")
-  table.expect_refusal(ann, "call b1", "That boast is already known to be a lie.")
-}
-
-// In round 2, bob calls a2. In round 3, ann calls b1, and then bob calls a1.
-fn with_three_calls(deal: strengths.Deal) -> GameTable {
-  var table = table_with(2, deal)
-  _ = table.after(ann, ["boast a1 9", "boast a2 2", "hook a2 on magnet", "pass"])
-  _ = table.after(bob, ["boast b1 9", "hook b1 on magnet", "pass", "call a2", "pass"])
-  _ = table.after(ann, ["hook a1 on a2", "pass", "call b1", "pass"])
-  table.hear(bob, "call a1")
-  table
+  expect type_lines(edit table, bob, ["hook b1 on a1", "call a1"])
+    .starts_with("bob calls ann's bluff")
+  expect_refusal(edit table, bob, "call a1", "That boast has already been called.")
+  _ = type_lines(edit table, bob, ["pass", "pass"])
+  expect_refusal(edit table, ann, "call b1", "There's been no boast about that clip.")
+  _ = type_lines(edit table, ann, ["hang anchor on b1"])
+  hear(edit table, bob, "boast b1 3")
+  expect_refusal(edit table, ann, "call b1", "That boast is already known to be a lie.")
 }
 
 test "open calls are listed in order of clip, with the stakes that they were made for" {
   var table = with_three_calls(deal_of([]))
   listed = "Open calls: bob on a1 for 12, bob on a2 for 14, ann on b1 for 12\nScores: "
-  expect table.after(ann, ["look"]).contains(listed)
-  expect table.after(bob, ["pass"]).contains("{listed}ann 4, bob 0\nYour turn")
+  expect type_lines(edit table, ann, ["look"]).contains(listed)
+  expect type_lines(edit table, bob, ["pass"]).contains("{listed}ann 4, bob 0\nYour turn")
 }
 
 test "the end of a game settles a call, and until then a lie reads just as the truth does" {
   [lie, truth] = [7, 14].map(strength => {
     var table = after_opening(strength)
-    for line in ["call a1", "look"] { table.hear(bob, line) }
-    table.pass_to_end(bob)
+    for line in ["call a1", "look"] { hear(edit table, bob, line) }
+    pass_to_end(edit table, bob)
   }) else panic("there are two")
 
   expect lie.cut_text("The strengths were:").0 == truth.cut_text("The strengths were:").0
@@ -268,63 +279,63 @@ test "the end of a game settles a call, and until then a lie reads just as the t
 
 test "a clip that opens settles its call, on top of the fall" {
   var table = after_opening(5)
-  expect table.after(bob, ["call a1", "hang anchor on a1"]).contains("""
+  expect type_lines(edit table, bob, ["call a1", "hang anchor on a1"]).contains("""
       bob pays ann 6 points.
       So ann LIED in boasting that a1's strength is 14.
     ann pays bob 16 points for the call on a1.
     Round 1 pays ann 0, bob 0.
     Scores: ann -10, bob 10
     """)
-  rest = table.pass_to_end(bob)
+  rest = pass_to_end(edit table, bob)
   expect rest.contains("Final scores: ann -10, bob 10\n") and not rest.contains("call")
 }
 
 test "a clip that bears more than was boasted settles its call at once, and keeps its secret" {
   var table = after_opening(12, boasted: 3)
-  expect table.after(bob, ["call a1", "hang key on a1"]).contains("""
+  expect type_lines(edit table, bob, ["call a1", "hang key on a1"]).contains("""
       So ann LIED in boasting that a1's strength is 3.
     ann pays bob 16 points for the call on a1.
     Round 1 pays ann 2, bob 3.
     Scores: ann -14, bob 19
     """)
-  view = table.after(bob, ["look"])
+  view = type_lines(edit table, bob, ["look"])
   expect view.contains("strength 5+ (boasted 3: a lie)\n") and not view.contains("Open calls")
-  table.expect_refusal(bob, "call a1", "That boast is already known to be a lie.")
+  expect_refusal(edit table, bob, "call a1", "That boast is already known to be a lie.")
 }
 
 test "a call stays open when its clip falls back to the hand" {
   var table = table_with(2, deal_of([(a1, 3), (a2, 9)]))
-  _ = table.after(ann, ["hook a1 on magnet", "pass"])
-  _ = table.after(bob, ["pass", "pass"])
-  expect table.after(ann, ["hook a2 on a1", "boast a2 9", "pass"])
+  _ = type_lines(edit table, ann, ["hook a1 on magnet", "pass"])
+  _ = type_lines(edit table, bob, ["pass", "pass"])
+  expect type_lines(edit table, ann, ["hook a2 on a1", "boast a2 9", "pass"])
     .contains("Round 2 pays ann 0, bob 0.\n")
-  table.hear(ann, "pass")
-  expect table.after(bob, ["call a2"]) == "bob calls ann's bluff on a2, for 12 points.\n"
-  expect table.after(bob, ["hang anchor on a2"]).contains("  bob pays ann 5 points.\n")
-  view = table.after(ann, ["look"])
+  hear(edit table, ann, "pass")
+  expect type_lines(edit table, bob, ["call a2"]) == "bob calls ann's bluff on a2, for 12 points.\n"
+  expect type_lines(edit table, bob, ["hang anchor on a2"]).contains("  bob pays ann 5 points.\n")
+  view = type_lines(edit table, ann, ["look"])
   expect view.contains("Your clips: a2 ") and view.contains("Open calls: bob on a2 for 12\n")
-  expect table.pass_to_end(bob)
+  expect pass_to_end(edit table, bob)
     .contains("bob pays ann 12 points for the call on a2.\nFinal scores: ann 17, bob -17\n")
 }
 
 test "a caller who quits still pays, and nobody else can call that boast" {
   var table = after_opening(14, players: 3)
-  table.hear(bob, "pass")
-  expect table.after(cy, ["call a1"]) == "cy calls ann's bluff on a1, for 18 points.\n"
-  table.hear(cy, "quit")
+  hear(edit table, bob, "pass")
+  expect type_lines(edit table, cy, ["call a1"]) == "cy calls ann's bluff on a1, for 18 points.\n"
+  hear(edit table, cy, "quit")
   table.leave(cy, Clock.monotonic())
   _ = table.pass_if_late(Clock.monotonic())
-  table.expect_refusal(bob, "call a1", "That boast has already been called.")
-  expect table.pass_to_end(bob).contains("Final scores: ann 54, bob 0, cy -18\n")
+  expect_refusal(edit table, bob, "call a1", "That boast has already been called.")
+  expect pass_to_end(edit table, bob).contains("Final scores: ann 54, bob 0, cy -18\n")
 }
 
 test "bearing 16g settles nothing about a boast of 16" {
   var table = after_opening(16, boasted: 16)
-  _ = table.after(bob, ["call a1", "hang anchor on a1", "hang key on a1"])
-  _ = table.after(ann, ["hang anchor on a1", "hang key on a1"])
-  view = table.after(bob, ["look"])
+  _ = type_lines(edit table, bob, ["call a1", "hang anchor on a1", "hang key on a1"])
+  _ = type_lines(edit table, ann, ["hang anchor on a1", "hang key on a1"])
+  view = type_lines(edit table, bob, ["look"])
   expect view.contains("strength 16+ (boasted 16)  earns 2\n") and view.contains("Open calls")
-  expect table.after(bob, ["hang bead on a1"]).contains("""
+  expect type_lines(edit table, bob, ["hang bead on a1"]).contains("""
       So ann told the truth in boasting that a1's strength is 16.
     bob pays ann 16 points for the call on a1.
     """)
@@ -336,11 +347,8 @@ test "a call that the last play settles is paid after its verdict, and the rest 
     (9, "a2 bears 4g.", "ann pays bob 14 points for the call on a2.\n"),
   )
   var table = with_three_calls(deal_of([(a2, strength), (b1, 9)]))
-  while table.game is some(current) and current.turns_taken < 15 {
-    table.hear(current.seat_to_play(), "pass")
-  }
-
-  ending = table.after(ann, ["hang key on a2"])
+  while game_at(table) is some(current) and current.turns_taken < 15 { pass_turn(edit table) }
+  ending = type_lines(edit table, ann, ["hang key on a2"])
   expect ending.contains("{before_round}\nRound 8 pays ") and ending.count("for the call") == 3
   expect ending.contains("""
     b6 16
@@ -351,18 +359,20 @@ test "a call that the last play settles is paid after its verdict, and the rest 
 }
 
 // Both ann and bob are given these figures, on one line.
-fn GameTable.expect_forecast(edit self, figures: Str) {
-  for seat in [ann, bob] { @expect_reply(seat, "forecast", "On course for: {figures}") }
+fn expect_forecast(edit table: GameTable, figures: Str) {
+  for seat in [ann, bob] {
+    expect_reply(edit table, seat, "forecast", "On course for: {figures}")
+  }
 }
 
 test "a forecast is the same on every turn that's passed, and gives the final scores" {
   var table = table_with(2, deal_of([(a1, 7)]))
-  _ = table.after(ann, ["hook a1 on magnet", "hang bell on a1"])
-  table.expect_forecast("ann 16, bob 0")
-  table.hear(ann, "boast a1 7")
-  while table.game?.seat_to_play() is some(seat) {
-    table.expect_forecast("ann 32, bob 0")
-    table.hear(seat, "pass")
+  _ = type_lines(edit table, ann, ["hook a1 on magnet", "hang bell on a1"])
+  expect_forecast(edit table, "ann 16, bob 0")
+  hear(edit table, ann, "boast a1 7")
+  while game_at(table) is not none {
+    expect_forecast(edit table, "ann 32, bob 0")
+    pass_turn(edit table)
   }
 
   expect table.take_output(ann).text.contains("Final scores: ann 32, bob 0\n")
@@ -372,35 +382,37 @@ test "a forecast follows each play, and a fall" {
   (strength, scores, figures) =
     each((12, "ann 3, bob 4", "ann 24, bob 88"), (7, "ann 13, bob -6", "ann 13, bob -6"))
   var table = table_with(2, deal_of([(a1, strength), (b1, 9)]))
-  _ = table.after(ann, ["hook a1 on magnet", "hang key on a1"])
-  table.hear(bob, "hook b1 on a1")
-  table.expect_forecast("ann 24, bob 0")
-  expect table.after(bob, ["hang bell on b1"]).contains("Scores: ann 3, bob 4\n")
-  table.expect_forecast("ann 24, bob 32")
-  expect table.after(bob, ["hang anchor on b1", "look"]).contains("Scores: {scores}\n")
-  table.expect_forecast(figures)
+  _ = type_lines(edit table, ann, ["hook a1 on magnet", "hang key on a1"])
+  hear(edit table, bob, "hook b1 on a1")
+  expect_forecast(edit table, "ann 24, bob 0")
+  expect type_lines(edit table, bob, ["hang bell on b1"]).contains("Scores: ann 3, bob 4\n")
+  expect_forecast(edit table, "ann 24, bob 32")
+  expect type_lines(edit table, bob, ["hang anchor on b1", "look"]).contains("Scores: {scores}\n")
+  expect_forecast(edit table, figures)
 }
 
 test "a forecast counts a settled call once, and nothing for a boast that's known to be a lie" {
   var table = after_opening(12, boasted: 3)
-  expect table.after(bob, ["call a1", "hang key on a1"]).contains("Scores: ann -14, bob 19\n")
-  table.expect_forecast("ann 0, bob 40")
+  expect type_lines(edit table, bob, ["call a1", "hang key on a1"])
+    .contains("Scores: ann -14, bob 19\n")
+  expect_forecast(edit table, "ann 0, bob 40")
 }
 
 test "a forecast lists a player who has quit, and counts nine rounds for three" {
   var table = table_with(3, deal_of([(a1, 12)]))
-  _ = table.after(ann, ["hook a1 on magnet", "pass"])
-  table.hear(bob, "pass")
-  _ = table.after(cy, ["hang key on a1", "quit"])
+  _ = type_lines(edit table, ann, ["hook a1 on magnet", "pass"])
+  hear(edit table, bob, "pass")
+  _ = type_lines(edit table, cy, ["hang key on a1", "quit"])
   table.leave(cy, Clock.monotonic())
-  table.expect_forecast("ann 0, bob 0, cy 27")
+  expect_forecast(edit table, "ann 0, bob 0, cy 27")
 }
 
 test "a forecast tells a rival that it leaves out an open call, and not who would win it" {
   (strength, final) = each((7, "ann 16, bob 16"), (14, "ann 48, bob -16"))
   var table = after_opening(strength)
-  table.hear(bob, "call a1")
-  table.expect_reply(
+  hear(edit table, bob, "call a1")
+  expect_reply(
+    edit table,
     bob,
     "forecast",
     """
@@ -408,7 +420,8 @@ test "a forecast tells a rival that it leaves out an open call, and not who woul
       Calls left out, since they depend on a rival's secret: bob on a1 for 16.
       """,
   )
-  table.expect_reply(
+  expect_reply(
+    edit table,
     ann,
     "forecast",
     """
@@ -416,21 +429,22 @@ test "a forecast tells a rival that it leaves out an open call, and not who woul
       Calls counted, since you know your own clips: bob on a1 for 16.
       """,
   )
-  expect table.pass_to_end(bob).contains("Final scores: {final}\n")
+  expect pass_to_end(edit table, bob).contains("Final scores: {final}\n")
 }
 
 test "a forecast names all the open calls on one line, in order of clip" {
   var table = with_three_calls(deal_of([(a1, 9)]))
   left_out = "Calls left out, since they depend on a rival's secret: ann on b1 for 12."
   counted = "Calls counted, since you know your own clips: bob on a1 for 12, bob on a2 for 14."
-  table.expect_reply(ann, "forecast", "On course for: ann 12, bob 2\n{left_out} {counted}")
+  expect_reply(edit table, ann, "forecast", "On course for: ann 12, bob 2\n{left_out} {counted}")
 }
 
 test "a forecast leaves out a call on a rival's boast of 16, even once the clip has borne 16g" {
   var table = after_opening(16, boasted: 16)
-  _ = table.after(bob, ["call a1", "hang anchor on a1", "hang key on a1"])
-  _ = table.after(ann, ["hang anchor on a1", "hang key on a1"])
-  table.expect_reply(
+  _ = type_lines(edit table, bob, ["call a1", "hang anchor on a1", "hang key on a1"])
+  _ = type_lines(edit table, ann, ["hang anchor on a1", "hang key on a1"])
+  expect_reply(
+    edit table,
     bob,
     "forecast",
     """
@@ -438,7 +452,7 @@ test "a forecast leaves out a call on a rival's boast of 16, even once the clip 
       Calls left out, since they depend on a rival's secret: bob on a1 for 16.
       """,
   )
-  expect table.pass_to_end(bob).contains("Final scores: ann 94, bob 37\n")
+  expect pass_to_end(edit table, bob).contains("Final scores: ann 94, bob 37\n")
 }
 
 fn line_for(play: Play) -> Text {
@@ -460,7 +474,7 @@ fn line_for(play: Play) -> Text {
 data Step { seat: Seat, lines: List<Text>, play: Play, falls: List<strengths.Fall>, led_to: Game }
 
 // A whole game. Every play is legal, but a boast or a call may be refused.
-fn random_game(players: PlayerCount, deal: strengths.Deal, edit rng: random.Rng) -> List<Step> {
+fn random_game(players: PlayerCount, deal: Deal, edit rng: random.Rng) -> List<Step> {
   var current = Game(players, Strengths(deal)), steps = List<Step>()
   while not current.is_over() {
     seat = current.seat_to_play()
@@ -479,7 +493,7 @@ fn random_game(players: PlayerCount, deal: strengths.Deal, edit rng: random.Rng)
 }
 
 // A random game, up to the step that would end it.
-fn unfinished_game(players: PlayerCount, deal: strengths.Deal, edit rng: random.Rng) -> List<Step> {
+fn unfinished_game(players: PlayerCount, deal: Deal, edit rng: random.Rng) -> List<Step> {
   random_game(players, deal, edit rng).filter(step => not step.led_to.is_over())
 }
 
@@ -505,7 +519,7 @@ fn spoken_play(seat: Seat, play: Play) -> Text {
 
 test "all that a table is told in a whole game is true, and adds up to the scores" (
   players: PlayerCount,
-  deal: strengths.Deal,
+  deal: Deal,
   seed: u32,
 ) {
   var table = table_with(players, deal)
@@ -517,7 +531,7 @@ test "all that a table is told in a whole game is true, and adds up to the score
   actual = Map.of(clips, clip => (clip, Int(deal[clip.owner][clip.number - 1])))
   for step in steps {
     Step { seat, lines, play, falls, led_to: current } = step
-    for line in lines { table.hear(seat, line) }
+    for line in lines { hear(edit table, seat, line) }
     notes.snaps = []
     notes.hear(table.take_output(listener).text)
     expect notes.last_play == spoken_play(seat, play)
@@ -563,15 +577,18 @@ fn promised_scores(forecast: Str, reader: Seat, ending: Str) -> List<Int> {
 
 test "every forecast comes true if all pass, but for the calls that it says it leaves out" (
   players: PlayerCount,
-  deal: strengths.Deal,
+  deal: Deal,
   seed: u32,
 ) {
   var rng = random.new(seed), table = table_with(players, deal)
   script = unfinished_game(players, deal, edit rng)
     .flat_map(step => step.lines.map(line => (step.seat, line)))
-  for (seat, line) in script.first_items(rng.between(0, script.size)) { table.hear(seat, line) }
-  forecasts = List.filled_by(players, seat => table.after(seat, ["forecast"]))
-  ending = table.pass_to_end(ann)
+  for (seat, line) in script.first_items(rng.between(0, script.size)) {
+    hear(edit table, seat, line)
+  }
+
+  forecasts = List.filled_by(players, seat => type_lines(edit table, seat, ["forecast"]))
+  ending = pass_to_end(edit table, ann)
   final = (ending.cut_text("Final scores: ").1 else panic("no ending")).cut('\n').0
   for seat, forecast in forecasts {
     expect promised_scores(forecast, seat, ending) == scorekeeper.by_seat(final)
@@ -580,12 +597,7 @@ test "every forecast comes true if all pass, but for the calls that it says it l
 }
 
 // Gives the rivals' closed clips other strengths, with which the game could have gone the same way.
-fn redealt(
-  deal: strengths.Deal,
-  played: Game,
-  viewer: Seat,
-  edit rng: random.Rng,
-) -> strengths.Deal {
+fn redealt(deal: Deal, played: Game, viewer: Seat, edit rng: random.Rng) -> Deal {
   var other_deal = deal
   for owner in 0..played.players {
     for clip in piece.clips_of(owner) {
@@ -599,7 +611,7 @@ fn redealt(
 
 test "a player reads exactly the same, whatever strengths their rivals' closed clips have" (
   players: PlayerCount,
-  deal: strengths.Deal,
+  deal: Deal,
   seed: u32,
 ) {
   var rng = random.new(seed)
@@ -610,15 +622,15 @@ test "a player reads exactly the same, whatever strengths their rivals' closed c
   var table = table_with(players, deal), other = table_with(players, other_deal)
   for step in steps {
     for line in step.lines {
-      table.hear(step.seat, line)
-      other.hear(step.seat, line)
+      hear(edit table, step.seat, line)
+      hear(edit other, step.seat, line)
       expect table.take_output(viewer) == other.take_output(viewer)
     }
   }
 
   expect table.game?.chain == played.chain
   for line in ["look", "forecast"] {
-    expect table.after(viewer, [line]) == other.after(viewer, [line])
+    expect type_lines(edit table, viewer, [line]) == type_lines(edit other, viewer, [line])
   }
 }
 
@@ -629,7 +641,7 @@ type Act = types(Seat, Text) | leaves(Seat) | rejoins(code: Text, id: Int) | joi
 fn GameTable.reply_to(edit self, act: Act, viewer: Seat) -> Text {
   {
     match act {
-      :types(seat, line) => @hear(seat, line)
+      :types(seat, line) => hear(edit self, seat, line)
       :leaves(seat) => if seat != viewer { @leave(seat, Clock.monotonic()) }
       :rejoins(code, id) => @rejoin(code, ClientId(id), Clock.monotonic(), none)
       :joins => @join("spy", ClientId(99))
@@ -673,7 +685,7 @@ fn random_act(current: Game, edit rng: random.Rng) -> Act {
 
 test "refusals, rejoining and timeouts say nothing of a rival's closed clips either" (
   players: PlayerCount,
-  deal: strengths.Deal,
+  deal: Deal,
   seed: u32,
 ) {
   var rng = random.new(seed), table = table_with(players, deal), heard = List<(Act, Text)>()
@@ -691,9 +703,9 @@ test "refusals, rejoining and timeouts say nothing of a rival's closed clips eit
 
 test "a guess at a rival's strength is refused in the same words, right or wrong" {
   var table = table_with(2, deal_of([(a1, 9)]))
-  if each(true, false) { table.hear(ann, "hook a1 on magnet") }
+  if each(true, false) { hear(edit table, ann, "hook a1 on magnet") }
   for guess in 2..=16 {
-    expect table.after(bob, ["boast a1 {guess}"]) == "! That isn't yours.\n"
+    expect type_lines(edit table, bob, ["boast a1 {guess}"]) == "! That isn't yours.\n"
   }
 }
 
@@ -720,7 +732,7 @@ test "a line that isn't understood gets an example that works, if it began as a 
     line = random_line(first_word, edit rng)
     if command.parse(line, seat) is not none { continue }
     before = copy table
-    reply = table.after(seat, [line])
+    reply = type_lines(edit table, seat, [line])
     expect table == before and reply.starts_with("! ") and reply.lines().size == 1
     if not verbs.has(first_word) {
       expect reply.starts_with("! That isn't a command.")
@@ -753,11 +765,11 @@ fn random_chat(edit rng: random.Rng) -> Text {
 test "whatever is said, each row of an 80-column terminal shows who said it, and nothing is lost" (
   seed: u32,
 ) {
-  var rng = random.new(seed), table = table_with(2, deal_of([]))
+  var rng = random.new(seed)
   name = "a".repeat(rng.between(1, command.max_name_size))
-  table.players[ann].name = name
+  var table = table_with(2, deal_of([]), named: [name, "bob"])
   said = random_chat(edit rng)
-  heard = table.after(ann, ["say {said}"])
+  heard = type_lines(edit table, ann, ["say {said}"])
   expect table.take_output(bob).text == heard
   expect heard.lines().all(line => line.starts_with("<{name}> ") and line.size < 80)
   expect heard.replace("<{name}>", "").words().list().join("") == said.words().list().join("")
