@@ -25,11 +25,6 @@ pub fn Game.forecast(self, viewer: Seat) -> Forecast {
   }
 }
 
-// What one player can tell of the boast about a clip. It's none if there hasn't been one.
-fn Game.verdict_for(self, viewer: Seat, clip: Clip) -> Verdict? {
-  boast.judge(try @boasts.get(clip), @strengths.known_to(viewer, clip))
-}
-
 // The rest is the proof that a forecast comes true. The server runs none of it.
 pub proof fn forecast_comes_true(current: Game, viewer: Seat) {
   require not current.is_over()

@@ -1,14 +1,12 @@
 // The rules of one game: whose turn it is, what they may do, and what it scores.
-part calls, forecast, game_secrecy, play_rules
+part boasts, calls, forecast, game_secrecy, play_rules
 
-import ./boast { Verdict }
 import ./chain { Chain, Holder }
 import ./piece { Charm, Clip, Piece, Seat, max_players }
-import ./strengths { Fall, Strength, Strengths }
+import ./strengths { Fall, Knowledge, Strength, Strengths }
 
 pub const min_players = 2
 const min_rounds = 8
-pub const boast_points = 2  // what a boast earns in a round
 
 pub type PlayerCount = Int where min_players <= it <= max_players
 
@@ -126,17 +124,6 @@ pub proof fn deeper_charms_earn_more(low: Chain, high: Chain, owner: Seat, kind:
   require low.depth(:charm(owner, kind)) > high.depth(:charm(owner, kind))
 
   claim charm_earnings(low, owner, kind) > charm_earnings(high, owner, kind)
-}
-
-// What the boast about a clip earns in a round. It goes by the loads that the clip has borne, and
-// not by the verdict, so the last round is paid as if the strengths weren't yet revealed.
-pub fn Game.boast_earnings(self, clip: Clip) -> Int {
-  claim result == if @is_earning(clip) { 2 } else { 0 }
-
-  boasted = @boasts.get(clip) else return 0
-  if not @chain.has(:clip(clip)) or @chain.beneath(clip).is_empty() { return 0 }
-  is_exposed = boast.judge(boasted, :at_least(@strengths.proven_minimum(clip))) == :lie
-  if is_exposed { 0 } else { boast_points }
 }
 
 fn Game.round_earnings(self, seat: Seat) -> Int {
@@ -336,42 +323,4 @@ fn Game.end_turn(edit self) -> List<Int>? {
   earnings = List.filled_by(@players, seat => @round_earnings(seat))
   for seat, points in earnings { @scores[seat] += points }
   earnings
-}
-
-// A player may boast at any time, but only once of each clip, so that a lie can't be taken back.
-pub fn Game.boast(edit self, seat: Seat, clip: Clip, boasted: Strength) fails Refusal {
-  // Nothing else changes, and it's only about one's own clip.
-  claim identical(self, Game { ..old self, boasts: @boasts })
-  claim if succeeds { clip.owner == seat }
-
-  // It's recorded as it was made, and no other is changed or taken back.
-  claim if succeeds { @boasts.get(clip) == boasted }
-  claim every other, earlier in old @boasts { @boasts.get(other) == earlier }
-
-  // Whether it's refused, and why, doesn't depend on the number.
-  claim succeeds == ((old self).refusal_to_boast(seat, clip) is none)
-  claim if fails reason {
-    (old self).refusal_to_boast(seat, clip) == reason and identical(self, old self)
-  }
-
-  if @refusal_to_boast(seat, clip) is some(reason) { fail reason }
-  @boasts[clip] = boasted
-}
-
-pub fn Game.refusal_to_boast(self, seat: Seat, clip: Clip) -> Refusal? {
-  if @is_over() { return :game_over }
-  if clip.owner != seat { return :not_yours }
-  if @strengths.opened.has(clip) { return :has_opened }
-  if @boasts.has(clip) { :second_boast } else { none }
-}
-
-// What the table can tell of the boast about a clip. It's none if there hasn't been one.
-pub fn Game.verdict(self, clip: Clip) -> Verdict? {
-  // It's never wrong about the clip's real strength.
-  claim if result is some(:truth) { @boasts.get(clip) == @strengths.actual(clip) }
-  claim if result is some(:lie) {
-    @boasts.has(clip) and @boasts[clip] != @strengths.actual(clip)
-  }
-
-  boast.judge(try @boasts.get(clip), @strengths.known_to_all(clip))
 }
