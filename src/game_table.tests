@@ -1,9 +1,9 @@
 import random
 import ./piece { Piece }
+import ./random_games { line_for, unfinished_game }
 import ./samples {
   a1, a2, ann, b1, bob, cy, deal_of, names, random_boast, random_clip, random_play,
 }
-import ./scorekeeper { Notes, Snap }
 
 // A table whose game has just begun. Each seat's code is its player's name.
 pub fn table_with(players: PlayerCount, deal: Deal, named: [Text] = names) -> GameTable {
@@ -79,57 +79,6 @@ pub fn with_three_calls(deal: Deal) -> GameTable {
   table
 }
 
-test "the table is told what fell, and what that proves" {
-  var table = table_with(2, deal_of([(a1, 4), (b1, 3)]))
-  _ = type_lines(edit table, ann, ["hook a1 on magnet", "hang key on a1"])
-  expect type_lines(edit table, bob, ["hook b1 on a1"]) == """
-    bob hooks b1 on ann's a1.
-      Held, which proves: a1 bears 4g.
-    Still your turn: hang a charm, move a branch or pass.
-
-    """
-  expect type_lines(edit table, bob, ["hang anchor on b1"]).starts_with("""
-    bob hangs the anchor on bob's b1.
-    SNAP! bob's b1 opens under 4g. Its strength was 3.
-      What fell: bob's anchor.
-      bob loses 4 points.
-    Round 1 pays ann 3, bob 0.
-    Scores: ann 3, bob -4
-    --- Round 2 of 8 ---
-    It's bob's turn.
-    """)
-}
-
-test "a moved branch can bring a clip down" {
-  var table = table_with(2, deal_of([(a1, 4), (b1, 9)]))
-  _ = type_lines(edit table, ann, ["hook a1 on magnet", "pass"])
-  expect type_lines(edit table, bob, ["hook b1 on magnet", "hang anchor on b1", "move b1 to a1"])
-    .starts_with("""
-      bob moves the branch at b1 to ann's a1.
-      SNAP! ann's a1 opens under 5g. Its strength was 4.
-        What fell: bob's b1, bob's anchor.
-        bob pays ann 5 points.
-      """)
-}
-
-test "with three players, a fall is paid for to the clip's owner" {
-  var table = table_with(3, deal_of([(b1, 3)]))
-  _ = type_lines(edit table, ann, ["pass"])
-  _ = type_lines(edit table, bob, ["hook b1 on magnet", "pass"])
-  expect type_lines(edit table, cy, ["hang anchor on b1"]).contains("""
-      cy pays bob 4 points.
-    Round 1 pays ann 0, bob 0, cy 0.
-    Scores: ann 0, bob 4, cy -4
-    """)
-}
-
-test "a clip that falls unopened proves its load" {
-  var table = table_with(2, deal_of([(a1, 4), (b1, 9)]))
-  _ = type_lines(edit table, ann, ["hook a1 on magnet", "pass"])
-  told = type_lines(edit table, bob, ["hook b1 on a1", "hang anchor on b1"])
-  expect told.contains("  Fell unopened, which proves: b1 bears 4g.\n")
-}
-
 test "a player who has played every piece has none in their hand" {
   var table = table_with(2, deal_of([(a1, each(10, 16))]))
   for at, last_play in [
@@ -172,244 +121,6 @@ test "the example in README.md" {
       So ann LIED in boasting that a1's strength is 14.
     {next_line}
     """)
-}
-
-// Both ann and bob are given these figures, on one line.
-fn expect_forecast(edit table: GameTable, figures: Str) {
-  for seat in [ann, bob] {
-    expect_reply(edit table, seat, "forecast", "On course for: {figures}")
-  }
-}
-
-test "a forecast is the same on every turn that's passed, and gives the final scores" {
-  var table = table_with(2, deal_of([(a1, 7)]))
-  _ = type_lines(edit table, ann, ["hook a1 on magnet", "hang bell on a1"])
-  expect_forecast(edit table, "ann 16, bob 0")
-  hear(edit table, ann, "boast a1 7")
-  while game_at(table) is not none {
-    expect_forecast(edit table, "ann 32, bob 0")
-    pass_turn(edit table)
-  }
-
-  expect table.take_output(ann).text.contains("Final scores: ann 32, bob 0\n")
-}
-
-test "a forecast follows each play, and a fall" {
-  (strength, scores, figures) =
-    each((12, "ann 3, bob 4", "ann 24, bob 88"), (7, "ann 13, bob -6", "ann 13, bob -6"))
-  var table = table_with(2, deal_of([(a1, strength), (b1, 9)]))
-  _ = type_lines(edit table, ann, ["hook a1 on magnet", "hang key on a1"])
-  hear(edit table, bob, "hook b1 on a1")
-  expect_forecast(edit table, "ann 24, bob 0")
-  expect type_lines(edit table, bob, ["hang bell on b1"]).contains("Scores: ann 3, bob 4\n")
-  expect_forecast(edit table, "ann 24, bob 32")
-  expect type_lines(edit table, bob, ["hang anchor on b1", "look"]).contains("Scores: {scores}\n")
-  expect_forecast(edit table, figures)
-}
-
-test "a forecast counts a settled call once, and nothing for a boast that's known to be a lie" {
-  var table = after_opening(12, boasted: 3)
-  expect type_lines(edit table, bob, ["call a1", "hang key on a1"])
-    .contains("Scores: ann -14, bob 19\n")
-  expect_forecast(edit table, "ann 0, bob 40")
-}
-
-test "a forecast lists a player who has quit, and counts nine rounds for three" {
-  var table = table_with(3, deal_of([(a1, 12)]))
-  _ = type_lines(edit table, ann, ["hook a1 on magnet", "pass"])
-  hear(edit table, bob, "pass")
-  _ = type_lines(edit table, cy, ["hang key on a1", "quit"])
-  table.leave(cy, Clock.monotonic())
-  expect_forecast(edit table, "ann 0, bob 0, cy 27")
-}
-
-test "a forecast tells a rival that it leaves out an open call, and not who would win it" {
-  (strength, final) = each((7, "ann 16, bob 16"), (14, "ann 48, bob -16"))
-  var table = after_opening(strength)
-  hear(edit table, bob, "call a1")
-  expect_reply(
-    edit table,
-    bob,
-    "forecast",
-    """
-      On course for: ann 32, bob 0
-      Calls left out, since they depend on a rival's secret: bob on a1 for 16.
-      """,
-  )
-  expect_reply(
-    edit table,
-    ann,
-    "forecast",
-    """
-      On course for: {final}
-      Calls counted, since you know your own clips: bob on a1 for 16.
-      """,
-  )
-  expect pass_to_end(edit table, bob).contains("Final scores: {final}\n")
-}
-
-test "a forecast names all the open calls on one line, in order of clip" {
-  var table = with_three_calls(deal_of([(a1, 9)]))
-  left_out = "Calls left out, since they depend on a rival's secret: ann on b1 for 12."
-  counted = "Calls counted, since you know your own clips: bob on a1 for 12, bob on a2 for 14."
-  expect_reply(edit table, ann, "forecast", "On course for: ann 12, bob 2\n{left_out} {counted}")
-}
-
-test "a forecast leaves out a call on a rival's boast of 16, even once the clip has borne 16g" {
-  var table = after_opening(16, boasted: 16)
-  _ = type_lines(edit table, bob, ["call a1", "hang anchor on a1", "hang key on a1"])
-  _ = type_lines(edit table, ann, ["hang anchor on a1", "hang key on a1"])
-  expect_reply(
-    edit table,
-    bob,
-    "forecast",
-    """
-      On course for: ann 78, bob 53
-      Calls left out, since they depend on a rival's secret: bob on a1 for 16.
-      """,
-  )
-  expect pass_to_end(edit table, bob).contains("Final scores: ann 94, bob 37\n")
-}
-
-fn line_for(play: Play) -> Text {
-  (verb, played, holder) = match play {
-    :add(added, to) => ("hook", added, to)
-    :move(top, to) => ("move", top, to)
-    :pass => return "pass"
-  }
-
-  what = match played {
-    :clip(clip) => clip.label()
-    :charm(_, kind) => "{kind.name}"
-  }
-
-  "{verb} {what} {if holder is :clip(clip) { clip.label() } else { "magnet" }}"
-}
-
-// A boast, a call and a play: the lines that ask for them, what fell, and where that led.
-data Step { seat: Seat, lines: List<Text>, play: Play, falls: List<strengths.Fall>, led_to: Game }
-
-// A whole game. Every play is legal, but a boast or a call may be refused.
-fn random_game(players: PlayerCount, deal: Deal, edit rng: random.Rng) -> List<Step> {
-  var current = Game(players, Strengths(deal)), steps = List<Step>()
-  while not current.is_over() {
-    seat = current.seat_to_play()
-    boasted = Clip { owner: seat, number: rng.between(1, 6) }
-    grams = random_boast(deal, boasted, edit rng)
-    called = random_clip(current, edit rng)
-    play = random_play(current, edit rng)
-    current.boast(seat, boasted, grams) catch _ {}
-    _ = current.call_bluff(seat, called) catch _ {}
-    falls = current.play(seat, play).falls
-    lines: List<Text> = ["boast {boasted.label()} {grams}", "call {called.label()}", line_for(play)]
-    steps.push(Step { seat, lines, play, falls, led_to: current })
-  }
-
-  steps
-}
-
-// A random game, up to the step that would end it.
-fn unfinished_game(players: PlayerCount, deal: Deal, edit rng: random.Rng) -> List<Step> {
-  random_game(players, deal, edit rng).filter(step => not step.led_to.is_over())
-}
-
-fn spoken_name(named: Piece) -> Text {
-  match named {
-    :clip(clip) => "{names[clip.owner]}'s {clip.label()}"
-    :charm(owner, kind) => "{names[owner]}'s {kind.name}"
-  }
-}
-
-fn spoken_play(seat: Seat, play: Play) -> Text {
-  (:add(played, holder) | :move(played, holder)) = play else return "{names[seat]} passes."
-  place = if holder is :clip(clip) { spoken_name(:clip(clip)) } else { "the magnet" }
-  action = match played {
-    :clip(clip) if play is :add(_, _) => "hooks {clip.label()} on"
-    :clip(clip) => "moves the branch at {clip.label()} to"
-    :charm(_, kind) if play is :add(_, _) => "hangs the {kind.name} on"
-    :charm(_, kind) => "moves the {kind.name} to"
-  }
-
-  "{names[seat]} {action} {place}."
-}
-
-test "all that a table is told in a whole game is true, and adds up to the scores" (
-  players: PlayerCount,
-  deal: Deal,
-  seed: u32,
-) {
-  var table = table_with(players, deal)
-  var rng = random.new(seed), notes = Notes { scores: List.filled(players, 0) }
-  listener = rng.below(players)
-  steps = random_game(players, deal, edit rng)
-  seats = steps[0].led_to.seats()
-  clips = seats.flat_map(seat => piece.clips_of(seat))
-  actual = Map.of(clips, clip => (clip, Int(deal[clip.owner][clip.number - 1])))
-  for step in steps {
-    Step { seat, lines, play, falls, led_to: current } = step
-    for line in lines { hear(edit table, seat, line) }
-    notes.snaps = []
-    notes.hear(table.take_output(listener).text)
-    expect notes.last_play == spoken_play(seat, play)
-    expect current.is_over() or notes.seat_to_play == current.seat_to_play()
-    expect notes.scores == current.scores
-    expect notes.snaps == falls.map(fall => Snap {
-      clip: fall.clip,
-      load: fall.load,
-      strength: actual[fall.clip],
-      fallen: fall.pieces.map(spoken_name),
-    })
-
-    expect notes.borne.all((clip, load) => load <= actual[clip])
-    expect current.chain.clips()
-      .all(clip => current.chain.load(clip) <= (notes.borne.get(clip) else 2))
-    expect notes.was_honest.all((clip, was) => was == (notes.boasts[clip] == actual[clip]))
-    expect notes.calls.all((clip, bet) => bet.is_paid == notes.was_honest.has(clip))
-  }
-
-  expect notes.revealed == actual and notes.was_honest.size == notes.boasts.size
-  expect notes.winners
-    == seats.filter(seat => notes.scores[seat] == notes.scores.max()).map(seat => Int(seat))
-}
-
-// The final scores that a forecast's words promise, given what the ending says of each call that
-// they leave out. None of those may be on the reader's own clip.
-fn promised_scores(forecast: Str, reader: Seat, ending: Str) -> List<Int> {
-  figures = forecast.cut('\n').0.strip_prefix("On course for: ") else panic("not a forecast")
-  var scores = scorekeeper.by_seat(figures)
-  left_out = forecast.cut_text("a rival's secret: ").1 else return scores
-  for item in left_out.cut('.').0.split_text(", ") {
-    [caller, "on", label, "for", stake] = item.words().list() else panic("not a call")
-    owner = Clip.from_label(label)?.owner else panic("not a clip")
-    expect owner != reader
-    has_won = ending.contains("{names[owner]} pays {caller} {stake} points for the call on {label}")
-    winnings = (stake.to_int() else panic("not a stake")) * if has_won { 1 } else { -1 }
-    scores[names.find_where(name => name == caller) else panic("no such name")] += winnings
-    scores[owner] -= winnings
-  }
-
-  scores
-}
-
-test "every forecast comes true if all pass, but for the calls that it says it leaves out" (
-  players: PlayerCount,
-  deal: Deal,
-  seed: u32,
-) {
-  var rng = random.new(seed), table = table_with(players, deal)
-  script = unfinished_game(players, deal, edit rng)
-    .flat_map(step => step.lines.map(line => (step.seat, line)))
-  for (seat, line) in script.first_items(rng.between(0, script.size)) {
-    hear(edit table, seat, line)
-  }
-
-  forecasts = List.filled_by(players, seat => type_lines(edit table, seat, ["forecast"]))
-  ending = pass_to_end(edit table, ann)
-  final = (ending.cut_text("Final scores: ").1 else panic("no ending")).cut('\n').0
-  for seat, forecast in forecasts {
-    expect promised_scores(forecast, seat, ending) == scorekeeper.by_seat(final)
-    expect forecast.lines().size == if ending.contains("for the call") { 2 } else { 1 }
-  }
 }
 
 // Gives the rivals' closed clips other strengths, with which the game could have gone the same way.
