@@ -1,6 +1,7 @@
 import random
+import ./game_table { game_at, pass_turn, table_with, type_lines }
 import ./model { Model }
-import ./samples { a1, b1, b2, deal_of, names, random_play }
+import ./samples { a1, ann, b1, b2, bob, deal_of, names, random_play }
 
 fn forked() -> Game {
   var current = Game(2, strengths.Strengths(deal_of([(a1, 12), (b1, 5), (b2, 7)])))
@@ -25,6 +26,18 @@ test "a player sees their own strengths, and what's proved of the others" {
     Scores: ann 3, bob 4
     """
   expect draw(forked(), names[..2], 0).contains("bob's b1       load 2g    strength ?\n")
+}
+
+test "a player who has played every piece has none in their hand" {
+  var table = table_with(2, deal_of([(a1, each(10, 16))]))
+  for at, last_play in [
+    "hang bead on a1", "hang bell on a1", "hang key on a1", "hang anchor on a1", "pass", "pass",
+  ] {
+    while game_at(table)?.seat_to_play() == bob { pass_turn(edit table) }
+    _ = type_lines(edit table, ann, ["hook a{at + 1} on magnet", last_play])
+  }
+
+  expect type_lines(edit table, ann, ["look"]).contains("\nYour clips: none\nYour charms: none\n")
 }
 
 // Reads a picture back as a plain chain. Also returns the words after each piece's name.
