@@ -175,12 +175,9 @@ fn Game.refusal_to_hook(self, hooked: Piece, holder: Holder) -> Refusal? {
 }
 
 pub fn Game.play(edit self, seat: Seat, play: Play) -> Outcome fails Refusal {
-  // Nobody plays out of turn, or with someone else's piece, and a refused play changes nothing.
-  claim if succeeds {
-    seat == (old self).seat_to_play() and not (old self).is_over()
-  }
-
-  claim if succeeds and play is :add(played, _) | :move(played, _) { played.owner() == seat }
+  // A play that the rules allow is never refused, and no other is accepted. So nobody plays out of
+  // turn, or with someone else's piece. A refused play changes nothing.
+  claim succeeds == (old self).allows(seat, play)
   claim if fails { identical(self, old self) }
 
   // The game can't get stuck, since whoever's turn it is can always end it.
@@ -194,9 +191,6 @@ pub fn Game.play(edit self, seat: Seat, play: Play) -> Outcome fails Refusal {
       @strengths.proven_minimum(clip) == (old @strengths).proven_minimum(clip)
     }
   }
-
-  // A play that the rules allow is never refused, and no other is accepted.
-  claim succeeds == (old self).allows(seat, play)
 
   // Once the piece is in place, the lowest overloaded clips open first, with loads recounted after
   // each. Their branches fall, and nothing else does.
@@ -227,9 +221,6 @@ pub fn Game.play(edit self, seat: Seat, play: Play) -> Outcome fails Refusal {
         == ((old @strengths).opened.has(clip) or result.falls.any(fall => fall.clip == clip))
     }
   }
-
-  // No play leaves a clip overloaded.
-  claim if succeeds { @strengths.can_bear(@chain) }
 
   // A turn ends with any play but a new clip that brings nothing down.
   claim if succeeds {

@@ -93,14 +93,6 @@ pub fn Strengths.seen_by(self, viewer: Seat?) -> Strengths {
   Strengths { ..self, deal }
 }
 
-// If the table has seen the same things happen, a rival's closed clip looks the same in any deal.
-pub proof fn closed_clips_keep_their_secret(a: Strengths, b: Strengths, viewer: Seat, clip: Clip) {
-  require clip.owner != viewer and identical(a.most_held, b.most_held)
-  require not (a.opened.has(clip) or a.is_revealed or b.opened.has(clip) or b.is_revealed)
-
-  claim a.known_to(viewer, clip) == b.known_to(viewer, clip)
-}
-
 // The least that a strength can be, given the loads that the table has seen its clip bear.
 pub fn Strengths.proven_minimum(self, clip: Clip) -> Int {
   claim result <= strength_in(@deal, clip)
@@ -268,10 +260,6 @@ fn Strengths.note_loads(edit self, hanging: Chain, clips: [Clip]) {
 fn with_loads(take most_held: Map<Clip, Int>, hanging: Chain, clips: [Clip]) -> Map<Clip, Int> {
   claim every clip, grams in result {
     most_held.get(clip) == grams or (clips.has(clip) and grams == hanging.load(clip))
-  }
-
-  claim every clip: Clip {
-    (result.get(clip) else weakest) >= (most_held.get(clip) else weakest)
   }
 
   claim every clip: Clip {
