@@ -202,25 +202,9 @@ pub fn Game.play(edit self, seat: Seat, play: Play) -> Outcome fails Refusal {
     strengths.is_remainder(@chain, as_played(old @chain, play), result.falls)
   }
 
-  // The played piece hangs where its player said, and every other from what it did before. A piece
-  // is only missing if it's reported to have opened or fallen.
-  claim if succeeds {
-    every held: Piece {
-      if result.falls.any(fall => held == :clip(fall.clip) or fall.pieces.has(held)) {
-        not @chain.has(held)
-      } else {
-        @chain.hook_of(held) == hook_after(old @chain, play, held)
-      }
-    }
-  }
-
-  // Only the clips that opened are given away.
-  claim if succeeds {
-    every clip: Clip {
-      @strengths.opened.has(clip)
-        == ((old @strengths).opened.has(clip) or result.falls.any(fall => fall.clip == clip))
-    }
-  }
+  // Every piece is accounted for, and only the clips that opened are given away.
+  claim if succeeds { hangs_as_played(@chain, old @chain, play, result.falls) }
+  claim if succeeds { @has_opened_just(old self, result.falls) }
 
   // A turn ends with any play but a new clip that brings nothing down.
   claim if succeeds {
@@ -251,10 +235,7 @@ pub fn Game.play(edit self, seat: Seat, play: Play) -> Outcome fails Refusal {
   // A score only changes by the round's earnings, and by what's paid for falls and calls.
   claim if succeeds {
     every earner in 0..@players {
-      for_falls = result.falls.sum(fall => payment(fall, seat, earner))
-      for_round = if result.earnings is some(earnings) { earnings[earner] } else { 0 }
-      for_calls = result.settlements.sum(settlement => settlement.gain_for(earner))
-      @scores[earner] == (old @scores)[earner] + for_falls + for_round + for_calls
+      @scores[earner] == (old @scores)[earner] + result.gain_for(earner, seat)
     }
   }
 

@@ -42,6 +42,26 @@ fn as_played(start: Chain, play: Play) -> Chain {
   hanging
 }
 
+// The played piece hangs where its player said, and every other from what it did before. A piece is
+// only missing if it's reported to have opened or fallen.
+spec fn hangs_as_played(hanging: Chain, start: Chain, play: Play, falls: [Fall]) -> Bool {
+  every held: Piece {
+    if falls.any(fall => held == :clip(fall.clip) or fall.pieces.has(held)) {
+      not hanging.has(held)
+    } else {
+      hanging.hook_of(held) == hook_after(start, play, held)
+    }
+  }
+}
+
+// The clips that are open are those that were before, and those of these falls.
+spec fn Game.has_opened_just(self, before: Game, falls: [Fall]) -> Bool {
+  every clip: Clip {
+    @strengths.opened.has(clip)
+      == (before.strengths.opened.has(clip) or falls.any(fall => fall.clip == clip))
+  }
+}
+
 // What a fall that `culprit` caused adds to a seat's score.
 spec fn payment(fall: Fall, culprit: Seat, seat: Int) -> Int {
   if seat == culprit { -fall.load } else if seat == fall.clip.owner { fall.load } else { 0 }
@@ -96,4 +116,12 @@ spec fn Game.left_open(self, calls: [Call]) -> [Call] {
 
 spec fn Settlement.gain_for(self, seat: Int) -> Int {
   (if seat == @payee { @call.stake } else { 0 }) - if seat == @payer { @call.stake } else { 0 }
+}
+
+// All that a play by `player` adds to a seat's score.
+spec fn Outcome.gain_for(self, seat: Int, player: Seat) -> Int {
+  for_falls = @falls.sum(fall => payment(fall, player, seat))
+  for_round = if @earnings is some(earnings) { earnings.get(seat) else 0 } else { 0 }
+  for_calls = @settlements.sum(settlement => settlement.gain_for(seat))
+  for_falls + for_round + for_calls
 }
