@@ -1,5 +1,5 @@
 // One table: who sits at it, the game that they're playing, and what each of them is told.
-part table_mail, table_secrecy
+part table_secrecy, table_terms
 
 import codec
 import sha256
@@ -175,7 +175,7 @@ fn GameTable.free_empty_seats(edit self) { @players.retain(player => player.clie
 
 // Returns the game's ending, if this line ends it.
 pub fn GameTable.run(edit self, seat: Seat, line: Str, now: MonotonicTime) -> Ending? {
-  claim @has_handed_over(old self, result, now)
+  claim @has_given_any_ending(old self, result, now)
 
   // A line that starts a game does nothing more, so the proof of secrecy covers all that's sent.
   claim if old @game is none and @game is not none { @has_begun(old self, seat, now) }
@@ -299,7 +299,7 @@ fn GameTable.play(edit self, seat: Seat, play: Play, now: MonotonicTime) -> Endi
   }
 
   claim @is_deserted() == (old self).is_deserted()
-  claim if succeeds { @has_handed_over(old self, result, now) }
+  claim if succeeds { @has_given_any_ending(old self, result, now) }
 
   // An ending is only written from a game that's over, as this play left it.
   claim if succeeds and result is some(ending) {
@@ -331,7 +331,7 @@ fn GameTable.play(edit self, seat: Seat, play: Play, now: MonotonicTime) -> Endi
 fn GameTable.end_game(edit self, take text: Text, now: MonotonicTime) -> Ending {
   proved require @game is not none
   claim @game is none and @is_deserted() == (old self).is_deserted()
-  claim @has_handed_over(old self, result, now) and result.text == text
+  claim @has_given_any_ending(old self, result, now) and result.text == text
 
   codes = @players.filter_map(player => player.seat_code)
   @game = none
@@ -428,12 +428,11 @@ pub fn GameTable.late_seat(self, now: MonotonicTime) -> Seat? {
 
 // Returns the game's ending, if this pass ends it.
 pub fn GameTable.pass_if_late(edit self, now: MonotonicTime) -> Ending? {
-  claim @has_handed_over(old self, result, now)
+  claim @has_given_any_ending(old self, result, now)
 
   // All that it does is say why, and pass for the seat that's late.
   claim if (old self).late_seat(now) is some(seat) {
-    (old self).after_announcing((old @players)[seat].excuse()) is some(told)
-      and @has_played(told, seat, :pass, now)
+    @has_played((old self).after_announcing((old @players)[seat].excuse()), seat, :pass, now)
   } else {
     identical(self, old self)
   }

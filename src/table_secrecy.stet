@@ -103,10 +103,9 @@ pub fn Twins.pass_if_late(edit self, now: MonotonicTime) {
   proof if before.a.late_seat(now) is some(seat) {
     excuse = before.a.players[seat].excuse()
     prove before.b.players[seat].excuse() == excuse
-    if before.a.after_announcing(excuse) is some(a)
-        and before.b.after_announcing(excuse) is some(b) {
-      plays_alike(Twins { ..before, a, b }, self, seat, :pass, now)
-    }
+    a = before.a.after_announcing(excuse)
+    b = before.b.after_announcing(excuse)
+    plays_alike(Twins { ..before, a, b }, self, seat, :pass, now)
   }
 }
 

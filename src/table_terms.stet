@@ -1,4 +1,5 @@
-// The terms in which a table's methods claim what each player is sent.
+// The terms that a table's claims use: what each player is sent, and what has become of the seats,
+// the game and its ending.
 part of game_table
 
 // What a player has yet to be sent. With no client, that's nothing, whatever they're told.
@@ -127,7 +128,7 @@ spec fn GameTable.has_played(
 }
 
 // There's an ending just when a game has ended, and it's for the codes that worked until then.
-spec fn GameTable.has_handed_over(
+spec fn GameTable.has_given_any_ending(
   self,
   before: GameTable,
   ending: Ending?,
@@ -141,7 +142,7 @@ spec fn GameTable.has_handed_over(
 }
 
 // A claim can't call a method that edits, so these two make the edit on a copy.
-fn GameTable.after_announcing(self, lines: Str) -> GameTable? {
+fn GameTable.after_announcing(self, lines: Str) -> GameTable {
   var table = copy self
   table.announce(lines)
   table
