@@ -1,13 +1,41 @@
 # One More Paperclip
 
-A bluffing game for 2 to 5 players, on a branching chain of paperclips that dangles from a magnet. You know the strength of only your own clips, and you score for hanging low.
+One More Paperclip is a bluffing game for 2 to 5 players, and this program is its server. Players connect over TCP with any line-by-line client, such as `nc`.
+
+They take turns hooking paperclips and small charms onto a branching chain that dangles from a magnet. The lower a charm hangs, the more it earns, but a clip that carries too much opens and drops everything beneath it. You know the strength of only your own clips, and you may lie about them.
 
 ## Running it
+
+Build the server with the Stet toolchain, and tell it where to listen:
 
     stet build
     tmp/main --listen 127.0.0.1:9000
 
-Each player connects with any line-by-line client, such as `nc 127.0.0.1 9000`, and types `join NAME`. Once everyone is there, one of them types `start`. A turn is passed after two minutes, unless the server is given something like `--turn-time 5m`. A player who's cut off can `rejoin`, and if everyone is, the game waits five minutes for them. For five minutes after a game ends, `rejoin` tells its players how it ended, if it's among the latest 1,000. A cut counts from when the server notices it. If your network drops silently, that can take over a quarter of an hour, and until then your turns run out as usual. Games are kept in memory, and end if the server stops.
+It prints `listening on 127.0.0.1:9000`, and runs until you stop it. A turn is passed after two minutes, unless you add something like `--turn-time 5m`. Games are kept in memory, and end if the server stops.
+
+## A first game
+
+With the server running, open a terminal for ann and another for bob, and run `nc 127.0.0.1 9000` in each. Then type these lines in order. Each player also reads some other lines, such as a picture of the chain and their hand when their turn begins.
+
+| Who | Types | And both read |
+|-|-|-|
+| ann | `join ann` | (Only ann is here so far.) |
+| bob | `join bob` | `bob sits down at table main. Here now: ann, bob.` |
+| ann | `start` | `ann starts the game.` |
+| ann | `hook a1 on magnet` | `ann hooks a1 on the magnet.` |
+| ann | `boast a1 14` | `ann boasts that a1's strength is 14.` |
+| ann | `hang bead on a1` | `ann hangs the bead on ann's a1.` |
+| bob | `hook b1 on magnet` | `bob hooks b1 on the magnet.` |
+| bob | `hang bell on b1` | `bob hangs the bell on bob's b1.` |
+
+That ends the first round, and both read:
+
+    Round 1 pays ann 3, bob 2.
+    Scores: ann 3, bob 2
+    --- Round 2 of 8 ---
+    It's bob's turn.
+
+ann's bead earns 1 point and her boast earns 2, even if it's a lie. bob's bell earns 2. The strengths are dealt at random, but this round always goes the same way, since even the weakest clip bears 2g. From here on, a heavier load is a gamble. Type `help` for the commands, or `rules` for the rules.
 
 ## The rules
 
@@ -22,6 +50,8 @@ Each player connects with any line-by-line client, such as `nc 127.0.0.1 9000`, 
 - On your turn, before or after hooking a clip, you may **call** a boast about a rival's clip on the chain, unless it's known to be a lie or has been called before. That bets that it's a lie, for a stake of **2 points for each round left**, counting this one. You may call several. A call doesn't end your turn or give it more time, doesn't stop the boast from earning, and can't be taken back.
 - A call is **settled** as soon as the table can tell: when its clip opens, or is proved to bear more than was boasted, or the game ends. Whoever was wrong pays the stake to whoever was right, on top of any payment for a fall. Until then it stays open, even if the clip falls back to the hand or either player leaves.
 - The lead rotates each round. A game has 8 rounds, or 9 for three players and 10 for five, so that everyone leads equally often. Then all strengths are revealed, and the highest score wins. A tie is shared.
+
+## The commands
 
 | Type | To |
 |-|-|
@@ -41,7 +71,9 @@ Each player connects with any line-by-line client, such as `nc 127.0.0.1 9000`, 
 
 Every line of chat begins with its speaker's name, as in `<ann> trust me`, and long chat is sent in lines of at most 79 bytes. So on a terminal of 80 columns or more, chat can't pass for the server's words. A narrower one isn't protected.
 
-Here bob is about to believe ann. `6+` means that her clip has been seen to bear 6g, and `?` would mean that it hasn't proved anything yet.
+## A bluff, a call and a forecast
+
+This example depends on the deal: a1's strength is 7, and b1's is 9. In the first round, ann typed `hook a1 on magnet`, `boast a1 14` and `hang key on a1`, and bob typed `hook b1 on a1` and `hang bell on b1`. Now he leads the second, and is about to believe her. In his picture, `6+` means that her clip has been seen to bear 6g, and `?` would mean that it hasn't proved anything yet.
 
     [MAGNET]
       `- ann's a1          load 6g    strength 6+ (boasted 14)  earns 2
@@ -66,6 +98,12 @@ To see who's really ahead, type `forecast` at any time in a game. Only you read 
 
     On course for: ann 40, bob 32
     Calls left out, since they depend on a rival's secret: bob on a1 for 14.
+
+## If you're cut off
+
+When you join, you're given a line such as `rejoin main CODE`. If you're cut off, connect again and type it to get your seat back. If everyone is cut off, the game waits five minutes for them. For five minutes after a game ends, that line tells you how it ended, if the game is among the latest 1,000.
+
+A cut counts from when the server notices it. If your network drops silently, that can take over a quarter of an hour. Until then you count as connected, so your turns run out as usual and the game doesn't wait.
 
 ## What's proved
 

@@ -1,8 +1,51 @@
 // The examples in README.md.
+import server/scenarios
 import ./game_table { hear, table_with, type_lines }
+import ./main { with_server }
 import ./samples { a1, ann, b1, bob, deal_of }
+import ./scenes/helpers { receive, send }
 
-test "the example in README.md" {
+// Who types what once the game has begun, and what both read.
+const first_round: List<(Int, Text, Text)> = [
+  (ann, "hook a1 on magnet", "ann hooks a1 on the magnet."),
+  (ann, "boast a1 14", "ann boasts that a1's strength is 14."),
+  (ann, "hang bead on a1", "ann hangs the bead on ann's a1."),
+  (bob, "hook b1 on magnet", "bob hooks b1 on the magnet."),
+  (
+    bob,
+    "hang bell on b1",
+    """
+      bob hangs the bell on bob's b1.
+      Round 1 pays ann 3, bob 2.
+      Scores: ann 3, bob 2
+      --- Round 2 of 8 ---
+      It's bob's turn.
+      """,
+  ),
+]
+
+test "the first game in README.md runs as shown, whatever strengths a1 and b1 have" {
+  var table = table_with(2, deal_of([(a1, each(2..=16)), (b1, each(2..=16))]))
+  for (seat, line, told) in first_round {
+    hear(edit table, seat, line)
+    for reader in [ann, bob] {
+      expect table.take_output(reader).text.starts_with("{told}\n")
+    }
+  }
+}
+
+test "the first game in README.md begins as shown" with scenarios {
+  with_server(() => {
+    _ = send("ann", "join ann")
+    joined = "bob sits down at table main. Here now: ann, bob.\n"
+    expect send("bob", "join bob").contains(joined) and receive("ann") == joined
+    for heard in [send("ann", "start"), receive("bob")] {
+      expect heard.starts_with("ann starts the game.\n")
+    }
+  })
+}
+
+test "the bluff, the call and the forecast in README.md" {
   var table = table_with(2, deal_of([(a1, 7), (b1, 9)]))
   _ = type_lines(edit table, ann, ["hook a1 on magnet", "boast a1 14", "hang key on a1"])
   expect type_lines(edit table, bob, ["hook b1 on a1", "hang bell on b1"]).contains("""
