@@ -107,24 +107,16 @@ A cut counts from when the server notices it. If your network drops silently, th
 
 ## What's proved
 
-The rules below are proved, but they rely on a few things that are only tested:
-- Turning a typed line into the right action, and putting the result into words. Secrecy is the exception: it's proved from the line that's typed to the text that's written.
-- Whose turn it is, when a round ends, and how many rounds a game has.
-- Which pieces each player has, what they weigh, and how much a charm earns.
-- That a clip which falls unopened counts as having been seen to bear its load. Boasts and calls are judged by that.
-
-A command could also hit an internal error (a panic), since no proof rules that out. That leaves the game as it was, and only ends that connection.
+`stet prove` proves each rule in this section for every input. The proofs rely on a few things that are only tested, and the next section lists those, with all else that the proofs leave out.
 
 **Loads.** A clip's load is exactly the weight of everything beneath it.
 
-**Lowest first.** Once a piece is played, each clip that opens is overloaded by what's still beneath it, and no deeper clip is. That goes on until none is overloaded. Just those clips and what was beneath them leave the chain, and a clip that has opened never hangs again. The order of clips at the same depth is only tested.
+**Lowest first.** Once a piece is played, each clip that opens is overloaded by what's still beneath it, and no deeper clip is. That goes on until none is overloaded. Just those clips and what was beneath them leave the chain, and a clip that has opened never hangs again.
 
-**Secrecy.** Take two tables whose games differ only in one clip's strength. From the deal on, and for as long as that clip is closed at both and the game goes on, every player but its owner is given exactly the same text to read. That holds whatever anyone types, including forecasts, calls, their payments and refusals, and whoever leaves, rejoins, tries to join or runs out of time.
+**Secrecy.** Take two tables whose games differ only in one clip's strength. From the deal on, and for as long as that clip is closed at both and the game goes on, every player but its owner is given exactly the same text to read. That holds whatever anyone types, including forecasts, calls, their payments and refusals, and whoever leaves, rejoins, tries to join or runs out of time. It's proved from the line that's typed to the text that's written.
 - Each strength is a random draw of its own, made anew for each game.
 - A seat code is 16 random bytes. Rejoining only takes over the seat that has that code, and nobody joins a game that has begun.
 - At its table, a connection only plays, boasts and calls for its own seat, and is only handed that seat's text.
-- Finding a connection's table, sending it the text, and keeping a seat code from other players are only tested. Nothing checks whether timing or a panic depends on a strength.
-- The proof covers the actions at a table that src/table_secrecy.stet lists, which today is all of them. It trusts the system's random numbers.
 
 **Calls.**
 - A call is accepted exactly when the rules allow it, for 2 points for each round left, and a boast can only be called once. Making one changes no score, no other call, and neither the turn nor its clock. A refused one changes nothing.
@@ -138,18 +130,16 @@ A command could also hit an internal error (a panic), since no proof rules that 
 **Being cut off.**
 - Leaving a game and rejoining it change nothing in the game, and no turn is passed while it waits.
 - A game that some seat's code still opens is kept when its last player goes, unless 1,000 are waiting. No more than that ever wait.
-- Every table that has nobody at it is on the list of those that are waiting. Taking it off and freeing it after five minutes, and no sooner, is only tested.
-- While anyone else is connected, leaving and rejoining don't restart a turn's clock. It isn't proved that chat, `look`, `help` and `rules` don't.
+- Every table that has nobody at it is on the list of those that are waiting.
+- While anyone else is connected, leaving and rejoining don't restart a turn's clock.
 - While anyone is connected, a turn is due to be passed once the turn time is up. It's never due sooner, unless its player has quit, or has been away for the last 20 seconds of it.
-- That those players' turns do end sooner, and that a turn is passed within a second of being due, is only tested.
 
 **Endings.**
 - Whenever a game ends, by a play or by the clock, its ending is kept for just the seat codes that still worked. A table gives out no ending while its game goes on.
 - Just the latest 1,000 are kept. Looking one up finds the latest that has that code and that table's name, and is less than five minutes old, and never any other.
 - Getting an ending for a code that holds no seat changes nothing, so it gives no seat.
-- That `rejoin` shows the ending that was found, and that its words are those that the table read, is only tested.
 
-**Chat.** Chat is only sent in lines that begin with its speaker's name and have at most 79 bytes. It's only tested that they hold no line break or other control character, that they break in the right places, and that no word is lost.
+**Chat.** Chat is only sent in lines that begin with its speaker's name and have at most 79 bytes.
 
 **The other rules.**
 - Any strength that the game gives as known is true, as is any minimum such as `6+`, and a clip keeps the strength that it was dealt. A verdict on a boast is never wrong, and a boast can't be changed.
@@ -161,17 +151,49 @@ A command could also hit an internal error (a panic), since no proof rules that 
 
 ## What's only tested
 
-- **That the words are true.** In random games of 2 to 5 players, a scorekeeper who has only the text follows each play, fall, call, payment, proof and verdict, and is compared with the game. Pictures are read back into a plain model.
-- **Weights and earnings.** Random games, with boasts and calls, are compared with that model.
-- **The words of a forecast.** At a random point in a random game, each player's forecast is read back from its text, and compared with the ending once all have passed.
-- **Floods.** In random runs of connections, a seat never gets ahead of its limits on lines and arrivals. A player hears the table at once, whatever they're in the middle of sending, and a hang-up is noticed within five seconds behind a random backlog of lines. Blank lines use none of a seat's limit, and four rivals' largest bursts of chat cut off no reader.
-- **Endings.** A player drops, quits, rejoins and joins anew at random over four games, and what each of their codes gets is compared with a plain model.
-- **Clocks.** Random runs of cuts, rejoins, quits and strangers are compared each second with a plain model of when a turn is passed and how long a game waits.
-- **Slips.** A random line that begins as a command does gets an example of that command, with the player's own piece, or a rival's for a call.
-- **The rest,** by examples: the reason given for a refusal, the order of turns, the number of rounds, parsing, wording, what each connection receives, and players who act at once. test/run.py plays 40 five-player games at once against the built server, full of boasts and calls, then one in which all 30 clips are called and a forecast names every call, and then ends 1,001 more and deserts another 1,001. It also streams blank lines without a pause, and sends the largest bursts of chat to a reader on a narrow connection.
+The proved rules rely on these, which are only tested:
+- A typed line is turned into the right action, and the result is put into the right words. Only the proof of secrecy doesn't rely on that.
+- Turns come in the right order, rounds end when they should, and a game has the right number of them.
+- Each player has the right pieces, those weigh what they should, and a charm earns the right amount.
+- A clip that falls unopened counts as having been seen to bear its load. Boasts and calls are judged by that.
+
+These go beyond what's proved, and are only tested too:
+- **Lowest first.** Clips at the same depth open in the right order.
+- **Secrecy.** The server finds a connection's own table, sends it its text, and keeps its seat code from other players.
+- **Being cut off.** A waiting table is taken off the list and freed after five minutes, and no sooner. The turn of a player who has quit or is away does end early, and a turn is passed within a second of being due. Chat, `look`, `help` and `rules` don't restart a turn's clock.
+- **Endings.** `rejoin` shows the ending that was found, and its words are those that the table read.
+- **Chat.** Its lines hold no line break or other control character, they break in the right places, and no word is lost.
+- **Floods.** A seat never gets ahead of its limits on lines and arrivals, and blank lines use none of them. A player hears the table at once, whatever they're in the middle of sending. A hang-up is noticed within five seconds behind a backlog of lines, and four rivals' largest bursts of chat cut off no reader.
+- **Slips.** A line that begins as a command does, but can't be understood, gets an example of that command. It names the player's own piece, or a rival's for a call.
+- **The rest.** A refusal gives the right reason, each connection receives what it should, and the rules hold when players act at once.
+
+A few things are neither proved nor tested:
+- A command could hit an internal error (a panic), since no proof rules that out. That leaves the game as it was, and only ends that connection.
+- Nothing checks whether timing or a panic depends on a strength, and the proof of secrecy trusts the system's random numbers. It only covers the actions at a table that src/table_secrecy.stet lists, which today is all of them.
+
+### How it's tested
+
+`stet test --scripts` runs all the tests. Most are examples, and those of floods and slips also use random input. These compare the program with something that was written apart from it:
+- In random games of 2 to 5 players, a scorekeeper who has only the text follows each play, fall, call, payment, proof and verdict, and is compared with the game.
+- Weights and earnings in random games, with boasts and calls, are compared with a plain model. Pictures are read back into that model.
+- At a random point in a random game, each player's forecast is read back from its text, and compared with the ending once all have passed.
+- A player drops, quits, rejoins and joins anew at random over four games, and what each of their codes gets is compared with a plain model.
+- Random runs of cuts, rejoins, quits and strangers are compared each second with a plain model of when a turn is passed and how long a game waits.
+
+test/run.py tries the built server over real TCP. It plays 40 five-player games at once, full of boasts and calls, and then one in which all 30 clips are called and a forecast names every call. It ends 1,001 more, and deserts another 1,001. It also streams blank lines without a pause, and sends the largest bursts of chat to a reader on a narrow connection.
 
 ## The code
 
-The rules are in src/piece, chain, strengths, boast, calls, forecast and game. The words are in command, chat, picture, narration and help. game_table joins those for one table, lobby holds the tables and times those that wait, endings keeps how the latest games ended, pace limits each seat, and talk and outbox serve each connection.
+The program is in src/, and main starts it.
+- The rules are in piece, chain, strengths and game, whose parts boasts, calls and forecast each have one subject.
+- The words are in command, chat, picture, narration and help.
+- game_table joins the rules and the words for one table. lobby holds the tables and times those that wait, endings keeps how the latest games ended, and pace limits each seat.
+- talk and outbox serve each connection.
 
-The server runs nothing in these files, which are for the proofs. lowest_first, play_rules and table_mail define the terms that claims use. Secrecy is proved of falls in hidden_strength, of a game in game_secrecy, and of what players read in table_secrecy.
+The server runs nothing in the other .stet files, which are for the proofs. lowest_first, play_rules and table_terms define the terms that claims use. Secrecy is proved of falls in hidden_strength, of a game in game_secrecy, and of what players read in table_secrecy.
+
+Most .tests files are named after the code that they test. These are the others:
+- scenes/ has the tests that run the whole server on a simulated network and clock, by subject, and their helpers. main.tests starts the server for them.
+- game_table.tests has the helpers for typing at one table, and samples and random_games supply players, pieces and games.
+- model and scorekeeper are what the game is compared with, so they work nothing out by its code.
+- bursts works out the most that rivals can say at once, and readme tests the examples above.

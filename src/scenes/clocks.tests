@@ -22,6 +22,15 @@ test "a turn is passed when its time is up, and a new clip or a boast buys no mo
   })
 }
 
+test "chat, a look, the help and the rules buy no time" {
+  with_server(() => {
+    den = start_game()
+    den.wait_until(100s)
+    _ = send("ann", each("say hi", "look", "help", "rules"))
+    expect 120s <= listen_for("bob", "ann passes.").time_after(den.began) <= 121s
+  })
+}
+
 test "a game goes on without a player who quits, and their seat is freed when it ends" {
   with_server(["--turn-time", "60s"], () => {
     _ = start_game()
