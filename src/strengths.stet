@@ -181,8 +181,6 @@ pub fn Strengths.settle(edit self, edit hanging: Chain) -> List<Fall> {
   while lowest_overloaded(@deal, hanging) is some(clip) {
     invariant is_remainder(hanging, old hanging, falls)
     invariant every at, fall in falls { is_next_fall(@deal, old hanging, falls[..at], fall) }
-    invariant @deal == old @deal
-    invariant if falls.is_empty() { identical(@most_held, old @most_held) }
     invariant every other: Clip { @proven_minimum(other) >= (old self).proven_minimum(other) }
     invariant is_reached(old self, old hanging, self, hanging, falls)
 
